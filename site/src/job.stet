@@ -1,0 +1,79 @@
+// A job holds only what was called down from the roof. Its panels are worked out afresh from that,
+// so the overhang can't pile up in a length that's stored.
+import ./length { Length, Overhang, inch }
+import ./run { Rounding, Run, is_right_cut }
+
+// The runs are in laying order.
+pub data Face { name: Text = "", runs: List<Run> = [] }
+
+pub data Job {
+  name: Text = "",
+  material: Text = "",
+  width: Width = :sixteen,
+  overhang: Overhang = 3 * inch / 2,
+  rounding: Rounding = :half,
+  faces: List<Face> = [Face {}],
+} where faces.size > 0
+
+// How much of the roof one panel covers.
+pub table Width | inches: Int {
+  twelve        | 12
+  sixteen       | 16
+  eighteen      | 18
+  twenty_four   | 24
+  thirty_six    | 36
+}
+
+// `face` is its face's place in the job, `line` its run's place in that face, and `place` its own
+// place in the face's laying order. They all count from 0.
+pub data Panel { face: Int, line: Int, place: Int, measured: Length, cut: Int, is_valley: Bool }
+
+// Gives the place of a line's first panel, which is the number of panels that are laid before it.
+pub fn Face.start_of(self, line: Int) -> Int {
+  require 0 <= line <= @runs.size
+
+  @runs[..line].sum(run => run.count)
+}
+
+pub fn Face.panel_count(self) -> Int { @start_of(@runs.size) }
+
+// Whether a panel belongs to the run that it names, and is cut as its place in that run requires.
+pub spec fn Job.calls_for(self, panel: Panel) -> Bool {
+  face = @faces.get(panel.face) else return false
+  run = face.runs.get(panel.line) else return false
+  index = panel.place - face.runs[..panel.line].sum(earlier => earlier.count)
+  0 <= index < run.count and is_right_cut(panel.cut, run, index, @overhang, @rounding)
+}
+
+// Gives one face's panels, in laying order.
+pub fn Job.panels(self, face: Int) -> List<Panel> {
+  require 0 <= face < @faces.size
+  claim result.size == @faces[face].runs.sum(run => run.count)
+  claim every place, panel in result { panel.face == face and panel.place == place }
+  claim every panel in result { @calls_for(panel) }
+  claim every panel in result { panel.cut >= panel.measured + @overhang }
+
+  var panels = List<Panel>()
+  for line, run in @faces[face].runs {
+    for index in 0..run.count {
+      panels.push(Panel {
+        face,
+        line,
+        place: panels.size,
+        measured: run.measured(index),
+        cut: run.cut(index, @overhang, @rounding),
+        is_valley: run.is_valley,
+      })
+    }
+  }
+
+  panels
+}
+
+test "a face's panels are numbered on from one run to the next" {
+  runs = [Run { first: 160, last: 320, count: 3 }, Run { first: 400, last: 400 }]
+  job = Job { faces: [Face {}, Face { runs }] }
+  expect job.panels(0).is_empty()
+  found = job.panels(1).map(panel => (panel.face, panel.line, panel.place, panel.cut))
+  expect found == [(1, 0, 0, 184), (1, 0, 1, 264), (1, 0, 2, 344), (1, 1, 3, 424)]
+}
