@@ -1,0 +1,31 @@
+import ./run { max_count }
+
+// Why an entry couldn't be read. Each message says what to type instead.
+pub type Mistake =
+  | unknown(word: Text)
+  | not_on_tape(number: Text)
+  | no_length
+  | feet_or_inches
+  | too_many_inches
+  | too_long
+  | zero
+  | no_count
+  | bad_count
+  | one_step
+  | bad_overhang
+
+pub fn Mistake.message(self) -> Text {
+  match self {
+    :unknown(word) => "Can't read “{word}”. A length looks like 12 6 1/2."
+    :not_on_tape(number) => "{number} isn't a mark on a tape. A length looks like 12 6 3/8."
+    :no_length => "Give feet, inches and any fraction, like 12 6 1/2."
+    :feet_or_inches => "Is that part of a foot or of an inch? Give the inches too, like 12 0 1/2."
+    :too_many_inches => "The inches after the feet have to be under 12."
+    :too_long => "That's 100 feet or more. Is a space missing after the feet?"
+    :zero => "A panel has to be longer than nothing."
+    :no_count => "How many panels? End with the count, like x8."
+    :bad_count => "The count is a whole number from 1 to {max_count}, like x8."
+    :one_step => "A stepped run needs at least 2 panels, its first and its last."
+    :bad_overhang => "Give the overhang in inches, from 0 to 12, like 1 1/2."
+  }
+}

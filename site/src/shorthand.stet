@@ -1,0 +1,93 @@
+// Reads and writes lengths and runs as the foreman types them. Whatever could mean two things is
+// refused, since a wrong guess becomes a wrong panel.
+import ./length { Length, Overhang, foot, inch }
+import ./mistake { Mistake }
+import ./run { Count, Run }
+import ./tokens { Token }
+
+// Reads one run, or several with commas between them. A comma needs a space after it, since "12,6"
+// may have been meant as one length.
+pub fn read_runs(text: Str) -> List<Run> {
+  text.split_text(", ").list().map(part => run_of(tokens.read(part)))
+}
+
+pub fn read_overhang(text: Str) -> Overhang {
+  sixteenths = inches_of(tokens.read(text)) catch _ { fail Mistake.bad_overhang }
+  Overhang.of(sixteenths) else fail Mistake.bad_overhang
+}
+
+// Writes a run in the way that `read_runs` reads it.
+pub fn write(run: Run) -> Text {
+  var text = write_length(run.first)
+  if run.last != run.first { text.add(" to {write_length(run.last)}") }
+  if run.count > 1 { text.add(" x{run.count}") }
+  if run.is_valley { text.add(" v") }
+  text
+}
+
+fn write_length(sixteenths: Length) -> Text {
+  "{sixteenths / foot} {sixteenths % foot / inch} {length.fraction(sixteenths)}".trim()
+}
+
+fn run_of(words: [Token]) -> Run {
+  is_valley = words.last() == Token.valley
+  (lengths, given_count) = split_count(without_last(words, :valley))
+  middle = lengths.find(:to) else {
+    only = length_of(lengths)
+    return Run { first: only, last: only, count: given_count else 1, is_valley }
+  }
+
+  (first, last) = (length_of(lengths[..middle]), length_of(lengths[middle + 1..]))
+  count = given_count else fail Mistake.no_count
+  if count == 1 { fail Mistake.one_step }
+  Run { first, last, count, is_valley }
+}
+
+// The count comes last as in "12 6 x8", or first as in "8 @ 12 6".
+fn split_count(words: [Token]) -> ([Token], Count?) {
+  if words.find(:at) is some(at) { return (words[at + 1..], count_of(words[..at])) }
+  if words.find(:times) is some(at) { return (words[..at], count_of(words[at + 1..])) }
+  (words, none)
+}
+
+fn count_of(words: [Token]) -> Count {
+  match words {
+    [] => fail Mistake.no_count
+    [:whole(count)] => Count.of(count) else fail Mistake.bad_count
+    else => fail Mistake.bad_count
+  }
+}
+
+fn length_of(words: [Token]) -> Length {
+  sixteenths = match words {
+    [:whole(feet)] | [:whole(feet), :feet] => feet * foot
+    [:decimal(sixteenths_of_a_foot), :feet] => sixteenths_of_a_foot * 12
+    [:decimal(_)] | [:whole(_), :fraction(_)] => fail Mistake.feet_or_inches
+    [:whole(feet), :feet, ..] => feet * foot + under_a_foot(words[2..])
+    [:whole(feet), :whole(_) | :decimal(_), ..] => feet * foot + under_a_foot(words[1..])
+    _ if words.last() == Token.inches => inches_of(words)
+    else => fail Mistake.no_length
+  }
+
+  if sixteenths == 0 { fail Mistake.zero }
+  Length.of(sixteenths) else fail Mistake.too_long
+}
+
+fn under_a_foot(words: [Token]) -> Int {
+  sixteenths = inches_of(words)
+  if sixteenths >= foot { fail Mistake.too_many_inches }
+  sixteenths
+}
+
+fn inches_of(words: [Token]) -> Int {
+  match without_last(words, :inches) {
+    [:whole(whole)] => whole * inch
+    [:whole(whole), :fraction(part)] => whole * inch + part
+    [:decimal(sixteenths)] | [:fraction(sixteenths)] => sixteenths
+    else => fail Mistake.no_length
+  }
+}
+
+fn without_last(words: [Token], ending: Token) -> [Token] {
+  if words.last() == ending { words[..words.size - 1] } else { words }
+}

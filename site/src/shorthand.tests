@@ -1,0 +1,84 @@
+fn one(sixteenths: Length) -> List<Run> { [Run { first: sixteenths, last: sixteenths }] }
+
+test "feet and inches can be typed in any of the usual ways" {
+  text = each(
+    "12 6",
+    " 12  6 ",
+    "12-6",
+    `12'6"`,
+    `12' - 6"`,
+    "12’6”",
+    "12'6''",
+    "12 FT 6 in",
+    `150"`,
+    "12.5'",
+  )
+  expect read_runs(text) == one(2400)
+}
+
+test "and so can a part of an inch" {
+  text = each("12 6 1/2", "12-6-1/2", "12 6.5", "12 6 8/16", `12'6 1/2"`, `150 1/2"`)
+  expect read_runs(text) == one(2408)
+}
+
+expect read_runs("12") == one(2304)
+expect read_runs("12' 1/16") == one(2305)
+expect read_runs("99 11 15/16") == one(19199)
+expect read_runs("1, 2") == one(192) + one(384)
+
+test "a count can come last or first" {
+  text = each("12 6 x8", "12 6X8", "12-6*8", "12 6 × 8", "8 @ 12 6", "8 at 12 6")
+  expect read_runs(text) == [Run { first: 2400, last: 2400, count: 8 }]
+}
+
+test "a stepped run has a first length, a last length and a count" {
+  text = each("12 6 to 3 x8", "12 6t3x8", "12-6..3*8", "12 6 > 3 0 x8", "8 @ 12 6 to 3")
+  expect read_runs(text) == [Run { first: 2400, last: 576, count: 8 }]
+}
+
+expect read_runs("2 to 1 x2 v") == [Run { first: 384, last: 192, count: 2, is_valley: true }]
+
+test "what could mean two things is refused" {
+  expect read_runs(each("12.5", "12 1/2")) fails Mistake.feet_or_inches
+  expect read_runs("12 - 6 x4") fails Mistake.unknown("-")
+  expect read_runs("12,6") fails Mistake.unknown(",")
+  expect read_runs("8 x 12 6") fails Mistake.bad_count
+}
+
+test "a slip of the finger is refused" {
+  expect read_runs("126") fails Mistake.too_long
+  expect read_runs("12 12") fails Mistake.too_many_inches
+  expect read_runs("12 61/2") fails Mistake.not_on_tape("61/2")
+  expect read_runs("12 6.3") fails Mistake.not_on_tape("6.3")
+  expect read_runs("12 6 1/0") fails Mistake.not_on_tape("1/0")
+  expect read_runs("12 é") fails Mistake.unknown("é")
+  expect read_runs("-12") fails Mistake.unknown("-")
+  expect read_runs("0 0") fails Mistake.zero
+  expect read_runs("9".repeat(18)) fails Mistake.unknown(_)
+  expect read_runs(each("12 6 4", "12 6, ", "to 3 x4", "x4")) fails Mistake.no_length
+}
+
+test "a run needs a count that makes sense" {
+  expect read_runs(each("12 to 3", "12 x")) fails Mistake.no_count
+  expect read_runs(each("12 x0", "12 x201", "12 x2.5")) fails Mistake.bad_count
+  expect read_runs("12 to 3 x1") fails Mistake.one_step
+}
+
+test "any run reads back as it was written" (run: Run) { expect read_runs(write(run)) == [run] }
+
+test "any length reads back as it's printed on the order" (sixteenths: Length) {
+  expect read_runs(length.feet_and_inches(sixteenths)) == one(sixteenths)
+}
+
+test "any overhang reads back as it's shown" (overhang: Overhang) {
+  expect read_overhang(length.inches(overhang)) == overhang
+}
+
+expect read_overhang("1.5") == 24
+expect read_overhang(each("13", "1'", "", "-1")) fails Mistake.bad_overhang
+
+test "no jumble of keys makes the reader panic" (presses: List<u8>, rest: Text) {
+  keys = ["1", "12", "0", "999999999", " ", " ", ".", "/", "-", "'", `"`, "x", "to", "@", "v", ","]
+  text = presses.map(press => keys[press % keys.size]).join("")
+  _ = read_runs(text + each("", rest)) catch mistake { expect not mistake.message().is_empty() }
+}
