@@ -1,10 +1,11 @@
 // A job holds only what was called down from the roof. Its panels are worked out afresh from that,
 // so the overhang can't pile up in a length that's stored.
+import ./doubts { Doubt }
 import ./length { Length, Overhang, inch }
 import ./run { Rounding, Run, is_right_cut }
 
-// The runs are in laying order.
-pub data Face { name: Text = "", runs: List<Run> = [] }
+// The runs are in laying order. `confirmed` has the doubts that were called again and found right.
+pub data Face { name: Text = "", runs: List<Run> = [], confirmed: List<Doubt> = [] }
 
 pub data Job {
   name: Text = "",
@@ -68,6 +69,12 @@ pub fn Job.panels(self, face: Int) -> List<Panel> {
   }
 
   panels
+}
+
+// Gives the doubts about one face that nobody has settled.
+pub fn Job.doubts(self, face: Int) -> List<Doubt> {
+  found = doubts.find(@panels(face).map(panel => Int(panel.measured)))
+  found.filter(doubt => not @faces[face].confirmed.has(doubt))
 }
 
 test "a face's panels are numbered on from one run to the next" {

@@ -1,0 +1,32 @@
+import ./length { foot }
+
+fn in_feet(lengths: [Int]) -> List<Doubt> { find(lengths.map(feet => feet * foot)) }
+
+test "the usual shapes of a roof raise no doubt" {
+  expect in_feet([]) == []
+  expect in_feet([4, 9]) == []
+  expect in_feet([9, 9, 9, 9]) == []
+  expect in_feet([3, 5, 7, 9, 7, 5, 3]) == []
+  expect in_feet([3, 5, 7, 8, 8, 8, 7, 5, 3]) == []
+  expect in_feet([9, 9, 7, 5, 3, 3, 5, 7, 9, 9]) == []
+}
+
+test "one panel that's out of line is named, on the level or on a hip" {
+  expect in_feet([16, 16, 13, 16, 16]) == [:tooth(2, 13 * foot)]
+  expect in_feet([16, 60, 16]) == [:tooth(1, 60 * foot)]
+  expect in_feet([3, 5, 6, 9, 11, 13]) == [:tooth(2, 6 * foot)]
+}
+
+test "so is one at either end" {
+  expect in_feet([13, 16, 16, 16]) == [:tooth(0, 13 * foot)]
+  expect in_feet([16, 16, 16, 13]) == [:tooth(3, 13 * foot)]
+}
+
+test "a run that doesn't meet its neighbor is a jump" {
+  expect in_feet([9, 11, 13, 16, 16, 16]) == [:jump(2, 13 * foot, 16 * foot)]
+}
+
+test "two inches out of line passes, and any more doesn't" {
+  expect find([900, 900, 932, 900, 900]) == []
+  expect find([900, 900, 933, 900, 900]) == [:tooth(2, 933)]
+}

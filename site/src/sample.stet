@@ -1,0 +1,23 @@
+// The roof that the page opens with. On its front, "sixteen four" was once heard as "thirteen
+// four".
+import ./job { Face, Job }
+import ./shorthand
+
+pub const roof = Job {
+  name: "Sample: Alder Lane",
+  material: "26 ga standing seam, green",
+  faces: [
+    face("Front", "2 11 to 16 4 x10, 16 4 x5, 13 4, 16 4 x4, 16 4 to 2 11 x10"),
+    face("East hip", "2 11 to 16 4 x10, 16 4 to 2 11 x10"),
+    face("Porch wing", "10 4 1/2 x8, 10 4 1/2 to 2 11 x6 v"),
+  ],
+}
+
+fn face(name: Str, calls: Str) -> Face {
+  Face { name, runs: shorthand.read_runs(calls) catch _ { panic("the sample can be read") } }
+}
+
+test "the sample has just one bad tooth" {
+  expect each(roof.doubts(1), roof.doubts(2)) == []
+  expect roof.doubts(0) == [:tooth(15, 2560)]
+}
