@@ -13,6 +13,9 @@ pub type Mistake =
   | bad_count
   | one_step
   | bad_overhang
+  | no_such_panel(mark: Text)
+  | no_doubt(mark: Text)
+  | not_a_heading
 
 pub fn Mistake.message(self) -> Text {
   match self {
@@ -27,5 +30,8 @@ pub fn Mistake.message(self) -> Text {
     :bad_count => "The count is a whole number from 1 to {max_count}, like x8."
     :one_step => "A stepped run needs at least 2 panels, its first and its last."
     :bad_overhang => "Give the overhang in inches, from 0 to 12, like 1 1/2."
+    :no_such_panel(mark) => "There's no panel {mark} on this pad."
+    :no_doubt(mark) => "Nothing is queried about {mark}."
+    :not_a_heading => "This line is the face's name, like #Garage. Esc goes back to lengths."
   }
 }

@@ -1,0 +1,57 @@
+// Works out what a whole entry asks for. Nothing here changes the job.
+import ./doubts { Doubt }
+import ./job { Job }
+import ./length { Overhang }
+import ./marks
+import ./mistake { Mistake }
+import ./run { Run }
+import ./shorthand
+
+// A row that's been written on the pad. With no line, it's the face's heading.
+pub data Row { face: Int, line: Int? = none }
+
+pub type Entry =
+  | blank
+  | runs(List<Run>)
+  | heading(name: Text)
+  | overhang(Overhang)
+  | turn_to(face: Int)
+  | correct(Row)
+  | confirm(face: Int, Doubt)
+  | new_job
+
+// The job is needed to look up a mark, such as A7.
+pub fn read(typed: Str, job: Job) -> Entry {
+  if typed.trim().strip_prefix("#") is some(name) { return :heading(name.trim()) }
+
+  text = typed.trim().upper_ascii()
+  if text.is_empty() { return :blank }
+  if text == "NEW" { return :new_job }
+  if text.strip_prefix("EAVE") is some(inches) { return :overhang(shorthand.read_overhang(inches)) }
+
+  for face in 0..job.faces.size {
+    rest = text.strip_prefix(marks.letter(face)) else continue
+    if rest.is_empty() { return :turn_to(face) }
+    number = (rest.strip_suffix("OK") else rest).trim().parse_digits(10) else continue
+    return about_panel(job, face, number - 1, rest.ends_with("OK"))
+  }
+
+  :runs(shorthand.read_runs(typed))
+}
+
+fn about_panel(job: Job, face: Int, place: Int, is_ok: Bool) -> Entry {
+  mark = marks.mark(face, place)
+  panels = job.panels(face)
+  panel = panels.get(place) else fail Mistake.no_such_panel(mark)
+  if not is_ok { return :correct(Row { face, line: panel.line }) }
+
+  open = job.doubts(face)
+  doubt = open.first_where(it => it.covers(place)) else fail Mistake.no_doubt(mark)
+  :confirm(face, doubt)
+}
+
+// Gives what someone would type to write this row.
+pub fn Row.text_in(self, job: Job) -> Text {
+  face = job.faces[@face]
+  if @line is some(line) { shorthand.write(face.runs[line]) } else { "#{face.name}" }
+}
