@@ -1,6 +1,6 @@
 import ./run { max_count }
 
-// Why an entry couldn't be read. Each message says what to type instead.
+// Why the pad refused something. Each message says what to type instead.
 pub type Mistake =
   | unknown(word: Text)
   | not_on_tape(number: Text)
@@ -16,6 +16,7 @@ pub type Mistake =
   | no_such_panel(mark: Text)
   | no_doubt(mark: Text)
   | not_a_heading
+  | unfinished
 
 pub fn Mistake.message(self) -> Text {
   match self {
@@ -33,5 +34,6 @@ pub fn Mistake.message(self) -> Text {
     :no_such_panel(mark) => "There's no panel {mark} on this pad."
     :no_doubt(mark) => "Nothing is queried about {mark}."
     :not_a_heading => "This line is the face's name, like #Garage. Esc goes back to lengths."
+    :unfinished => "Finish this correction first. Enter keeps it, and Esc drops it."
   }
 }

@@ -1,0 +1,135 @@
+// The order pad: the job, what's being typed, and the steps that Undo can take back.
+import extra/undo { History }
+import ./entry { Entry, Row }
+import ./job { Job }
+import ./mistake { Mistake }
+import ./sheet { Sheet }
+
+// While a row is being corrected, the entry that was half typed before waits in `set_aside`.
+pub type Pad {
+  pub readonly sheet: Sheet,
+  pub readonly text: Text = "",
+  pub readonly correcting: Row? = none,
+  set_aside: Text = "",
+  pub readonly history: History<Sheet> = History.new(),
+}
+  claim @history.max_steps > 0
+
+pub fn Pad.new(job: Job) -> Pad { Pad { sheet: Sheet { job, face: job.faces.size - 1 } } }
+
+pub fn Pad.set_text(edit self, text: Str) { @text = text }
+
+// Says what Enter would do.
+pub fn Pad.reading(self) -> Entry {
+  found = entry.read(@text, @sheet.job)
+  if found is :runs(_) and @correcting is some(Row { line: none, .. }) {
+    fail Mistake.not_a_heading
+  }
+
+  found
+}
+
+pub fn Pad.enter(edit self) {
+  // An unreadable entry stays put, and changes nothing.
+  claim if fails { identical(self, old self) }
+
+  // One undo takes back all that an entry did to the job, however many panels that was.
+  claim if @sheet.job != old @sheet.job { @undone() == old @sheet }
+
+  @apply(@reading())
+}
+
+fn Pad.apply(edit self, asked: Entry) {
+  claim if asked is :runs(runs) and old @correcting is none {
+    @sheet.runs() == old @sheet.runs() + runs
+  }
+
+  row = @correcting
+  @clear_entry()
+  match asked {
+    :turn_to(face) => @sheet.face = face
+    :correct(other) => @open(other)
+    else => @write(@sheet.after(asked, row))
+  }
+}
+
+// Every change to the job comes through here, as one step for Undo.
+fn Pad.write(edit self, take next: Sheet) {
+  if next != @sheet { @history.record(replace(edit @sheet, next)) }
+}
+
+// Changes what's at the top of the pad. The faces are left as they are.
+pub fn Pad.set_details(edit self, details: Job) {
+  @write(Sheet { ..@sheet, job: Job { ..details, faces: @sheet.job.faces } })
+}
+
+// Empties the entry. If that was a correction, what was set aside comes back.
+pub fn Pad.clear_entry(edit self) {
+  @text = replace(edit @set_aside, "")
+  @correcting = none
+}
+
+// Whether the entry has typing in it that isn't on the pad yet.
+pub fn Pad.has_typing(self) -> Bool {
+  if @correcting is some(row) { @text != row.text_in(@sheet.job) } else { not @text.is_blank() }
+}
+
+// A correction that has been begun is never dropped by moving elsewhere.
+fn Pad.leave_row(edit self) {
+  if @correcting is none { return }
+  if @has_typing() { fail Mistake.unfinished }
+  @clear_entry()
+}
+
+fn Pad.open(edit self, row: Row) {
+  @set_aside = replace(edit @text, row.text_in(@sheet.job))
+  @correcting = row
+}
+
+pub fn Pad.correct(edit self, row: Row) {
+  @leave_row()
+  @open(row)
+}
+
+pub fn Pad.turn_to(edit self, face: Int) {
+  @leave_row()
+  @sheet.face = face.clamp(0, @sheet.job.faces.size - 1)
+}
+
+// Moves up or down the pad's rows. The blank line that's waiting for a length counts as one.
+pub fn Pad.move_by(edit self, distance: Int) {
+  var stops = List<Row?>()
+  for face, written in @sheet.job.faces {
+    stops.push(Row { face })
+    for line in 0..written.runs.size { stops.push(Row { face, line }) }
+    if face == @sheet.face { stops.push(none) }
+  }
+
+  here = stops.find(@correcting) else panic("the row that's being corrected is on the pad")
+  @leave_row()
+  if stops[(here + distance).clamp(0, stops.size - 1)] is some(row) { @open(row) }
+}
+
+pub fn Pad.undo(edit self) {
+  @leave_row()
+  @history.undo(edit @sheet)
+}
+
+pub fn Pad.redo(edit self) {
+  @leave_row()
+  @history.redo(edit @sheet)
+}
+
+// Takes over a job that another tab has saved. Undo starts afresh, or it would erase that work.
+pub fn Pad.adopt(edit self, job: Job) {
+  if @correcting is not none { @clear_entry() }
+  @sheet = Sheet { job, face: min(@sheet.face, job.faces.size - 1) }
+  @history = History.new()
+}
+
+// Gives the sheet that Undo would bring back. Only claims use this.
+fn Pad.undone(self) -> Sheet? {
+  var pad = self
+  pad.undo() catch _ { return none }
+  pad.sheet
+}

@@ -1,0 +1,102 @@
+import ./sample
+
+fn Pad.call(edit self, text: Str) {
+  @set_text(text)
+  @enter()
+}
+
+fn pad_with(entries: [Str]) -> Pad {
+  var pad = Pad(Job {})
+  for text in entries { pad.call(text) }
+  pad
+}
+
+fn Pad.rows(self) -> List<Text> {
+  var rows = List<Text>()
+  for face, written in @sheet.job.faces {
+    rows.push(Row { face }.text_in(@sheet.job))
+    for line in 0..written.runs.size { rows.push(Row { face, line }.text_in(@sheet.job)) }
+  }
+
+  rows
+}
+
+test "the first heading names the first face, and the next starts another" {
+  expect pad_with(["#Front", "9", "#Back", "8", "a", "7"]).rows()
+    == ["#Front", "9 0", "7 0", "#Back", "8 0"]
+}
+
+test "a correction replaces its line, and new lengths go on where they left off" {
+  pad = pad_with(["1", "2", "3", "#B", "a2", "4, 5", "6"])
+  expect pad.rows() == ["#", "1 0", "4 0", "5 0", "3 0", "#B", "6 0"]
+}
+
+test "an empty correction strikes out its line" {
+  expect pad_with(["1", "2 to 5 x4", "3", "a4", ""]).rows() == ["#", "1 0", "3 0"]
+}
+
+test "striking out an earlier face doesn't change which face is being called" {
+  var pad = pad_with(["#One", "#Two", "#Three", "b"])
+  pad.correct(Row { face: 0 })
+  pad.call("")
+  pad.call("5")
+  expect pad.rows() == ["#Two", "5 0", "#Three"]
+}
+
+test "a heading can be renamed, but can't become a length" {
+  var pad = pad_with(["#Frnot"])
+  pad.move_by(-1)
+  expect pad.call("12") fails Mistake.not_a_heading
+  pad.call("#Front")
+  expect pad.rows() == ["#Front"]
+}
+
+test "half an entry waits while another line is corrected" {
+  var pad = pad_with(["1"])
+  pad.set_text("12 6 to")
+  pad.move_by(-1)
+  pad.call("2")
+  expect pad.text == "12 6 to"
+}
+
+test "half a correction isn't lost by moving away" {
+  var pad = pad_with(["1", "a1"])
+  pad.set_text("2")
+  expect pad.move_by(1) fails Mistake.unfinished
+  expect pad.undo() fails Mistake.unfinished
+  expect pad.text == "2"
+}
+
+type Press = enter(u8) | up | down | undo | redo | escape | next_face | other_tab
+
+test "whatever is pressed, one undo takes back the last change, and redo restores it" (
+  presses: List<Press>,
+) {
+  entries = ["9", "3 to 9 x4", "", "", "#Shed", "a1", "b2", "a", "a16 ok", "eave 2", "new", "9 to"]
+  var pad = Pad(sample.roof)
+  for press in presses {
+    before = pad.sheet
+    {
+      match press {
+        :enter(choice) => pad.call(entries[choice % entries.size])
+        :up => pad.move_by(-1)
+        :down => pad.move_by(1)
+        :undo => pad.undo()
+        :redo => pad.redo()
+        :escape => pad.clear_entry()
+        :next_face => pad.turn_to(pad.sheet.face + 1)
+        :other_tab => pad.adopt(Job {})
+      }
+    } catch _ {
+      expect pad.sheet == before
+    }
+
+    if press is :enter(_) and pad.sheet.job != before.job {
+      changed = pad.sheet
+      pad.undo()
+      expect pad.sheet == before
+      pad.redo()
+      expect pad.sheet == changed
+    }
+  }
+}
