@@ -1,0 +1,34 @@
+// The page's state, and everything that a handler can do to it.
+import ./entry { Row }
+import ./mistake { Mistake }
+import ./pad { Pad }
+import ./sample
+
+pub var pad = Pad(sample.roof)
+
+// Why the last thing that was asked for was refused. It shows until the next change.
+pub var mistake: Mistake? = none
+
+pub live job = @pad.sheet.job
+
+// Makes a change to the pad, and leaves the keyboard ready for the next length.
+fn act(change: fn(edit Pad) fails Mistake) {
+  @mistake = none
+  change(edit @pad) catch refusal { @mistake = refusal }
+  Window.focus("entry")
+}
+
+pub fn set_text(text: Str) {
+  @pad.set_text(text)
+  @mistake = none
+}
+
+pub fn enter() { act(it => it.enter()) }
+
+pub fn clear_entry() { act(it => it.clear_entry()) }
+
+pub fn correct(row: Row) { act(it => it.correct(row)) }
+
+pub fn move_by(distance: Int) { act(it => it.move_by(distance)) }
+
+pub fn turn_to(face: Int) { act(it => it.turn_to(face)) }

@@ -1,0 +1,64 @@
+// The one field that everything is typed into.
+import browser
+import ./desk
+import ./entry { Row }
+import ./marks
+import ./pad { Pad }
+import ./readback
+
+pub view EntryLine() {
+  // A line opens with its text selected, so that the right number can be typed straight over it.
+  task select_correction {
+    run while desk.pad.correcting is not none
+    restart on desk.pad.correcting
+
+    await next_draw()
+    if document.get_element_by_id("entry")?.as<HTMLInputElement>() is some(field) { field.select() }
+  }
+
+  <form class.refused={desk.mistake is not none} on.submit={desk.enter()}>
+    <p class="prompt">{prompt(desk.pad)}</p>
+    <input
+      id="entry"
+      aria-label="Entry"
+      aria-describedby="readback"
+      aria-invalid={desk.mistake is not none}
+      autofocus
+      autocomplete="off"
+      autocapitalize="off"
+      spellcheck="false"
+      value={desk.pad.text}
+      on.input={desk.set_text(value)}
+      on.keydown.up.prevent={desk.move_by(-1)}
+      on.keydown.down.prevent={desk.move_by(1)}
+      on.keydown.escape={desk.clear_entry()}
+    />
+    <button class="primary">"Enter"</button>
+    if desk.mistake is some(mistake) {
+      <p id="readback" role="alert">{mistake.message()}</p>
+    } else {
+      <p id="readback">{read_back(desk.pad)}</p>
+    }
+    <dl>
+      <div><dt>"one panel"</dt><dd>"12 6 1/2"</dd></div>
+      <div><dt>"several"</dt><dd>"12 6 x8"</dd></div>
+      <div><dt>"hip or valley"</dt><dd>"12 6 to 3 x7"</dd></div>
+      <div><dt>"new face"</dt><dd>"#Back"</dd></div>
+    </dl>
+  </form>
+}
+
+fn prompt(pad: Pad) -> Text {
+  faces = pad.sheet.job.faces
+  match pad.correcting {
+    none => "Next panel: {marks.mark(pad.sheet.face, faces[pad.sheet.face].panel_count())}"
+    some(Row { face, line: none }) => "Correcting face {marks.letter(face)}"
+    some(Row { face, line: some(line) }) =>
+      "Correcting {marks.span(face, faces[face].start_of(line), faces[face].runs[line].count)}"
+  }
+}
+
+// Until Enter is pressed, a mistake may just be an unfinished entry, so it's given as a quiet hint.
+fn read_back(pad: Pad) -> Text {
+  readback.describe(pad.reading(), pad.sheet, pad.correcting) catch mistake { mistake.message() }
+}

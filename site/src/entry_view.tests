@@ -1,0 +1,55 @@
+import test_tabs { css, open_tab, role }
+import ./helpers { call, lines_on, open_with }
+
+with test_tabs
+
+test "lengths go onto the pad with only the keyboard" {
+  expect open_tab("/", browser: "fresh").is_focused("Entry")
+  tab = open_with(["12 6 1/2", "12 x3", "12 to 3 x4"])
+  expect lines_on(tab) == [`12' 6 1/2"`, `12' 0"`, `12' 0" → 3' 0"`]
+  expect tab.texts(css(".pad .marks")) == ["A1", "A2-A4", "A5-A8"]
+  expect tab.texts(css(".pad .count")) == ["1", "3", "4"]
+  expect tab.is_visible("Next panel: A9")
+  expect tab.is_focused("Entry") and tab.value("Entry") == ""
+}
+
+test "an entry is read back before it's entered, and Enter twice writes it once" {
+  tab = open_with([])
+  tab.type("Entry", "12 to 3 x4")
+  expect tab.is_visible(`4 panels, 12' 0" to 3' 0", down 36" each`)
+  expect lines_on(tab) == []
+  tab.press("enter")
+  tab.press("enter")
+  expect lines_on(tab).size == 1
+}
+
+test "an unreadable entry stays put with a reason, until it's corrected" {
+  tab = open_with(["9", "8, 12 14"])
+  expect tab.value("Entry") == "8, 12 14" and tab.is_focused("Entry")
+  expect tab.texts(css("form [role=alert]")) == ["The inches after the feet have to be under 12."]
+  expect lines_on(tab) == [`9' 0"`]
+  call(tab, ["8, 12 4"])
+  expect tab.count(css("form [role=alert]")) == 0
+  expect lines_on(tab) == [`9' 0"`, `8' 0"`, `12' 4"`]
+}
+
+test "the arrows open a line, and typing replaces it" {
+  tab = open_with(["9 x2", "8"])
+  tab.press("up")
+  tab.press("up")
+  expect tab.is_visible("Correcting A1-A2") and tab.value("Entry") == "9 0 x2"
+  tab.press("7")
+  tab.press("enter")
+  expect lines_on(tab) == [`7' 0"`, `8' 0"`]
+}
+
+test "Escape drops a correction, and brings back the entry that was half typed" {
+  tab = open_with(["9"])
+  tab.type("Entry", "12 6 to")
+  tab.click(css(".called"))
+  tab.type("Entry", "4")
+  tab.press("down")
+  expect tab.is_visible("Finish this correction first. Enter keeps it, and Esc drops it.")
+  tab.press("escape")
+  expect lines_on(tab) == [`9' 0"`] and tab.value("Entry") == "12 6 to"
+}

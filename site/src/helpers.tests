@@ -1,0 +1,18 @@
+import test_tabs { BrowserTab, css, open_tab }
+
+pub fn call(tab: BrowserTab, entries: [Str]) {
+  for text in entries {
+    tab.type("Entry", text)
+    tab.press("enter")
+  }
+}
+
+// Opens the page, clears away the sample roof and makes some entries.
+pub fn open_with(entries: [Str]) -> BrowserTab {
+  tab = open_tab("/")
+  call(tab, ["new"])
+  call(tab, entries)
+  tab
+}
+
+pub fn lines_on(tab: BrowserTab) -> List<Text> { tab.texts(css(".called")) }

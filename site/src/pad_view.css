@@ -1,0 +1,32 @@
+/* The shadows are the pink and white copies under the top one. */
+.pad {
+  display: flex;
+  flex-direction: column;
+  min-height: 0;
+  margin-bottom: 7px;
+  border-radius: 6px 6px 2px 2px;
+  background: var(--canary);
+  box-shadow: 2px 4px 0 var(--pink), 4px 7px 0 #f4f1e8, 6px 12px 22px #0009;
+}
+
+/* The binding, with its two staples. */
+.pad::before {
+  content: "";
+  flex: none;
+  height: 1.2rem;
+  border-radius: 5px 5px 0 0;
+  background:
+    linear-gradient(#f2f2f2, #8d9296) 18% 50% / 2.4rem 3px no-repeat,
+    linear-gradient(#f2f2f2, #8d9296) 82% 50% / 2.4rem 3px no-repeat,
+    linear-gradient(#8e2a1e, #6f1f16);
+}
+
+h1 {
+  margin: 0.3rem 0 0;
+  padding: 0.45rem 1rem 0.35rem;
+  border-top: 2px dotted #00000030;
+  color: var(--red);
+  font: 700 1.55rem/1.1 var(--font-heading);
+  letter-spacing: 0.04em;
+  text-transform: uppercase;
+}
