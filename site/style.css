@@ -31,6 +31,7 @@
     max-width: 96rem;
     margin-inline: auto;
     padding: 0.6rem;
+    background: none;
   }
 }
 

@@ -1,6 +1,7 @@
 // The page's state, and everything that a handler can do to it.
 import ./entry { Row }
 import ./mistake { Mistake }
+import ./order { Order }
 import ./pad { Pad }
 import ./sample
 
@@ -10,6 +11,7 @@ pub var pad = Pad(sample.roof)
 pub var mistake: Mistake? = none
 
 pub live job = @pad.sheet.job
+pub live order = Order(@job)
 
 // Makes a change to the pad, and leaves the keyboard ready for the next length.
 fn act(change: fn(edit Pad) fails Mistake) {

@@ -15,7 +15,10 @@ pub type Pad {
 }
   claim @history.max_steps > 0
 
-pub fn Pad.new(job: Job) -> Pad { Pad { sheet: Sheet { job, face: job.faces.size - 1 } } }
+pub fn Pad.new(job: Job, face: Int = 0) -> Pad { Pad { sheet: Sheet { job, face } } }
+
+// The face that the entry is about.
+pub fn Pad.current_face(self) -> Int { @correcting?.face else @sheet.face }
 
 pub fn Pad.set_text(edit self, text: Str) { @text = text }
 

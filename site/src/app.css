@@ -1,0 +1,3 @@
+@media screen and (width >= 56rem) {
+  .papers { overflow-y: auto }
+}

@@ -1,0 +1,56 @@
+// Works out where each panel stands in a sketch. The scale is stretched to fit, so that a panel
+// stays wide enough to have its length written on it.
+import ./job { Panel }
+
+// These are in the units of the sketch's viewBox.
+pub const width = 720.0
+pub const height = 200.0
+pub const eave = 172.0
+pub const margin = 16.0
+const tallest_bar = 160.0
+const widest_bar = 32.0
+
+// `pitch` is one panel's width, and `tallest` is the length that fills the height.
+pub data Scale { pitch: F64, tallest: Int }
+
+// A panel's part on the roof, which leaves out its overhang.
+pub data Bar { panel: Panel, x: F64, y: F64, width: F64, height: F64 }
+
+pub fn Bar.middle(self) -> F64 { @x + @width / 2.0 }
+
+pub fn Bar.bottom(self) -> F64 { @y + @height }
+
+pub fn Scale.new(panels: [Panel]) -> Scale {
+  count = panels.map(panel => panel.place + 1).max() else 1
+  Scale { pitch: min(widest_bar, (width - 2.0 * margin) / F64(count)), tallest: longest(panels) }
+}
+
+// `panels` are those of one face, in laying order.
+pub fn Scale.bars(self, panels: [Panel]) -> List<Bar> {
+  var bars = List<Bar>()
+  for stretch in panels.chunks_by(panel => panel.is_valley) {
+    // Panels that end in a valley hang from the same ridge as their neighbors.
+    ridge = longest(panels[max(0, bars.size - 1)..min(panels.size, bars.size + stretch.size + 1)])
+    for panel in stretch {
+      bars.push(Bar {
+        panel,
+        x: margin + @pitch * F64(panel.place),
+        y: eave - @height_of(if panel.is_valley { ridge } else { panel.measured }),
+        width: @pitch,
+        height: @height_of(panel.measured),
+      })
+    }
+  }
+
+  bars
+}
+
+// When the panels are narrow, only every fifth, tenth or so has room for its number.
+pub fn Scale.is_numbered(self, place: Int) -> Bool {
+  if @pitch >= 16.0 { return true }
+  (place + 1) % (5 * (6.0 / @pitch).ceil().to_int_clamped(1, 1000)) == 0
+}
+
+fn Scale.height_of(self, length: Int) -> F64 { tallest_bar * F64(length) / F64(@tallest) }
+
+fn longest(panels: [Panel]) -> Int { panels.map(panel => Int(panel.measured)).max() else 1 }

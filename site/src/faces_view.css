@@ -1,0 +1,41 @@
+article {
+  margin-bottom: 0.9rem;
+  border-left: 6px solid #c9cfcb;
+  border-radius: 2px;
+  background: #fcfcf7;
+  box-shadow: 0 4px 12px #0007;
+}
+
+#current-face { border-color: #f2cf3a }
+
+header {
+  display: flex;
+  align-items: baseline;
+  justify-content: space-between;
+  gap: 1rem;
+  padding: 0.55rem 1rem 0.4rem;
+}
+
+h2 { margin: 0; color: var(--carbon); font: 700 1.05rem var(--typed); overflow-wrap: anywhere }
+h2 b { padding: 0.1rem 0.45rem; border-radius: 3px; background: var(--carbon); color: #fff }
+header p { flex: none; margin: 0; color: #55625f; font-size: 0.85rem }
+
+.picture {
+  overflow-x: auto;
+  background:
+    linear-gradient(#4a90b81c 1px, transparent 0) 0 0 / 14px 14px,
+    linear-gradient(90deg, #4a90b81c 1px, transparent 0) 0 0 / 14px 14px;
+}
+
+.query {
+  display: flex;
+  align-items: center;
+  gap: 0.6rem;
+  margin: 0;
+  padding: 0.5rem 1rem;
+  background: #ffe9e4;
+  color: #7d1507;
+  font-size: 0.9rem;
+}
+
+kbd { border: 1px solid #d9a298; background: #fff; color: var(--carbon); font: 700 0.85rem var(--typed); white-space: nowrap }

@@ -1,0 +1,81 @@
+// The sketches that follow the typing, each on a scrap of graph paper.
+import icons { Icon }
+import ./desk
+import ./doubts { Doubt }
+import ./entry { Row }
+import ./job { Face, Panel }
+import ./length { feet_and_inches, inch }
+import ./marks
+import ./pad { Pad }
+import ./sketch_view { Pencil, Sketch }
+
+pub view Faces() {
+  task keep_current_face_in_sight {
+    restart on desk.pad.current_face(), desk.job
+
+    // On a narrow screen the sketches are under the pad, and scrolling would hide the entry.
+    if Window.matches_media("(min-width: 56rem)") { Window.scroll_into_view("current-face") }
+  }
+
+  for index, face in desk.job.faces key index {
+    <FaceCard index={index} face={face} panels={desk.order.sketches[index]}/>
+  }
+}
+
+view FaceCard(index: Int, face: Face, panels: List<Panel>) {
+  is_current = desk.pad.current_face() == index
+  open_doubts = desk.job.doubts(index)
+  across = feet_and_inches(panels.size * desk.job.width.inches * inch)
+
+  <article id={if is_current { some("current-face") } else { none }}>
+    <header>
+      <h2><b>{marks.letter(index)}</b>" {face.name}"</h2>
+      <p>"{panels.size.with_noun("panel", "panels")}, {across} across"</p>
+    </header>
+    <div class="picture">
+      <Sketch
+        label="Sketch of face {marks.letter(index)}"
+        panels={panels}
+        figures={:measured}
+        has_overhang={desk.job.overhang > 0}
+        doubts={open_doubts}
+        chosen_line={if is_current { desk.pad.correcting?.line } else { none }}
+        pencil={if is_current { pencil_for(desk.pad) } else { Pencil {} }}
+        on.pick={desk.correct(Row { face: index, line: value.line })}
+      />
+    </div>
+    for doubt in open_doubts key doubt { <Query face={index} doubt={doubt}/> }
+  </article>
+}
+
+// The panels that are typed but not yet entered are drawn in outline.
+fn pencil_for(pad: Pad) -> Pencil {
+  asked = pad.reading() catch _ { return Pencil {} }
+  :runs(runs) = asked else return Pencil {}
+  face = pad.current_face()
+  first_line = pad.correcting?.line else pad.sheet.job.faces[face].runs.size
+  Pencil {
+    draft: pad.sheet.after(asked, pad.correcting).job.panels(face),
+    drafted: List.filled_by(runs.size, i => first_line + i),
+  }
+}
+
+pub view Query(face: Int, doubt: Doubt) {
+  <p class="query" role="status">
+    <Icon name={icons.ear}/>
+    <span>
+      match doubt {
+        :tooth(place, measured) => {
+          mark = marks.mark(face, place)
+          <strong>"{mark} sticks out at {feet_and_inches(measured)}."</strong>
+          " Type " <kbd>{mark}</kbd> " to correct it, or " <kbd>"{mark} ok"</kbd> " if it's right."
+        }
+        :jump(place, left, right) => {
+          (mark, next) = (marks.mark(face, place), marks.mark(face, place + 1))
+          <strong>"{mark} to {next} jumps {feet_and_inches((right - left).abs())}."</strong>
+          " Type either mark to correct it, or " <kbd>"{mark} ok"</kbd> " if they're right."
+        }
+      }
+    </span>
+  </p>
+}

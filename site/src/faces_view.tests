@@ -1,0 +1,60 @@
+import test_tabs { BrowserTab, css, open_tab }
+import ./helpers { call, open_with }
+
+with test_tabs
+
+// Reads an attribute of each panel's rectangle, on a page with one face.
+fn drawn(tab: BrowserTab, name: Str) -> List<F64> {
+  List.filled_by(tab.count(css("article .panel")), i => {
+    text = tab.attribute(css("article .panel:nth-of-type({i + 1}) .metal"), name) else ""
+    text.to_float() else panic("{name} is a number")
+  })
+}
+
+test "the panels stand side by side on the eave, each as tall as it's long" {
+  tab = open_with(["4 to 16 x4", "16"])
+  expect tab.texts(css("article .figure")) == [`4' 0"`, `8' 0"`, `12' 0"`, `16' 0"`, `16' 0"`]
+  expect tab.texts(css("article .place")) == ["1", "2", "3", "4", "5"]
+  expect drawn(tab, "x") == [16.0, 48.0, 80.0, 112.0, 144.0]
+  expect drawn(tab, "height") == [40.0, 80.0, 120.0, 160.0, 160.0]
+  expect drawn(tab, "y") == [132.0, 92.0, 52.0, 12.0, 12.0]
+  expect tab.is_visible(`5 panels, 6' 8" across`)
+}
+
+test "a valley's panels hang from the ridge" {
+  tab = open_with(["16", "12 to 4 x3 v"])
+  expect drawn(tab, "height") == [160.0, 120.0, 80.0, 40.0]
+  expect drawn(tab, "y") == [12.0, 12.0, 12.0, 12.0]
+}
+
+test "an entry is only penciled in until it's entered" {
+  tab = open_with(["9 x2"])
+  tab.type("Entry", "9 to 3 x4")
+  expect (tab.count(css("article .panel")), tab.count(css(".penciled"))) == (2, 4)
+  tab.press("enter")
+  expect (tab.count(css("article .panel")), tab.count(css(".penciled"))) == (6, 0)
+}
+
+test "the sample's bad tooth is shown, and is mended as its note says" {
+  tab = open_tab("/")
+  expect tab.texts(css("article .doubted .place")) == ["16"]
+  expect tab.texts(css("article .query strong")) == [`A16 sticks out at 13' 4".`]
+  call(tab, ["A16", "16 4"])
+  expect tab.count(css(".doubted")) == 0 and tab.count(css(".query")) == 0
+}
+
+test "a jump that's been confirmed is queried again if a length changes" {
+  tab = open_with(["9 x3", "12 6 x3"])
+  expect tab.texts(css("article .query strong")) == [`A3 to A4 jumps 3' 6".`]
+  call(tab, ["A3 ok"])
+  expect tab.count(css(".query")) == 0
+  call(tab, ["a4", "20 x3"])
+  expect tab.texts(css("article .query strong")) == [`A3 to A4 jumps 11' 0".`]
+}
+
+test "a click on a panel opens its line" {
+  tab = open_tab("/")
+  tab.click(css("article .doubted"))
+  expect tab.value("Entry") == "13 4" and tab.is_focused("Entry")
+  expect tab.texts(css(".chosen .place")) == ["16"]
+}

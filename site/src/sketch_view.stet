@@ -1,0 +1,75 @@
+// The picture of one roof face.
+import ./doubts { Doubt }
+import ./drawing { Bar, Scale }
+import ./job { Panel }
+import ./length { feet_and_inches }
+
+// Which length is written on each panel.
+pub type Figures = measured | cut
+
+// `draft` is the face as the entry would leave it, and `drafted` has the lines that the entry adds.
+pub data Pencil { draft: List<Panel> = [], drafted: List<Int> = [] }
+
+const narrowest_labeled = 11.0
+const letter_width = 6.6
+
+pub view Sketch(
+  label: Str,
+  panels: List<Panel>,
+  figures: Figures,
+  has_overhang: Bool,
+  doubts: List<Doubt>,
+  chosen_line: Int? = none,
+  pencil: Pencil = Pencil {},
+  on.pick: Panel,
+) {
+  live scale = Scale(panels + pencil.draft)
+
+  <svg viewBox="0 0 {drawing.width} {drawing.height}" role="img" aria-label={label}>
+    for bar in @scale.bars(panels) key bar.panel.place {
+      <g
+        class="panel"
+        class.doubted={doubts.any(doubt => doubt.covers(bar.panel.place))}
+        class.chosen={chosen_line == bar.panel.line}
+        on.click={on.pick(bar.panel)}
+      >
+        <rect class="metal" x={bar.x} y={bar.y} width={bar.width} height={bar.height}/>
+        if has_overhang {
+          <rect class="overhang" x={bar.x} y={bar.bottom()} width={bar.width} height="4"/>
+        }
+        if bar.width >= narrowest_labeled { <Figure bar={bar} figures={figures}/> }
+        if @scale.is_numbered(bar.panel.place) {
+          <text class="place" x={bar.middle()} y={drawing.eave + 19.0}>
+            "{bar.panel.place + 1}"
+          </text>
+        }
+      </g>
+    }
+    for bar in @scale.bars(pencil.draft) key bar.panel.place {
+      if pencil.drafted.has(bar.panel.line) {
+        <rect class="penciled" x={bar.x} y={bar.y} width={bar.width} height={bar.height}/>
+      }
+    }
+    <line x1="6" x2={drawing.width - 6.0} y1={drawing.eave} y2={drawing.eave}/>
+    if panels.is_empty() and pencil.draft.is_empty() {
+      <text class="hint" x={drawing.width / 2.0} y="100">
+        "Panels stand up here as you type their lengths."
+      </text>
+    }
+  </svg>
+}
+
+// The length reads up the panel. If the panel is too short for it, it goes past the cut end.
+view Figure(bar: Bar, figures: Figures) {
+  text = feet_and_inches(if figures is :cut { bar.panel.cut } else { bar.panel.measured })
+  room = F64(text.size) * letter_width + 8.0
+  start = if bar.height >= room {
+    bar.bottom()
+  } else if bar.panel.is_valley and bar.bottom() + room < drawing.eave {
+    bar.bottom() + room + 4.0
+  } else {
+    max(bar.y, room)
+  }
+
+  <text class="figure" transform="translate({bar.middle()} {start - 5.0}) rotate(-90)">{text}</text>
+}
