@@ -1,9 +1,9 @@
-import ./faces_view { Faces }
 import ./pad_view { OrderPad }
+import ./papers_view { Papers }
 
 view Page() {
   <main class="light">
     <OrderPad/>
-    <div class="papers"><Faces/></div>
+    <Papers/>
   </main>
 }

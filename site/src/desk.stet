@@ -5,6 +5,9 @@ import ./order { Order }
 import ./pad { Pad }
 import ./sample
 
+pub type Paper = sketches | order
+
+pub var paper = Paper.sketches
 pub var pad = Pad(sample.roof)
 
 // Why the last thing that was asked for was refused. It shows until the next change.
@@ -19,6 +22,8 @@ fn act(change: fn(edit Pad) fails Mistake) {
   change(edit @pad) catch refusal { @mistake = refusal }
   Window.focus("entry")
 }
+
+pub fn show(paper: Paper) { @paper = paper }
 
 pub fn set_text(text: Str) {
   @pad.set_text(text)

@@ -16,3 +16,11 @@ pub fn open_with(entries: [Str]) -> BrowserTab {
 }
 
 pub fn lines_on(tab: BrowserTab) -> List<Text> { tab.texts(css(".called")) }
+
+// Gives each line of the order sheet, as in 2 @ 9' 0": A1, B4.
+pub fn order_on(tab: BrowserTab) -> List<Text> {
+  tab.click(css("[role=tab]:last-child"))
+  (cuts, marks) = (tab.texts(css(".sheet .cut")), tab.texts(css(".sheet .marks")))
+  quantities = tab.texts(css(".sheet .quantity"))
+  List.filled_by(cuts.size, i => "{quantities[i]} @ {cuts[i]}: {marks[i]}")
+}

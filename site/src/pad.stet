@@ -77,6 +77,12 @@ pub fn Pad.has_typing(self) -> Bool {
   if @correcting is some(row) { @text != row.text_in(@sheet.job) } else { not @text.is_blank() }
 }
 
+// Gives any typing that's waiting for Enter, even if it's been set aside.
+pub fn Pad.unentered(self) -> Text? {
+  text = if @has_typing() { @text } else { @set_aside }
+  if text.is_blank() { none } else { text }
+}
+
 // A correction that has been begun is never dropped by moving elsewhere.
 fn Pad.leave_row(edit self) {
   if @correcting is none { return }

@@ -30,3 +30,7 @@ h1 {
   letter-spacing: 0.04em;
   text-transform: uppercase;
 }
+
+@media print {
+  .pad { display: none }
+}

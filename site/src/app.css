@@ -1,3 +1,0 @@
-@media screen and (width >= 56rem) {
-  .papers { overflow-y: auto }
-}

@@ -1,0 +1,58 @@
+import test_tabs { css, open_tab }
+import ./helpers { call, open_with, order_on }
+
+with test_tabs
+
+test "the order groups equal cuts, marks every panel and adds up" {
+  tab = open_with(["10 x2", "10 to 4 x3", "#Back", "6 11 3/4", "10 0 1/16"])
+  expect order_on(tab)
+    == [`1 @ 10' 2": B2`, `3 @ 10' 1 1/2": A1-A3`, `2 @ 7' 1 1/2": A4, B1`, `1 @ 4' 1 1/2": A5`]
+  expect tab.texts(css(".total")) == [`10' 2"`, `30' 4 1/2"`, `14' 3"`, `4' 1 1/2"`]
+  expect tab.texts(css(".sheet div:not(.long) > dd")) == ["7", `58' 11"`, "79 sq ft"]
+  expect tab.is_visible("Order · 7 panels")
+}
+
+test "the laying plan has each panel's cut length in its place" {
+  tab = open_with(["10 to 4 x3", "#Back", "5"])
+  _ = order_on(tab)
+  expect tab.texts(css(".plan .figure")) == [`10' 1 1/2"`, `7' 1 1/2"`, `4' 1 1/2"`, `5' 1 1/2"`]
+  expect tab.texts(css(".plan .place")) == ["1", "2", "3", "1"]
+}
+
+test "the overhang is added once, however often it's changed or a line is entered again" {
+  tab = open_with(["10", "eave 3", "a1"])
+  tab.press("enter")
+  call(tab, ["eave 2", "eave 2"])
+  expect order_on(tab) == [`1 @ 10' 2": A1`]
+  expect tab.is_visible(
+    `Cut as listed. Lengths already include the 2" eave overhang, and are rounded up to 1/2".`
+  )
+}
+
+test "a long order shows every line" {
+  tab = open_with(["2 to 60 x200"])
+  lines = order_on(tab)
+  expect lines.size == 200 and lines.last() == `1 @ 2' 1 1/2": A1`
+}
+
+test "an empty order says so" {
+  tab = open_with([])
+  expect order_on(tab) == []
+  expect tab.is_visible("There's nothing to order yet. Type a length on the pad.")
+}
+
+test "the order warns of a bad tooth, and of an entry that never went in" {
+  tab = open_tab("/")
+  call(tab, ["12 to 3"])
+  _ = order_on(tab)
+  expect tab.is_visible("“12 to 3” is typed but not entered, so it isn't on this order.")
+  expect tab.texts(css(".sheet .query strong")) == [`A16 sticks out at 13' 4".`]
+}
+
+test "the order is what's printed, even while the sketches are on top" {
+  tab = open_with(["10"])
+  expect not tab.is_visible(css(".sheet"))
+  tab.set_printing(true)
+  expect tab.is_visible(css(".sheet"))
+  expect not tab.is_visible(css(".pad")) and not tab.is_visible(css("article"))
+}
