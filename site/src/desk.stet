@@ -1,5 +1,6 @@
 // The page's state, and everything that a handler can do to it.
 import ./entry { Row }
+import ./job { Job }
 import ./mistake { Mistake }
 import ./order { Order }
 import ./pad { Pad }
@@ -39,3 +40,5 @@ pub fn correct(row: Row) { act(it => it.correct(row)) }
 pub fn move_by(distance: Int) { act(it => it.move_by(distance)) }
 
 pub fn turn_to(face: Int) { act(it => it.turn_to(face)) }
+
+pub fn set_details(details: Job) { @pad.set_details(details) }

@@ -4,8 +4,8 @@ import ./job { Face, Job }
 import ./shorthand
 
 pub const roof = Job {
-  name: "Sample: Alder Lane",
-  material: "26 ga standing seam, green",
+  name: "Sample roof",
+  material: "26 ga snap-lock, green",
   faces: [
     face("Front", "2 11 to 16 4 x10, 16 4 x5, 13 4, 16 4 x4, 16 4 to 2 11 x10"),
     face("East hip", "2 11 to 16 4 x10, 16 4 to 2 11 x10"),

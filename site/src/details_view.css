@@ -1,0 +1,28 @@
+.details {
+  display: grid;
+  grid-template-columns: repeat(12, minmax(0, 1fr));
+  gap: 0.35rem 0.75rem;
+  padding: 0 1rem 0.65rem;
+}
+
+label { grid-column: span 4; gap: 0; color: var(--red); font: var(--printed); letter-spacing: 0.04em; text-transform: uppercase }
+.name { grid-column: span 5 }
+.material { grid-column: span 7 }
+
+input, select {
+  width: 100%;
+  height: 1.6rem;
+  min-height: 0;
+  padding: 0 0.1rem;
+  border: 0;
+  border-bottom: 1px solid var(--red);
+  border-radius: 0;
+  background-color: transparent;
+  box-shadow: none;
+  color: var(--carbon);
+  font: 700 0.92rem/1.5rem var(--typed);
+  text-overflow: ellipsis;
+}
+
+input[aria-invalid=true] { background-color: #ffe9e4; color: var(--alarm) }
+p { grid-column: 1 / -1; margin: 0; color: var(--alarm); font-size: 0.85rem; font-weight: 700 }

@@ -1,0 +1,81 @@
+// The boxes at the top of the pad, which apply to the whole job.
+import ./desk
+import ./job { Job, Width }
+import ./length { inches }
+import ./mistake { Mistake }
+import ./run { Rounding }
+import ./shorthand
+
+pub view Details() {
+  <div class="details">
+    <label class="name">
+      "Job"
+      <input
+        value={desk.job.name}
+        on.change={desk.set_details(Job { ..desk.job, name: value.trim() })}
+        on.keydown.enter.prevent={Window.focus("entry")}
+      />
+    </label>
+    <label class="material">
+      "Panel"
+      <input
+        value={desk.job.material}
+        on.change={desk.set_details(Job { ..desk.job, material: value.trim() })}
+        on.keydown.enter.prevent={Window.focus("entry")}
+      />
+    </label>
+    <label>
+      "Panel covers"
+      <select value={desk.job.width} on.change={desk.set_details(Job { ..desk.job, width: value })}>
+        for width in Width.all { <option value={width.name}>"{width.inches}\""</option> }
+      </select>
+    </label>
+    <label>
+      "Round up to"
+      <select
+        value={desk.job.rounding}
+        on.change={desk.set_details(Job { ..desk.job, rounding: value })}
+      >
+        for rounding in Rounding.all { <option value={rounding.name}>{rounding.label}</option> }
+      </select>
+    </label>
+    <OverhangField/>
+  </div>
+}
+
+view OverhangField() {
+  // Text that couldn't be read stays in the box until it's put right.
+  var unread: Text? = none
+
+  task forget_unread {
+    restart on desk.job.overhang
+
+    @unread = none
+  }
+
+  fn set(text: Str) {
+    overhang = shorthand.read_overhang(text) catch _ {
+      @unread = text
+      return
+    }
+
+    @unread = none
+    desk.set_details(Job { ..desk.job, overhang })
+  }
+
+  <label>
+    "Eave overhang"
+    <input
+      value={@unread else inches(desk.job.overhang)}
+      aria-invalid={@unread is not none}
+      on.change={set(value)}
+      on.keydown.enter.prevent={
+        set(value)
+        if @unread is none { Window.focus("entry") }
+      }
+    />
+  </label>
+  if @unread is not none {
+    <p role="alert">"{Mistake.bad_overhang.message()} It's still {inches(desk.job.overhang)}."</p>
+  }
+}

@@ -1,0 +1,39 @@
+import test_tabs { css }
+import ./helpers { call, lines_on, open_with, order_on }
+
+with test_tabs
+
+test "the boxes at the top of the pad carry through to the order" {
+  tab = open_with(["10 x3"])
+  tab.type("Job", "Mill barn")
+  tab.type("Panel", "29 ga rib")
+  tab.type("Panel covers", `36"`)
+  tab.type("Round up to", `1"`)
+  tab.type("Eave overhang", "2 1/8")
+  tab.press("enter")
+  expect tab.is_focused("Entry") and tab.value("Eave overhang") == `2 1/8"`
+  expect order_on(tab) == [`3 @ 10' 3": A1-A3`]
+  expect tab.texts(css(".sheet dd"))
+    == ["Mill barn", `29 ga rib, 36" cover`, "3", `30' 9"`, "93 sq ft"]
+}
+
+test "Enter in a box goes back to the entry, without entering what's half typed there" {
+  tab = open_with([])
+  tab.type("Entry", "12")
+  tab.type("Job", "Mill barn")
+  tab.press("enter")
+  expect tab.is_focused("Entry") and tab.value("Entry") == "12" and lines_on(tab) == []
+  _ = order_on(tab)
+  expect tab.texts(css(".sheet dd")).first() == "Mill barn"
+}
+
+test "an unreadable overhang stays in its box and changes nothing" {
+  tab = open_with(["10"])
+  tab.type("Eave overhang", "2 ft")
+  tab.press("enter")
+  expect tab.is_focused("Eave overhang")
+  expect order_on(tab) == [`1 @ 10' 1 1/2": A1`]
+  expect tab.value("Eave overhang") == "2 ft" and tab.count(css(".details [role=alert]")) == 1
+  call(tab, ["eave 2"])
+  expect tab.value("Eave overhang") == `2"` and tab.count(css(".details [role=alert]")) == 0
+}
