@@ -42,3 +42,9 @@ pub fn move_by(distance: Int) { act(it => it.move_by(distance)) }
 pub fn turn_to(face: Int) { act(it => it.turn_to(face)) }
 
 pub fn set_details(details: Job) { @pad.set_details(details) }
+
+pub fn start_new_job() { act(it => it.start_new_job()) }
+
+pub fn undo() { act(it => it.undo()) }
+
+pub fn redo() { act(it => it.redo()) }

@@ -1,5 +1,6 @@
 // The one field that everything is typed into.
 import browser
+import ./commands
 import ./desk
 import ./entry { Row }
 import ./marks
@@ -29,6 +30,7 @@ pub view EntryLine() {
       spellcheck="false"
       value={desk.pad.text}
       on.input={desk.set_text(value)}
+      on.keydown={commands.press_in_entry(event)}
       on.keydown.up.prevent={desk.move_by(-1)}
       on.keydown.down.prevent={desk.move_by(1)}
       on.keydown.escape={desk.clear_entry()}

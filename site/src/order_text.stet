@@ -1,7 +1,7 @@
 // The order in words, for the printed sheet and for a message to the supplier.
 import fields { Fields }
 import ./job { Job }
-import ./length { foot, inches }
+import ./length { feet_and_inches, foot, inches }
 import ./marks
 import ./order { Order }
 
@@ -35,4 +35,15 @@ pub fn material(job: Job) -> Text {
 
 pub fn square_feet(job: Job, order: Order) -> Int {
   (order.total_length() * job.width.inches).ceil_div(12 * foot)
+}
+
+pub fn message(job: Job, order: Order) -> Text {
+  var text = if job.name.is_empty() { "Roof panel order" } else { "Roof panel order: {job.name}" }
+  text.add("\n{material(job)}\n{cutting_note(job)}\n\n")
+  for line in lines(order) {
+    text.add("{line.quantity} @ {feet_and_inches(line.cut)} ({line.marks})\n")
+  }
+
+  panels = order.panel_count().with_noun("panel", "panels")
+  text + "\n{panels}, {feet_and_inches(order.total_length())} in all"
 }

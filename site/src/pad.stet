@@ -83,6 +83,15 @@ pub fn Pad.unentered(self) -> Text? {
   if text.is_blank() { none } else { text }
 }
 
+// Whether anything ought to be settled before the order is sent.
+pub fn Pad.has_loose_ends(self) -> Bool {
+  for face in 0..@sheet.job.faces.size {
+    if not @sheet.job.doubts(face).is_empty() { return true }
+  }
+
+  @unentered() is not none
+}
+
 // A correction that has been begun is never dropped by moving elsewhere.
 fn Pad.leave_row(edit self) {
   if @correcting is none { return }
@@ -117,6 +126,11 @@ pub fn Pad.move_by(edit self, distance: Int) {
   here = stops.find(@correcting) else panic("the row that's being corrected is on the pad")
   @leave_row()
   if stops[(here + distance).clamp(0, stops.size - 1)] is some(row) { @open(row) }
+}
+
+pub fn Pad.start_new_job(edit self) {
+  @leave_row()
+  @apply(:new_job)
 }
 
 pub fn Pad.undo(edit self) {

@@ -21,12 +21,24 @@
     linear-gradient(#8e2a1e, #6f1f16);
 }
 
-h1 {
-  margin: 0.3rem 0 0;
+header {
+  display: flex;
+  align-items: center;
+  justify-content: space-between;
+  margin-top: 0.3rem;
   padding: 0.45rem 1rem 0.35rem;
   border-top: 2px dotted #00000030;
+}
+
+button { flex: none; border-color: var(--red); background: none; color: var(--red) }
+button:hover { background: #ffffff66 }
+p { margin: -0.2rem 1rem 0.45rem; color: var(--red); font-size: 0.85rem }
+b { color: var(--carbon); font-family: var(--typed) }
+
+h1 {
+  margin: 0;
   color: var(--red);
-  font: 700 1.55rem/1.1 var(--font-heading);
+  font: 700 clamp(1.1rem, 5.4vw, 1.55rem)/1.1 var(--font-heading);
   letter-spacing: 0.04em;
   text-transform: uppercase;
 }

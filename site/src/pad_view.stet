@@ -1,11 +1,19 @@
 // The yellow top copy, where the lengths are written down.
+import ./desk
 import ./details_view { Details }
 import ./entry_view { EntryLine }
 import ./lines_view { Lines }
+import ./sample
 
 pub view OrderPad() {
   <section class="pad" aria-label="Order pad">
-    <h1>"Roof Panel Cut Order"</h1>
+    <header>
+      <h1>"Roof Panel Cut Order"</h1>
+      <button class="small" on.click={desk.start_new_job()}>"New job"</button>
+    </header>
+    if desk.job.name == sample.roof.name {
+      <p>"This is a sample to try. Type " <b>"new"</b> " and Enter to start your own."</p>
+    }
     <Details/>
     <Lines/>
     <EntryLine/>

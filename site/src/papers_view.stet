@@ -3,6 +3,7 @@ import widgets/tabs
 import ./desk { Paper }
 import ./faces_view { Faces }
 import ./order_view { OrderSheet }
+import ./toolbar_view { Toolbar }
 
 pub view Papers() {
   <div class="papers">
@@ -21,6 +22,7 @@ pub view Papers() {
           }
         }
       </tabs.Tabs>
+      <Toolbar/>
     </div>
     <tabs.Panel id="papers" class="pile" key={desk.paper}>
       if desk.paper is :sketches { <div class="sketches"><Faces/></div> }

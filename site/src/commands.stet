@@ -1,0 +1,82 @@
+// What the buttons and the keyboard's shortcuts do.
+import browser
+import widgets/shortcuts { Command }
+import widgets/toasts
+import ./desk
+import ./order_text
+
+pub type Action = undo | redo | previous_face | next_face | flip | copy_order | print
+
+pub const all: List<Command<Action>> = [
+  Command { id: :undo, label: "Undo a whole entry", keys: "mod+z" },
+  Command { id: :redo, label: "Redo", keys: "mod+shift+z" },
+  Command { id: :previous_face, label: "Previous face", keys: "pageup" },
+  Command { id: :next_face, label: "Next face", keys: "pagedown" },
+  Command { id: :flip, label: "Flip to the order, and back", keys: "mod+enter" },
+  Command { id: :copy_order, label: "Copy the order", keys: "mod+shift+enter" },
+  Command { id: :print, label: "Print the order", keys: "mod+p" },
+]
+
+var listener = shortcuts.Listener()
+
+pub fn press(key: KeyEvent) {
+  if @listener.press(key, all) is some(asked) { return run(asked) }
+
+  // A number that's called while the focus is elsewhere mustn't be lost.
+  is_typing = key.key.size == 1 and key.key != " " and not (key.ctrl or key.meta or key.alt)
+  if is_typing and not key.in_text_field {
+    key.prevent_default()
+    desk.set_text(desk.pad.text + key.key)
+    Window.focus("entry")
+  }
+}
+
+// The entry nearly always has the focus, so every shortcut works there, even the one for Undo.
+pub fn press_in_entry(key: KeyEvent) {
+  asked = @listener.press(KeyEvent { ..key, in_text_field: false }, all) else return
+  key.stop_propagation()
+  run(asked)
+}
+
+pub fn run(asked: Action) {
+  // On a phone, this would bring up the keyboard over the order.
+  if not Window.matches_media("(pointer: coarse)") { Window.focus("entry") }
+  match asked {
+    :undo => desk.undo()
+    :redo => desk.redo()
+    :previous_face => desk.turn_to(desk.pad.current_face() - 1)
+    :next_face => desk.turn_to(desk.pad.current_face() + 1)
+    :flip => desk.show(if desk.paper is :order { :sketches } else { :order })
+    :copy_order => copy_order()
+    :print => print()
+  }
+}
+
+// A box at the top of the pad is only stored once the focus has left it.
+fn finish_typing() {
+  if document.query_selector(".details :focus")?.as<HTMLElement>() is some(box) { box.blur() }
+  await next_draw()
+}
+
+action print() {
+  skip if running
+
+  await finish_typing()
+  Window.print()
+}
+
+action copy_order() {
+  skip if running
+
+  desk.show(:order)
+  await finish_typing()
+  if desk.order.panel_count() == 0 {
+    toasts.show("There's nothing to copy yet.")
+  } else if not await Clipboard.write(order_text.message(desk.job, desk.order)) {
+    toasts.show("This browser wouldn't copy the order. Try Print.", kind: :error)
+  } else if desk.pad.has_loose_ends() {
+    toasts.show("Copied, but see the warning on the order before you send it.", kind: :warning)
+  } else {
+    toasts.show("Copied. Paste it into a message to the supplier.", kind: :success)
+  }
+}

@@ -1,0 +1,74 @@
+import test_tabs { css, open_tab }
+import ./helpers { call, lines_on, open_with, order_on }
+
+with test_tabs
+
+test "one undo removes a whole stepped run, from the pad, the sketch and the order" {
+  tab = open_with(["12 x2", "12 to 3 x7", "oops"])
+  expect tab.count(css("article .panel")) == 9
+  tab.press("ctrl+z")
+  expect lines_on(tab) == [`12' 0"`] and tab.count(css("article .panel")) == 2
+  expect tab.value("Entry") == "oops"
+  expect order_on(tab) == [`2 @ 12' 1 1/2": A1-A2`]
+  tab.press("ctrl+shift+z")
+  expect tab.is_visible("Order · 9 panels")
+}
+
+test "a new job that's started by mistake can be undone, even after a double click" {
+  tab = open_tab("/")
+  expect tab.is_disabled("Undo")
+  tab.double_click("New job")
+  expect tab.is_visible("Order · 0 panels") and tab.is_focused("Entry")
+  tab.click("Undo")
+  expect tab.is_visible("Order · 64 panels") and tab.value("Job") == "Sample roof"
+}
+
+test "Page Up and Page Down turn to another face, and stop at the ends" {
+  tab = open_tab("/")
+  for _ in 0..4 { tab.press("pagedown") }
+  expect tab.is_visible("Next panel: C15")
+  tab.press("pageup")
+  expect tab.is_visible("Next panel: B21")
+}
+
+test "flipping to the order doesn't enter what's half typed" {
+  tab = open_with([])
+  tab.type("Entry", "12")
+  tab.press("ctrl+enter")
+  expect tab.is_visible(css(".sheet")) and lines_on(tab) == []
+  tab.press("ctrl+enter")
+  expect not tab.is_visible(css(".sheet"))
+}
+
+test "a number that's typed while the focus is elsewhere still reaches the pad" {
+  tab = open_with([])
+  tab.focus("Print")
+  for key in ["1", "2", "space", "6", "enter"] { tab.press(key) }
+  expect lines_on(tab) == [`12' 6"`]
+}
+
+test "the copied order has everything, including a box that was still being typed in" {
+  tab = open_with(["10 x2", "10 to 7 x2"])
+  tab.type("Job", "Mill barn")
+  tab.type("Eave overhang", "2")
+  tab.press("ctrl+shift+enter")
+  expect tab.copied() == """
+    Roof panel order: Mill barn
+    16" cover
+    Cut as listed. Lengths already include the 2" eave overhang, and are rounded up to 1/2".
+
+    3 @ 10' 2" (A1-A3)
+    1 @ 7' 2" (A4)
+
+    4 panels, 37' 8" in all
+    """
+}
+
+test "copying warns of a bad tooth until it's settled" {
+  tab = open_tab("/")
+  tab.click("Copy")
+  expect tab.is_visible("Copied, but see the warning on the order before you send it.")
+  call(tab, ["a16 ok"])
+  tab.click("Copy")
+  expect tab.is_visible("Copied. Paste it into a message to the supplier.")
+}
