@@ -1,15 +1,25 @@
 // The page's state, and everything that a handler can do to it.
+import storage
+import widgets/toasts
 import ./entry { Row }
 import ./job { Job }
 import ./mistake { Mistake }
 import ./order { Order }
 import ./pad { Pad }
 import ./sample
+import ./sheet { Sheet }
 
 pub type Paper = sketches | order
 
+live saved = storage.slot(
+  "sheet",
+  Sheet { job: sample.roof, face: 0 },
+  area: :unsent,
+  on.outside_change: follow_other_tab(),
+)
+
 pub var paper = Paper.sketches
-pub var pad = Pad(sample.roof)
+pub var pad = Pad(@saved.value.job, face: @saved.value.face)
 
 // Why the last thing that was asked for was refused. It shows until the next change.
 pub var mistake: Mistake? = none
@@ -17,10 +27,29 @@ pub var mistake: Mistake? = none
 pub live job = @pad.sheet.job
 pub live order = Order(@job)
 
+task report_unreadable_job {
+  if @saved.is_unreadable {
+    toasts.show(
+      "The saved job couldn't be read, so this is the sample.",
+      kind: :error,
+      duration: 0s,
+    )
+  }
+}
+
+fn follow_other_tab() {
+  if @saved.found is some(sheet) and sheet.job != @job { @pad.adopt(sheet.job) }
+}
+
+fn save() {
+  if @pad.sheet != @saved.value { @saved.set(@pad.sheet) }
+}
+
 // Makes a change to the pad, and leaves the keyboard ready for the next length.
 fn act(change: fn(edit Pad) fails Mistake) {
   @mistake = none
   change(edit @pad) catch refusal { @mistake = refusal }
+  save()
   Window.focus("entry")
 }
 
@@ -41,7 +70,10 @@ pub fn move_by(distance: Int) { act(it => it.move_by(distance)) }
 
 pub fn turn_to(face: Int) { act(it => it.turn_to(face)) }
 
-pub fn set_details(details: Job) { @pad.set_details(details) }
+pub fn set_details(details: Job) {
+  @pad.set_details(details)
+  save()
+}
 
 pub fn start_new_job() { act(it => it.start_new_job()) }
 

@@ -1,6 +1,7 @@
 // Finds the bad teeth. A roof's outline is made of straight lines that meet, so the step from one
 // panel to the next lies between the steps on either side of it, even at a corner. Where it
 // doesn't, someone should call the number again.
+import json { Json }
 import ./length { inch }
 
 // Roofs are out of square, and tapes sag.
@@ -9,6 +10,7 @@ const tolerance = 2 * inch
 // A break in the outline, which begins at the panel `place`. A tooth is one panel that's out of
 // line, and a jump is between two panels, either of which may be wrong.
 pub type Doubt = tooth(place: Int, measured: Int) | jump(place: Int, left: Int, right: Int)
+Doubt is Json
 
 pub fn Doubt.covers(self, place: Int) -> Bool {
   match self {

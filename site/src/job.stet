@@ -1,11 +1,13 @@
 // A job holds only what was called down from the roof. Its panels are worked out afresh from that,
 // so the overhang can't pile up in a length that's stored.
+import json { Json }
 import ./doubts { Doubt }
 import ./length { Length, Overhang, inch }
 import ./run { Rounding, Run, is_right_cut }
 
 // The runs are in laying order. `confirmed` has the doubts that were called again and found right.
 pub data Face { name: Text = "", runs: List<Run> = [], confirmed: List<Doubt> = [] }
+Face is Json
 
 pub data Job {
   name: Text = "",
@@ -16,6 +18,8 @@ pub data Job {
   faces: List<Face> = [Face {}],
 } where faces.size > 0
 
+Job is Json
+
 // How much of the roof one panel covers.
 pub table Width | inches: Int {
   twelve        | 12
@@ -24,6 +28,8 @@ pub table Width | inches: Int {
   twenty_four   | 24
   thirty_six    | 36
 }
+
+Width is Json
 
 // `face` is its face's place in the job, `line` its run's place in that face, and `place` its own
 // place in the face's laying order. They all count from 0.

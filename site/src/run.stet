@@ -1,5 +1,6 @@
 // A run is what one line of the pad says. This file works out the length to cut for each of its
 // panels, and is the only place where the overhang is added.
+import json { Json }
 import ./length { Length, Overhang }
 
 pub const max_count = 200
@@ -11,6 +12,8 @@ pub type Count = Int where 1 <= it <= max_count
 pub data Run { first: Length, last: Length, count: Count = 1, is_valley: Bool = false }
   where count > 1 or first == last
 
+Run is Json
+
 // How finely the supplier cuts. `step` is in sixteenths of an inch.
 pub table Rounding | label: Str | step: Int {
   eighth           | `1/8"`     | 2
@@ -18,6 +21,8 @@ pub table Rounding | label: Str | step: Int {
   half             | `1/2"`     | 8
   whole            | `1"`       | 16
 }
+
+Rounding is Json
 
 // Whether a length reaches the straight line from the run's first length to its last, at the panel
 // `index`. Both sides are multiplied by the number of steps, so nothing here is rounded.

@@ -1,10 +1,12 @@
 // What's written on the pad, and what each kind of entry does to it.
+import json { Json }
 import ./entry { Entry, Row }
 import ./job { Face, Job }
 import ./run { Run }
 
 // New lengths go at the end of `face`.
 pub data Sheet { job: Job, face: Int } where 0 <= face < job.faces.size
+Sheet is Json
 
 pub spec fn Sheet.runs(self) -> [Run] { @job.faces[@face].runs }
 
