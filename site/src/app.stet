@@ -1,5 +1,6 @@
 import widgets/toasts
 import ./commands
+import ./help_view { Help }
 import ./pad_view { OrderPad }
 import ./papers_view { Papers }
 
@@ -7,6 +8,7 @@ view Page() {
   <main class="light" on.keydown={commands.press(event)}>
     <OrderPad/>
     <Papers/>
+    if commands.shows_help { <Help/> }
     <toasts.ToastList/>
   </main>
 }

@@ -5,7 +5,7 @@ import widgets/toasts
 import ./desk
 import ./order_text
 
-pub type Action = undo | redo | previous_face | next_face | flip | copy_order | print
+pub type Action = undo | redo | previous_face | next_face | flip | copy_order | print | help
 
 pub const all: List<Command<Action>> = [
   Command { id: :undo, label: "Undo a whole entry", keys: "mod+z" },
@@ -15,8 +15,10 @@ pub const all: List<Command<Action>> = [
   Command { id: :flip, label: "Flip to the order, and back", keys: "mod+enter" },
   Command { id: :copy_order, label: "Copy the order", keys: "mod+shift+enter" },
   Command { id: :print, label: "Print the order", keys: "mod+p" },
+  Command { id: :help, label: "This help", keys: "?" },
 ]
 
+pub var shows_help = false
 var listener = shortcuts.Listener()
 
 pub fn press(key: KeyEvent) {
@@ -33,6 +35,7 @@ pub fn press(key: KeyEvent) {
 
 // The entry nearly always has the focus, so every shortcut works there, even the one for Undo.
 pub fn press_in_entry(key: KeyEvent) {
+  if key.key == "?" and desk.pad.text.starts_with("#") { return }
   asked = @listener.press(KeyEvent { ..key, in_text_field: false }, all) else return
   key.stop_propagation()
   run(asked)
@@ -49,8 +52,11 @@ pub fn run(asked: Action) {
     :flip => desk.show(if desk.paper is :order { :sketches } else { :order })
     :copy_order => copy_order()
     :print => print()
+    :help => @shows_help = true
   }
 }
+
+pub fn close_help() { @shows_help = false }
 
 // A box at the top of the pad is only stored once the focus has left it.
 fn finish_typing() {

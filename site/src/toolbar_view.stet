@@ -12,5 +12,6 @@ pub view Toolbar() {
     </button>
     <button on.click={commands.run(:copy_order)}><Icon name={icons.clipboard}/>"Copy"</button>
     <button on.click={commands.run(:print)}><Icon name={icons.printer}/>"Print"</button>
+    <button on.click={commands.run(:help)}><Icon name={icons.keyboard}/>"Help"</button>
   </div>
 }

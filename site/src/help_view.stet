@@ -1,0 +1,47 @@
+import widgets/dialog
+import widgets/shortcuts
+import ./commands
+
+table Example | typed: Str       | meaning: Str {
+  single      | "12 6 1/2"       | `One panel. 12-6-1/2, 12'6.5" and 150.5" work too.`
+  several     | "12 6 x8"        | "Eight the same. So is 8 @ 12 6."
+  hip         | "12 6 to 3 x7"   | "Seven in even steps, counting both ends."
+  number_pad  | "12-6..3*7"      | "The same, from the number pad."
+  valley      | "12 6 to 3 x7 v" | "The same along a valley, drawn hanging from the ridge."
+  list        | "9 2, 9 4"       | "Two lines at once. Use it in a correction to slip in a missed panel."
+  face        | "#Garage"        | "Start another face."
+  turn        | "B"              | "Go back to face B."
+  correct     | "A16"            | "Correct that panel's line. Empty the line to strike it out."
+  confirm     | "A16 ok"         | "It sticks out, but it's right."
+  eave        | "eave 1 1/2"     | "Set the overhang, in inches."
+  new         | "new"            | "Clear the pad. Undo brings it back."
+}
+
+pub view Help() {
+  <dialog.Dialog class="help" aria-label="Help" on.close={commands.close_help()}>
+    <header>
+      <h2>"Calling it down"</h2>
+      <button on.click={commands.close_help()}>"Close"</button>
+    </header>
+    <p>
+      "Type the lengths in laying order, just as they're measured on the roof. "
+      <strong>"Leave the overhang out."</strong>
+      " The order adds it once to every panel, and then rounds up."
+    </p>
+    <div class="both">
+      <dl class="examples">
+        for example in Example.all {
+          <dt>{example.typed}</dt>
+          <dd>{example.meaning}</dd>
+        }
+      </dl>
+      <div class="keys">
+        <shortcuts.Sheet commands={commands.all}/>
+        <p>
+          <kbd>"↑"</kbd>" and "<kbd>"↓"</kbd>" open any line or face name for correction. "
+          <kbd>"Esc"</kbd>" drops what you've typed."
+        </p>
+      </div>
+    </div>
+  </dialog.Dialog>
+}

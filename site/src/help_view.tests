@@ -1,0 +1,21 @@
+import test_tabs { css, open_tab, role }
+import ./helpers { call }
+
+with test_tabs
+
+test "a question mark opens the help, except in a face's name" {
+  tab = open_tab("/")
+  tab.press("?")
+  expect tab.is_visible(role(:dialog))
+  tab.press("escape")
+  expect tab.is_focused("Entry") and tab.value("Entry") == ""
+  tab.type("Entry", "#Shed")
+  tab.press("?")
+  expect not tab.is_visible(role(:dialog)) and tab.value("Entry") == "#Shed?"
+}
+
+test "every example in the help works on the sample roof" {
+  tab = open_tab("/")
+  call(tab, [Example.all[each(0..Example.all.size)].typed])
+  expect tab.attribute("Entry", "aria-invalid") == "false"
+}
