@@ -24,5 +24,6 @@ input, select {
   text-overflow: ellipsis;
 }
 
+input::placeholder { font-weight: 400 }
 input[aria-invalid=true] { background-color: #ffe9e4; color: var(--alarm) }
 p { grid-column: 1 / -1; margin: 0; color: var(--alarm); font-size: 0.85rem; font-weight: 700 }

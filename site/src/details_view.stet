@@ -11,6 +11,7 @@ pub view Details() {
     <label class="name">
       "Job"
       <input
+        placeholder="name or PO"
         value={desk.job.name}
         on.change={desk.set_details(Job { ..desk.job, name: value.trim() })}
         on.keydown.enter.prevent={Window.focus("entry")}
@@ -19,6 +20,7 @@ pub view Details() {
     <label class="material">
       "Panel"
       <input
+        placeholder="gauge, profile, color"
         value={desk.job.material}
         on.change={desk.set_details(Job { ..desk.job, material: value.trim() })}
         on.keydown.enter.prevent={Window.focus("entry")}

@@ -21,7 +21,6 @@ h2 b { padding: 0.1rem 0.45rem; border-radius: 3px; background: var(--carbon); c
 header p { flex: none; margin: 0; color: #55625f; font-size: 0.85rem }
 
 .picture {
-  overflow-x: auto;
   background:
     linear-gradient(#4a90b81c 1px, transparent 0) 0 0 / 14px 14px,
     linear-gradient(90deg, #4a90b81c 1px, transparent 0) 0 0 / 14px 14px;
@@ -39,3 +38,12 @@ header p { flex: none; margin: 0; color: #55625f; font-size: 0.85rem }
 }
 
 kbd { border: 1px solid #d9a298; background: #fff; color: var(--carbon); font: 700 0.85rem var(--typed); white-space: nowrap }
+
+/* On a phone, the face that's being called comes first, to be near the entry. */
+@media (width < 56rem) {
+  #current-face { order: -1 }
+}
+
+@media print {
+  .advice { display: none }
+}

@@ -68,14 +68,22 @@ pub view Query(face: Int, doubt: Doubt) {
         :tooth(place, measured) => {
           mark = marks.mark(face, place)
           <strong>"{mark} sticks out at {feet_and_inches(measured)}."</strong>
-          " Type " <kbd>{mark}</kbd> " to correct it, or " <kbd>"{mark} ok"</kbd> " if it's right."
+          <Advice mark={mark}><kbd>{mark}</kbd></Advice>
         }
         :jump(place, left, right) => {
           (mark, next) = (marks.mark(face, place), marks.mark(face, place + 1))
           <strong>"{mark} to {next} jumps {feet_and_inches((right - left).abs())}."</strong>
-          " Type either mark to correct it, or " <kbd>"{mark} ok"</kbd> " if they're right."
+          <Advice mark={mark}>"either mark"</Advice>
         }
       }
     </span>
   </p>
+}
+
+view Advice(mark: Str, children: view()) {
+  <span class="advice">
+    " Type "
+    children()
+    " to correct it, or " <kbd>"{mark} ok"</kbd> " if it's right."
+  </span>
 }

@@ -28,7 +28,7 @@ dd { margin: 0; font: 700 1rem var(--typed); overflow-wrap: anywhere }
 b { font-size: 1.1rem }
 
 .plan { margin-top: 1.5rem }
-figure { margin: 0.75rem 0 0; overflow-x: auto; break-inside: avoid }
+figure { margin: 0.75rem 0 0; break-inside: avoid }
 figcaption { color: var(--red); font: 700 1rem var(--typed) }
 figcaption span { color: var(--carbon) }
 

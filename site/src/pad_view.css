@@ -30,7 +30,7 @@ header {
   border-top: 2px dotted #00000030;
 }
 
-button { flex: none; border-color: var(--red); background: none; color: var(--red) }
+button { flex: none; border: 1px solid var(--red); background: none; color: var(--red) }
 button:hover { background: #ffffff66 }
 p { margin: -0.2rem 1rem 0.45rem; color: var(--red); font-size: 0.85rem }
 b { color: var(--carbon); font-family: var(--typed) }

@@ -6,6 +6,7 @@
   .bar :global([role=tab][aria-selected=true]) { --foreground: #f2cf3a; color: #fff }
   .bar :global(:focus-visible) { outline-color: #f2cf3a }
   .pile { margin: 0; padding: 0 }
+  .sketches { display: grid; grid-template-columns: minmax(0, 1fr) }
   .underneath { display: none }
 }
 

@@ -9,7 +9,8 @@ import ./sheet { Sheet }
 pub fn describe(asked: Entry, sheet: Sheet, row: Row?) -> Text {
   match (asked, row) {
     (:runs(runs), _) => runs.map(describe_run).join("; ")
-    (:blank, none) => "Type feet, a space and inches, then Enter."
+    (:blank, none) =>
+      "Type feet, a space and inches, then Enter. Leave out the overhang: the order adds it."
     (:blank, some(Row { line: some(_), .. })) => "Enter strikes out this line."
     (:blank, some(Row { face, .. })) =>
       "Enter strikes out face {marks.letter(face)} and all its panels."

@@ -17,11 +17,6 @@ text { fill: #17302d; font: 11px var(--typed) }
 
 .penciled { fill: #27348b14; stroke: var(--carbon); stroke-dasharray: 3 3; pointer-events: none }
 
-@media screen {
-  /* On a phone it scrolls sideways, so that the lengths can still be read. */
-  svg { min-width: 32rem }
-}
-
 @media print {
   .panel { --metal: #fff }
 }
