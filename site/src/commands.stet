@@ -5,13 +5,13 @@ import widgets/toasts
 import ./desk
 import ./order_text
 
-pub type Action = undo | redo | previous_face | next_face | flip | copy_order | print | help
+pub type Action = undo | redo | page_up | page_down | flip | copy_order | print | help
 
 pub const all: List<Command<Action>> = [
   Command { id: :undo, label: "Undo a whole entry", keys: "mod+z" },
   Command { id: :redo, label: "Redo", keys: "mod+shift+z" },
-  Command { id: :previous_face, label: "Previous face", keys: "pageup" },
-  Command { id: :next_face, label: "Next face", keys: "pagedown" },
+  Command { id: :page_up, label: "Previous face, or up the order", keys: "pageup" },
+  Command { id: :page_down, label: "Next face, or down the order", keys: "pagedown" },
   Command { id: :flip, label: "Flip to the order, and back", keys: "mod+enter" },
   Command { id: :copy_order, label: "Copy the order", keys: "mod+shift+enter" },
   Command { id: :print, label: "Print the order", keys: "mod+p" },
@@ -47,13 +47,22 @@ pub fn run(asked: Action) {
   match asked {
     :undo => desk.undo()
     :redo => desk.redo()
-    :previous_face => desk.turn_to(desk.pad.current_face() - 1)
-    :next_face => desk.turn_to(desk.pad.current_face() + 1)
+    :page_up => turn_page(-1)
+    :page_down => turn_page(1)
     :flip => desk.show(if desk.paper is :order { :sketches } else { :order })
     :copy_order => copy_order()
     :print => print()
     :help => @shows_help = true
   }
+}
+
+fn turn_page(direction: Int) {
+  if desk.paper is :sketches { return desk.turn_to(desk.pad.current_face() + direction) }
+
+  // The order scrolls by itself on a wide screen, and with the whole page on a narrow one.
+  distance = F64(direction * Window.size().1) * 0.75
+  if document.query_selector(".pile") is some(pile) { pile.scroll_top += distance }
+  window.scroll_by(0.0, distance)
 }
 
 pub fn close_help() { @shows_help = false }

@@ -31,6 +31,23 @@ test "Page Up and Page Down turn to another face, and stop at the ends" {
   expect tab.is_visible("Next panel: B21")
 }
 
+test "a long order can be read to its end from the keyboard" {
+  tab = open_with(["2 to 30 x40"])
+  tab.resize(1280, 800)
+  tab.press("ctrl+enter")
+  expect tab.bounding_box(css(".plan")).y > 800.0
+  for _ in 0..2 { tab.press("pagedown") }
+  expect tab.bounding_box(css(".plan")).y < 800.0
+}
+
+test "the sketches come back on top when more panels are called" {
+  tab = open_with(["9"])
+  tab.press("ctrl+enter")
+  expect not tab.is_visible(css("article"))
+  call(tab, ["9"])
+  expect tab.is_visible(css("article"))
+}
+
 test "flipping to the order doesn't enter what's half typed" {
   tab = open_with([])
   tab.type("Entry", "12")

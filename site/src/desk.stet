@@ -47,9 +47,13 @@ fn save() {
 
 // Makes a change to the pad, and leaves the keyboard ready for the next length.
 fn act(change: fn(edit Pad) fails Mistake) {
+  count_before = @order.panel_count()
   @mistake = none
   change(edit @pad) catch refusal { @mistake = refusal }
   save()
+
+  // New panels should be seen, even if the order was on top.
+  if @order.panel_count() > count_before { @paper = :sketches }
   Window.focus("entry")
 }
 
