@@ -1,4 +1,5 @@
 .details {
+  position: relative;
   display: grid;
   grid-template-columns: repeat(12, minmax(0, 1fr));
   gap: 0.35rem 0.75rem;
@@ -26,4 +27,16 @@ input, select {
 
 input::placeholder { font-weight: 400 }
 input[aria-invalid=true] { background-color: #ffe9e4; color: var(--alarm) }
-p { grid-column: 1 / -1; margin: 0; color: var(--alarm); font-size: 0.85rem; font-weight: 700 }
+
+/* It appears as the focus leaves, so it lies over the lines and doesn't move them during a click. */
+p {
+  position: absolute;
+  inset: 100% 0 auto;
+  margin: 0;
+  padding: 0.25rem 1rem;
+  background: #ffe9e4;
+  color: var(--alarm);
+  font-size: 0.85rem;
+  font-weight: 700;
+  pointer-events: none;
+}

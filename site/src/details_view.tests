@@ -1,4 +1,4 @@
-import test_tabs { css }
+import test_tabs { css, open_tab }
 import ./helpers { call, lines_on, open_with, order_on }
 
 with test_tabs
@@ -36,4 +36,13 @@ test "an unreadable overhang stays in its box and changes nothing" {
   expect tab.value("Eave overhang") == "2 ft" and tab.count(css(".details [role=alert]")) == 1
   call(tab, ["eave 2"])
   expect tab.value("Eave overhang") == `2"` and tab.count(css(".details [role=alert]")) == 0
+}
+
+test "leaving a box doesn't move the line that's being clicked" {
+  tab = open_tab("/")
+  before = tab.bounding_box(css(".lines"))
+  tab.type("Job", "Mill barn")
+  tab.type("Eave overhang", "-1")
+  tab.click(css("#current-row"))
+  expect tab.bounding_box(css(".lines")) == before
 }

@@ -33,7 +33,7 @@ header {
 button { flex: none; border: 1px solid var(--red); background: none; color: var(--red) }
 button:hover { background: #ffffff66 }
 p { margin: -0.2rem 1rem 0.45rem; color: var(--red); font-size: 0.85rem }
-b { color: var(--carbon); font-family: var(--typed) }
+b { color: var(--carbon); font-family: var(--typed); line-height: 1 }
 
 h1 {
   margin: 0;

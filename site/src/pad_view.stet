@@ -12,7 +12,9 @@ pub view OrderPad() {
       <button class="small" on.click={desk.start_new_job()}>"New job"</button>
     </header>
     if desk.job.name == sample.roof.name {
-      <p>"This is a sample to try. Type " <b>"new"</b> " and Enter to start your own."</p>
+      <p>"A sample to try. Type " <b>"new"</b> " for your own roof."</p>
+    } else {
+      <p>"Type each length as it's called down."</p>
     }
     <Details/>
     <Lines/>
