@@ -58,3 +58,18 @@ test "a click on a panel opens its line" {
   expect tab.value("Entry") == "13 4" and tab.is_focused("Entry")
   expect tab.texts(css(".chosen .place")) == ["16"]
 }
+
+test "a correction is penciled in over the panels that it would replace" {
+  tab = open_with(["16", "8", "16", "a2"])
+  tab.type("Entry", "12")
+  expect tab.attribute(css(".penciled"), "x")?.to_float() == 48.0
+  expect tab.attribute(css(".penciled"), "height")?.to_float() == 120.0
+}
+
+test "a wide face draws every panel, and numbers those that there's room for" {
+  tab = open_with(["20 x45"])
+  tab.type("Panel covers", `24"`)
+  expect tab.count(css("article .panel")) == 45
+  expect tab.texts(css("article .place")).join(" ") == "5 10 15 20 25 30 35 40 45"
+  expect tab.is_visible(`45 panels, 90' 0" across`)
+}
