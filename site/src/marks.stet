@@ -1,12 +1,15 @@
 // A panel's mark is its face's letter and its place in the laying order, such as B7.
 import ./job { Panel }
 
+// I and O are left out, since I1 and O1 read as numbers when they're written on a panel.
+const letters = "ABCDEFGHJKLMNPQRSTUVWXYZ"
+
 // Faces go from A to Z, and then on to AA as a spreadsheet's columns do.
 pub fn letter(face: Int) -> Text {
   require face >= 0
 
-  last = "{Char(u8('A' + face % 26))}"
-  if face < 26 { last } else { letter(face / 26 - 1) + last }
+  last = "{Char(letters[face % letters.size])}"
+  if face < letters.size { last } else { letter(face / letters.size - 1) + last }
 }
 
 pub fn mark(face: Int, place: Int) -> Text { "{letter(face)}{place + 1}" }
@@ -32,7 +35,7 @@ pub fn spans(panels: [Panel]) -> List<Text> {
   found
 }
 
-expect [0, 25, 26, 27, 52].map(letter) == ["A", "Z", "AA", "AB", "BA"]
+expect [0, 8, 23, 24, 25, 48].map(letter) == ["A", "J", "Z", "AA", "AB", "BA"]
 
 test "a span stops at a gap, and at the end of its face" {
   panels = [(0, 0), (0, 2), (0, 3), (0, 4), (1, 5)].map(((face, place)) => Panel {
