@@ -38,7 +38,7 @@ view FaceLines(index: Int, face: Face) {
     </WrittenRow>
   }
   if index == desk.pad.sheet.face and desk.pad.correcting is none {
-    <div id="current-row" class="ruled waiting" aria-hidden="true" on.click={desk.turn_to(index)}>
+    <div id="current-row" class="ruled waiting" role="presentation" on.click={desk.turn_to(index)}>
       <span>{marks.mark(index, face.panel_count())}</span>
       <span class="name">{desk.pad.text}</span>
       <span></span>

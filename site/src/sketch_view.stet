@@ -29,6 +29,7 @@ pub view Sketch(
     for bar in @scale.bars(panels) key bar.panel.place {
       <g
         class="panel"
+        role="presentation"
         class.doubted={doubts.any(doubt => doubt.covers(bar.panel.place))}
         class.chosen={chosen_line == bar.panel.line}
         on.click={on.pick(bar.panel)}
