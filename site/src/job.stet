@@ -3,7 +3,7 @@
 import json { Json }
 import ./doubts { Doubt }
 import ./length { Length, Overhang, inch }
-import ./run { Rounding, Run, is_right_cut }
+import ./run { Rounding, Run, is_right_cut, is_right_measure }
 
 // The runs are in laying order. `confirmed` has the doubts that were called again and found right.
 pub data Face { name: Text = "", runs: List<Run> = [], confirmed: List<Doubt> = [] }
@@ -44,12 +44,16 @@ pub fn Face.start_of(self, line: Int) -> Int {
 
 pub fn Face.panel_count(self) -> Int { @start_of(@runs.size) }
 
-// Whether a panel belongs to the run that it names, and is cut as its place in that run requires.
+// Whether a panel belongs to the run that it names, and is sketched and cut as its place in that
+// run requires.
 pub spec fn Job.calls_for(self, panel: Panel) -> Bool {
   face = @faces.get(panel.face) else return false
   run = face.runs.get(panel.line) else return false
   index = panel.place - face.runs[..panel.line].sum(earlier => earlier.count)
-  0 <= index < run.count and is_right_cut(panel.cut, run, index, @overhang, @rounding)
+  0 <= index < run.count
+    and panel.is_valley == run.is_valley
+    and is_right_measure(panel.measured, run, index)
+    and is_right_cut(panel.cut, run, index, @overhang, @rounding)
 }
 
 // Gives one face's panels, in laying order.
@@ -89,4 +93,9 @@ test "a face's panels are numbered on from one run to the next" {
   expect job.panels(0).is_empty()
   found = job.panels(1).map(panel => (panel.face, panel.line, panel.place, panel.cut))
   expect found == [(1, 0, 0, 184), (1, 0, 1, 264), (1, 0, 2, 344), (1, 1, 3, 424)]
+}
+
+test "a panel that falls on an odd sixteenth keeps it" {
+  job = Job { faces: [Face { runs: [Run { first: 100, last: 109, count: 4 }] }] }
+  expect job.panels(0).map(panel => Int(panel.measured)) == [100, 103, 106, 109]
 }

@@ -8,8 +8,31 @@ pub type Length = Int where 0 < it < 100 * foot
 
 pub type Overhang = Int where 0 <= it <= foot
 
+// The marks on a tape, from one inch up to the next.
+spec fn tape_mark(sixteenths: Int) -> [u8] {
+  match sixteenths % 16 {
+    0 => ""
+    8 => "1/2"
+    4 | 12 => "{sixteenths % 16 / 4}/4"
+    2 | 6 | 10 | 14 => "{sixteenths % 16 / 2}/8"
+    else => "{sixteenths % 16}/16"
+  }
+}
+
+// How a length is read off a tape. These have their own numbers, so they check the constants too.
+spec fn inches_on_tape(sixteenths: Int) -> [u8] {
+  whole = sixteenths / 16
+  if sixteenths % 16 == 0 { "{whole}\"" } else { "{whole} ".bytes + tape_mark(sixteenths) + `"` }
+}
+
+pub spec fn on_tape(sixteenths: Int) -> [u8] {
+  "{sixteenths / 192}' ".bytes + inches_on_tape(sixteenths % 192)
+}
+
 // Gives the part under an inch in its lowest terms, such as "3/8", or "" if there is none.
 pub fn fraction(length: Int) -> Text {
+  claim if length >= 0 { result == tape_mark(length) }
+
   var top = length % inch, bottom = inch
   if top == 0 { return "" }
   while top % 2 == 0 {
@@ -25,11 +48,16 @@ pub fn whole_part(length: Int) -> Text { "{length / foot}' {length % foot / inch
 
 // Writes a length as a supplier reads it, such as 12' 6 1/2".
 pub fn feet_and_inches(length: Int) -> Text {
+  claim if length >= 0 { result == on_tape(length) }
+
   "{whole_part(length)} {fraction(length)}".trim() + `"`
 }
 
 // Writes a short length without its feet, such as 1 1/2" or 3/4".
 pub fn inches(length: Int) -> Text {
+  claim if length == 0 or length >= 16 { result == inches_on_tape(length) }
+  claim if 0 < length < 16 { result == tape_mark(length) + `"` }
+
   whole = if 0 < length < inch { "" } else { "{length / inch}" }
   "{whole} {fraction(length)}".trim() + `"`
 }

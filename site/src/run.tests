@@ -24,3 +24,9 @@ test "a sixteenth over is rounded up, and an exact length is left alone" {
   expect run.cut(0, 0, :whole) == 8 * foot
   expect run.cut(1, 0, :whole) == 8 * foot + inch
 }
+
+test "each rounding goes up to the mark that its label names" {
+  run = Run { first: foot + 1, last: foot + 1 }
+  expect Rounding.all.map(rounding => "{rounding.label} {run.cut(0, 0, rounding) - foot}/16")
+    == [`1/8" 2/16`, `1/4" 4/16`, `1/2" 8/16`, `1" 16/16`]
+}
