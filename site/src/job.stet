@@ -20,6 +20,9 @@ pub data Job {
 
 Job is Json
 
+// Whether two jobs are the same but for their faces.
+pub spec fn Job.has_details_of(self, other: Job) -> Bool { self == Job { ..other, faces: @faces } }
+
 // How much of the roof one panel covers.
 pub table Width | inches: Int {
   twelve        | 12

@@ -35,6 +35,22 @@ test "an empty correction strikes out its line" {
   expect pad_with(["1", "2 to 5 x4", "3", "a4", ""]).rows() == ["#", "1 0", "3 0"]
 }
 
+test "a correction on another face leaves alone the one that's being called" {
+  called = ["1", "2", "3", "#B", "7", "8", "9"]
+  expect pad_with(called + ["a2", ""]).rows() == ["#", "1 0", "3 0", "#B", "7 0", "8 0", "9 0"]
+  expect pad_with(called + ["a", "b1", "6"]).rows()
+    == ["#", "1 0", "2 0", "3 0", "#B", "6 0", "8 0", "9 0"]
+}
+
+test "striking out the face that's being called turns to the next, or else to the last" {
+  var pad = pad_with(["#One", "#Two", "#Three", "#Four", "b"])
+  pad.correct(Row { face: 1 })
+  for text in ["", "5", "c"] { pad.call(text) }
+  pad.correct(Row { face: 2 })
+  for text in ["", "6"] { pad.call(text) }
+  expect pad.rows() == ["#One", "#Three", "5 0", "6 0"]
+}
+
 test "striking out an earlier face doesn't change which face is being called" {
   var pad = pad_with(["#One", "#Two", "#Three", "b"])
   pad.correct(Row { face: 0 })

@@ -10,8 +10,77 @@ Sheet is Json
 
 pub spec fn Sheet.runs(self) -> [Run] { @job.faces[@face].runs }
 
+// Whether `next` has all that an entry asks for, and no other change.
+pub spec fn Sheet.is_carried_out(self, asked: Entry, row: Row?, next: Sheet) -> Bool {
+  match (asked, row) {
+    (:runs(runs), none) => @has_new_runs(@face, @job.faces[@face].runs + runs, next)
+    (:runs(runs), some(Row { face, line: some(line) })) => @has_new_line(face, line, runs, next)
+    (:blank, some(Row { face, line: some(line) })) => @has_new_line(face, line, [], next)
+    (:blank, some(Row { face, line: none })) => @lacks_face(face, next)
+    (:heading(name), some(Row { face, line: none })) => @differs_only_on(face, next)
+      and next.job.faces[face] == Face { ..@job.faces[face], name }
+    (:heading(name), _) => @has_new_face(name, next)
+    (:overhang(overhang), _) => next.face == @face and next.job == Job { ..@job, overhang }
+    (:confirm(face, doubt), _) => {
+      if not @differs_only_on(face, next) { return false }
+      (before, after) = (@job.faces[face], next.job.faces[face])
+      after.confirmed == before.confirmed + [doubt]
+        and after == Face { ..before, confirmed: after.confirmed }
+    }
+    (:new_job, _) => next.job
+      == Job { width: @job.width, overhang: @job.overhang, rounding: @job.rounding }
+    else => next == self
+  }
+}
+
+spec fn Sheet.differs_only_on(self, face: Int, next: Sheet) -> Bool {
+  0 <= face < @job.faces.size
+    and next.job.faces.size == @job.faces.size
+    and every other, before in @job.faces { other == face or next.job.faces[other] == before }
+    and next.job.has_details_of(@job)
+    and next.face == @face
+}
+
+spec fn Sheet.has_new_runs(self, face: Int, runs: [Run], next: Sheet) -> Bool {
+  if not @differs_only_on(face, next) { return false }
+  after = next.job.faces[face]
+  after.runs == runs and after == Face { ..@job.faces[face], runs: after.runs }
+}
+
+spec fn Sheet.has_new_line(self, face: Int, line: Int, runs: [Run], next: Sheet) -> Bool {
+  before = @job.faces.get(face)?.runs else return false
+  0 <= line < before.size and @has_new_runs(face, before[..line] + runs + before[line + 1..], next)
+}
+
+// The new face comes last, and is the one that's being called. Only a blank face makes way for it.
+spec fn Sheet.has_new_face(self, name: Text, next: Sheet) -> Bool {
+  last = @job.faces.size - 1
+  is_blank = @job.faces[last].name == "" and @job.faces[last].runs.size == 0
+  kept = if is_blank { @job.faces[..last] } else { @job.faces }
+  next.job.faces == kept + [Face { name }]
+    and next.face == kept.size
+    and next.job.has_details_of(@job)
+}
+
+// A pad always has a face, and goes on with the one that was being called if that's still there.
+spec fn Sheet.lacks_face(self, face: Int, next: Sheet) -> Bool {
+  0 <= face < @job.faces.size
+    and next.job.faces == (if @job.faces.size == 1 { [Face {}] } else { @job.faces.without(face) })
+    and (face == @face or next.face == (if face < @face { @face - 1 } else { @face }))
+    and next.job.has_details_of(@job)
+}
+
 // Gives the sheet as an entry would leave it. `row` is the one that the entry takes the place of.
 pub fn Sheet.after(self, asked: Entry, row: Row?) -> Sheet {
+  claim @is_carried_out(asked, row, result)
+
+  // Nothing that was called down is lost or moved, except by a correction or a new job.
+  claim if row is none and asked is not :new_job {
+    every face, before in @job.faces {
+      face < result.job.faces.size and before.runs.is_prefix_of(result.job.faces[face].runs)
+    }
+  }
+
   var next = self
   match (asked, row) {
     (:runs(runs), none) => next.job.faces[@face].runs += runs
