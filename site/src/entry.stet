@@ -10,6 +10,12 @@ import ./shorthand
 // A row that's been written on the pad. With no line, it's the face's heading.
 pub data Row { face: Int, line: Int? = none }
 
+pub fn Row.is_in(self, job: Job) -> Bool {
+  face = job.faces.get(@face) else return false
+  line = @line else return true
+  0 <= line < face.runs.size
+}
+
 pub type Entry =
   | blank
   | runs(List<Run>)
@@ -40,6 +46,11 @@ pub fn read(typed: Str, job: Job) -> Entry {
 }
 
 fn about_panel(job: Job, face: Int, place: Int, is_ok: Bool) -> Entry {
+  // A mark opens the line that its panel came from.
+  claim if succeeds and not is_ok {
+    result == :correct(Row { face, line: job.panels(face)[place].line })
+  }
+
   mark = marks.mark(face, place)
   panels = job.panels(face)
   panel = panels.get(place) else fail Mistake.no_such_panel(mark)

@@ -1,7 +1,7 @@
 // The order pad: the job, what's being typed, and the steps that Undo can take back.
 import extra/undo { History }
 import ./entry { Entry, Row }
-import ./job { Job }
+import ./job { Face, Job }
 import ./mistake { Mistake }
 import ./sheet { Sheet }
 
@@ -14,16 +14,27 @@ pub type Pad {
   pub readonly history: History<Sheet> = History.new(),
 }
   claim @history.max_steps > 0
+  // A correction never outlives its row.
+  claim if @correcting is some(row) { row.is_in(@sheet.job) } else { @set_aside == "" }
 
 pub fn Pad.new(job: Job, face: Int = 0) -> Pad { Pad { sheet: Sheet { job, face } } }
 
 // The face that the entry is about.
 pub fn Pad.current_face(self) -> Int { @correcting?.face else @sheet.face }
 
-pub fn Pad.set_text(edit self, text: Str) { @text = text }
+pub fn Pad.set_text(edit self, text: Str) {
+  claim identical(self, Pad { ..old self, text })
+
+  @text = text
+}
 
 // Says what Enter would do.
 pub fn Pad.reading(self) -> Entry {
+  claim if succeeds { result == entry.read(@text, @sheet.job) }
+  claim if fails and entry.read(@text, @sheet.job) returns asked {
+    asked is :runs(_) and @correcting is some(Row { line: none, .. })
+  }
+
   found = entry.read(@text, @sheet.job)
   if found is :runs(_) and @correcting is some(Row { line: none, .. }) {
     fail Mistake.not_a_heading
@@ -36,13 +47,35 @@ pub fn Pad.enter(edit self) {
   // An unreadable entry stays put, and changes nothing.
   claim if fails { identical(self, old self) }
 
+  // One that can be read is carried out, and makes way for the next.
+  claim succeeds == (old self).reading() succeeds
+  claim if succeeds { @has_carried_out((old self).reading(), old self) }
+
   // One undo takes back all that an entry did to the job, however many panels that was.
   claim if @sheet.job != old @sheet.job { @undone() == old @sheet }
 
   @apply(@reading())
 }
 
+spec fn Pad.has_carried_out(self, asked: Entry, before: Pad) -> Bool {
+  is_ready = @correcting is none and @text == before.set_aside
+  match asked {
+    :turn_to(face) => is_ready and @sheet.face == face and @has_work_of(before)
+    :correct(row) => @correcting == row
+      and @set_aside == before.set_aside
+      and @sheet.face == before.sheet.face
+      and @has_work_of(before)
+    else => is_ready and before.sheet.is_carried_out(asked, before.correcting, @sheet)
+  }
+}
+
+// Whether the job is the same, and so is all that Undo and Redo would bring back.
+spec fn Pad.has_work_of(self, before: Pad) -> Bool {
+  @sheet.job == before.sheet.job and identical(@history, before.history)
+}
+
 fn Pad.apply(edit self, asked: Entry) {
+  claim @has_carried_out(asked, old self)
   claim if asked is :runs(runs) and old @correcting is none {
     @sheet.runs() == old @sheet.runs() + runs
   }
@@ -58,16 +91,25 @@ fn Pad.apply(edit self, asked: Entry) {
 
 // Every change to the job comes through here, as one step for Undo.
 fn Pad.write(edit self, take next: Sheet) {
+  proved require if @correcting is some(row) { row.is_in(next.job) }
+
   if next != @sheet { @history.record(replace(edit @sheet, next)) }
 }
 
 // Changes what's at the top of the pad. The faces are left as they are.
 pub fn Pad.set_details(edit self, details: Job) {
+  claim @sheet.job.has_details_of(details)
+  claim @sheet.job.faces == old @sheet.job.faces and @sheet.face == old @sheet.face
+  claim @text == old @text and @correcting == old @correcting
+  claim if @sheet != old @sheet and @correcting is none { @undone() == old @sheet }
+
   @write(Sheet { ..@sheet, job: Job { ..details, faces: @sheet.job.faces } })
 }
 
 // Empties the entry. If that was a correction, what was set aside comes back.
 pub fn Pad.clear_entry(edit self) {
+  claim identical(self, Pad { ..old self, text: old @set_aside, set_aside: "", correcting: none })
+
   @text = replace(edit @set_aside, "")
   @correcting = none
 }
@@ -94,28 +136,44 @@ pub fn Pad.has_loose_ends(self) -> Bool {
 
 // A correction that has been begun is never dropped by moving elsewhere.
 fn Pad.leave_row(edit self) {
+  claim fails == (old @correcting is some(row) and old @text != row.text_in(old @sheet.job))
+  claim if fails { identical(self, old self) } else { @correcting is none }
+  claim @sheet == old @sheet and @has_work_of(old self)
+
   if @correcting is none { return }
   if @has_typing() { fail Mistake.unfinished }
   @clear_entry()
 }
 
 fn Pad.open(edit self, row: Row) {
+  require row.is_in(@sheet.job)
+
   @set_aside = replace(edit @text, row.text_in(@sheet.job))
   @correcting = row
 }
 
 pub fn Pad.correct(edit self, row: Row) {
+  claim @has_work_of(old self)
+  claim if fails { identical(self, old self) } else { @correcting == row }
+
   @leave_row()
   @open(row)
 }
 
 pub fn Pad.turn_to(edit self, face: Int) {
+  claim @has_work_of(old self)
+  claim if fails { identical(self, old self) }
+  claim if succeeds and 0 <= face < @sheet.job.faces.size { @sheet.face == face }
+
   @leave_row()
   @sheet.face = face.clamp(0, @sheet.job.faces.size - 1)
 }
 
 // Moves up or down the pad's rows. The blank line that's waiting for a length counts as one.
 pub fn Pad.move_by(edit self, distance: Int) {
+  claim @has_work_of(old self)
+  claim if fails { identical(self, old self) }
+
   var stops = List<Row?>()
   for face, written in @sheet.job.faces {
     stops.push(Row { face })
@@ -129,30 +187,48 @@ pub fn Pad.move_by(edit self, distance: Int) {
 }
 
 pub fn Pad.start_new_job(edit self) {
+  claim if fails { identical(self, old self) } else { @sheet.job.faces == [Face {}] }
+  claim if @sheet.job != old @sheet.job { @undone() == old @sheet }
+
   @leave_row()
   @apply(:new_job)
 }
 
 pub fn Pad.undo(edit self) {
+  claim if fails { identical(self, old self) }
+  claim if @sheet != old @sheet { @redone() == old @sheet }
+
   @leave_row()
   @history.undo(edit @sheet)
 }
 
 pub fn Pad.redo(edit self) {
+  claim if fails { identical(self, old self) }
+  claim if @sheet != old @sheet { @undone() == old @sheet }
+
   @leave_row()
   @history.redo(edit @sheet)
 }
 
 // Takes over a job that another tab has saved. Undo starts afresh, or it would erase that work.
 pub fn Pad.adopt(edit self, job: Job) {
+  claim @sheet.job == job and @correcting is none
+  claim @undone() == @sheet and @redone() == @sheet
+
   if @correcting is not none { @clear_entry() }
   @sheet = Sheet { job, face: min(@sheet.face, job.faces.size - 1) }
   @history = History.new()
 }
 
-// Gives the sheet that Undo would bring back. Only claims use this.
+// These give the sheet that Undo or Redo would bring back. Only claims use them.
 fn Pad.undone(self) -> Sheet? {
   var pad = self
   pad.undo() catch _ { return none }
+  pad.sheet
+}
+
+fn Pad.redone(self) -> Sheet? {
+  var pad = self
+  pad.redo() catch _ { return none }
   pad.sheet
 }

@@ -83,6 +83,55 @@ test "half a correction isn't lost by moving away" {
   expect pad.text == "2"
 }
 
+test "a change at the top of the pad keeps every face, and a correction that's open" {
+  var pad = pad_with(["1", "#B", "2", "#C", "3", "a", "b1"])
+  pad.set_text("4")
+  pad.set_details(Job { name: "Mill barn" })
+  pad.enter()
+  expect pad.sheet.job.name == "Mill barn"
+  expect pad.rows() == ["#", "1 0", "#B", "4 0", "#C", "3 0"]
+}
+
+test "each undo takes back one entry, and passes over those that changed nothing" {
+  var pad = pad_with([])
+  var written = List<Job>()
+  for text in ["1 to 5 x9", "#B", "2, 3 x4", "eave 3", "new", "7"] {
+    written.push(pad.sheet.job)
+    pad.call(text)
+    expect pad.call("9 to") fails Mistake.no_length
+    for idle in ["", "a"] { pad.call(idle) }
+    pad.set_details(pad.sheet.job)
+  }
+
+  finished = pad.sheet.job
+  for job in reverse written {
+    pad.undo()
+    expect pad.sheet.job == job
+  }
+
+  expect not pad.history.can_undo()
+  for job in written[1..] + [finished] {
+    pad.redo()
+    expect pad.sheet.job == job
+  }
+}
+
+test "a refused entry doesn't cost the redo, but a new line does" {
+  var pad = pad_with(["1 to 5 x9"])
+  pad.undo()
+  expect pad.call("9 to") fails Mistake.no_length
+  expect pad.history.can_redo()
+  pad.call("9")
+  expect not pad.history.can_redo()
+}
+
+test "undo goes back 1,000 steps" {
+  var pad = pad_with(["9"])
+  for step in 0..1000 { pad.call("eave {step % 2}") }
+  for _ in 0..1001 { pad.undo() }
+  expect pad.rows() == ["#", "9 0"] and pad.sheet.job.overhang == Job {}.overhang
+}
+
 type Press = enter(u8) | up | down | undo | redo | escape | next_face | other_tab
 
 test "whatever is pressed, one undo takes back the last change, and redo restores it" (
