@@ -10,6 +10,7 @@ pub type Order { pub readonly sketches: List<List<Panel>>, pub readonly groups: 
   claim is_permutation(@groups.flat_map(group => group.panels), @sketches.flat_map(face => face))
   // Each panel is listed under its own length, and no length is listed with nothing under it.
   claim every group in @groups { group.is_one_length() }
+  claim every group in @groups { group.cut > 0 }
   // The longest come first, and no length is listed twice.
   claim every i in 1..@groups.size { @groups[i - 1].cut > @groups[i].cut }
 
@@ -50,10 +51,68 @@ spec fn Group.is_one_length(self) -> Bool {
 
 pub fn Group.total_length(self) -> Int { @cut * @panels.size }
 
+pub spec fn Order.sketched(self) -> [Panel] { @sketches.flat_map(face => face) }
+
 pub fn Order.panel_count(self) -> Int {
-  claim result == @sketches.flat_map(face => face).size
+  claim result == @sketched().size
 
   @groups.flat_map(group => group.panels).size
 }
 
-pub fn Order.total_length(self) -> Int { @groups.sum(group => group.total_length()) }
+pub fn Order.total_length(self) -> Int {
+  claim result == @sketched().sum(panel => panel.cut)
+
+  proof adds_up(self)
+  @groups.sum(group => group.total_length())
+}
+
+// Counting or adding up by the groups gives the same answers as going through the sketches.
+pub proof fn adds_up(order: Order) {
+  claim order.groups.sum(group => group.panels.size) == order.sketched().size
+  claim order.groups.sum(group => group.cut * group.panels.size)
+    == order.sketched().sum(panel => panel.cut)
+  claim every group in order.groups {
+    group.panels.size == order.sketched().count(panel => panel.cut == group.cut)
+  }
+
+  ordered = order.groups.flat_map(group => group.panels)
+  sums_by_group(order.groups)
+  prove every group in order.groups {
+    group.panels.size == ordered.count(panel => panel.cut == group.cut)
+  } by {
+    counts_by_group(order.groups, group.cut)
+  }
+}
+
+proof fn sums_by_group(groups: [Group]) {
+  require every group in groups { group.is_one_length() }
+
+  spec panels = groups.flat_map(group => group.panels)
+  claim groups.sum(group => group.panels.size) == panels.size
+  claim groups.sum(group => group.cut * group.panels.size) == panels.sum(panel => panel.cut)
+
+  if groups.last() is some(last) {
+    sums_by_group(groups[..groups.size - 1])
+    prove last.panels.sum(panel => panel.cut) == last.cut * last.panels.size
+  }
+}
+
+proof fn counts_by_group(groups: [Group], cut: Int) {
+  require every group in groups { group.is_one_length() }
+  require every i in 1..groups.size { groups[i - 1].cut > groups[i].cut }
+
+  spec count = groups.flat_map(group => group.panels).count(panel => panel.cut == cut)
+  claim every group in groups {
+    if group.cut == cut { count == group.panels.size }
+  }
+
+  claim if every group in groups { group.cut != cut } { count == 0 }
+
+  if groups.last() is some(last) {
+    earlier = groups[..groups.size - 1]
+    counts_by_group(earlier, cut)
+    prove every group in earlier { group.cut > last.cut }
+    prove last.panels.count(panel => panel.cut == cut)
+      == if last.cut == cut { last.panels.size } else { 0 }
+  }
+}
