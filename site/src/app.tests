@@ -7,31 +7,66 @@ with test_tabs
 
 fn in_inches(sixteenths: Int) -> Text { "{sixteenths / 16} {sixteenths % 16}/16\"" }
 
-// This counts up in half inches until the panel is long enough, and shares no sums with the page.
-fn slow_cut(first: Int, last: Int, steps: Int, index: Int, overhang: Int) -> Int {
+// This counts up in units until the panel is long enough, and shares no sums with the page.
+fn slow_cut(first: Int, last: Int, steps: Int, index: Int, overhang: Int, unit: Int) -> Int {
   var cut = 0
-  while (cut - overhang - first) * steps < (last - first) * index { cut += 8 }
+  while (cut - overhang - first) * steps < (last - first) * index { cut += unit }
   cut
 }
 
-test "the order and the laying plan match a slow model" {
-  set_time_limit(3m)
-  var dice = random.new(each(1..=12))
-  overhang = dice.below(193)
-  tab = open_with(["eave {in_inches(overhang)}"])
-  var cuts = List<Int>()
-  for _ in 0..3 {
-    (first, last, count) = (1 + dice.below(19199), 1 + dice.below(19199), 2 + dice.below(30))
-    call(tab, ["#Side", "{in_inches(first)} to {in_inches(last)} x{count}"])
-    for index in 0..count { cuts.push(slow_cut(first, last, count - 1, index, overhang)) }
+// Reads "A1, B3-B5" as the supplier would, to give A1, B3, B4 and B5.
+fn spelled_out(spans: Str) -> List<Text> {
+  var marks = List<Text>()
+  for span in spans.split_text(", ") {
+    (from, to) = span.cut('-')
+    first = from[1..].to_int() else panic("a mark ends in a number")
+    last = (to else from).strip_prefix(from[..1])?.to_int() else panic("a span is on one face")
+    for number in first..=last { marks.push("{from[..1]}{number}") }
   }
 
-  expect tab.count(css("article .panel")) == cuts.size
-  ordered = order_on(tab).map(line => Text(line.cut(':').0))
-  longest_first = cuts.sorted().reversed()
-  expect ordered
-    == longest_first.chunks_by(cut => cut).map(same => "{same.size} @ {feet_and_inches(same[0])}")
-  expect tab.texts(css(".plan .figure")) == cuts.map(feet_and_inches)
+  marks
+}
+
+data Modeled { mark: Text, measured: Int, cut: Int }
+
+test "the sketches, the order, the laying plan and the copied message match a slow model" {
+  set_time_limit(3m)
+  seed = each(1..=12)
+  var dice = random.new(seed)
+  overhang = dice.below(193)
+  (rounding, unit) = [(`1/8"`, 2), (`1/4"`, 4), (`1/2"`, 8), (`1"`, 16)][seed % 4]
+  tab = open_with(["eave {in_inches(overhang)}"])
+  var panels = List<Modeled>()
+  for letter in ["A", "B", "C"] {
+    (first, last, count) = (1 + dice.below(19199), 1 + dice.below(19199), 2 + dice.below(30))
+    call(tab, ["#Side", "{in_inches(first)} to {in_inches(last)} x{count}, {in_inches(last)} x2"])
+    for place in 0..count + 2 {
+      index = min(place, count - 1)
+      panels.push(Modeled {
+        mark: "{letter}{place + 1}",
+        measured: slow_cut(first, last, count - 1, index, 0, 1),
+        cut: slow_cut(first, last, count - 1, index, overhang, unit),
+      })
+    }
+  }
+
+  tab.type("Round up to", rounding)
+  expect tab.count(css("article .panel")) == panels.size
+  expect tab.texts(css("article .figure")) == panels.map(panel => feet_and_inches(panel.measured))
+
+  ordered = order_on(tab)
+  longest_first = panels.sorted_by(panel => -panel.cut)
+  groups = longest_first.chunks_by(panel => panel.cut)
+  expect ordered.map(line => Text(line.cut(':').0))
+    == groups.map(same => "{same.size} @ {feet_and_inches(same[0].cut)}")
+  expect tab.texts(css(".sheet .marks")).map(spans => spelled_out(spans))
+    == groups.map(same => same.map(panel => panel.mark))
+  expect tab.texts(css(".plan .figure")) == panels.map(panel => feet_and_inches(panel.cut))
+
+  tab.click("Copy")
+  message = tab.copied() else ""
+  expect message.lines().filter(line => line.has('@')).join("\n")
+    == ordered.map(line => line.replace(": ", " (") + ")").join("\n")
 }
 
 test "nothing that can be clicked or typed makes the page panic" {

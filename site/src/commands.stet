@@ -83,6 +83,9 @@ action print() {
 action copy_order() {
   skip if running
 
+  // What's copied is the whole message.
+  claim before Clipboard.write(text) { order_text.message returned text }
+
   desk.show(:order)
   await finish_typing()
   if desk.order.panel_count() == 0 {

@@ -27,11 +27,20 @@ pub fn Scale.new(panels: [Panel]) -> Scale {
 
 // `panels` are those of one face, in laying order.
 pub fn Scale.bars(self, panels: [Panel]) -> List<Bar> {
+  // Every panel is drawn once, in its turn.
+  claim result.map(bar => bar.panel) == panels
+
   var bars = List<Bar>()
-  for stretch in panels.chunks_by(panel => panel.is_valley) {
+  stretches = panels.chunks_by(panel => panel.is_valley)
+  for done, stretch in stretches {
+    invariant bars.map(bar => bar.panel) == stretches[..done].flat_map(earlier => earlier)
+
     // Panels that end in a valley hang from the same ridge as their neighbors.
     ridge = longest(panels[max(0, bars.size - 1)..min(panels.size, bars.size + stretch.size + 1)])
-    for panel in stretch {
+    spec drawn = bars.map(bar => bar.panel)
+    for at, panel in stretch {
+      invariant bars.map(bar => bar.panel) == drawn + stretch[..at]
+
       bars.push(Bar {
         panel,
         x: margin + @pitch * F64(panel.place),

@@ -35,6 +35,25 @@ test "a long order shows every line" {
   expect lines.size == 200 and lines.last() == `1 @ 2' 1 1/2": A1`
 }
 
+test "a large quantity is shown in full, and all its panels are drawn" {
+  tab = open_with(["10 x200, 10 x50"])
+  expect tab.count(css("article .panel")) == 250
+  expect order_on(tab) == [`250 @ 10' 1 1/2": A1-A250`]
+  expect tab.count(css(".plan .panel")) == 250
+  expect tab.texts(css(".sheet div:not(.long) > dd")) == ["250", `2531' 3"`, "3,375 sq ft"]
+}
+
+test "a roof of many faces has them all, and an empty one keeps its letter" {
+  tab = open_with(["#Empty"])
+  for _ in 0..25 { call(tab, ["#Dormer", "4"]) }
+  call(tab, ["aa1", "5", "z", "6"])
+  expect tab.count(css("article")) == 26 and tab.count(css("article .panel")) == 26
+  marks = "B C D E F G H J K L M N P Q R S T U V W X Y Z AB".replace(" ", "1, ")
+  expect order_on(tab) == [`1 @ 6' 1 1/2": Z2`, `1 @ 5' 1 1/2": AA1`, "24 @ 4' 1 1/2\": {marks}1"]
+  captions = tab.texts(css(".plan figcaption"))
+  expect captions.size == 25 and captions[0] == "Face B Dormer" and captions[24] == "Face AB Dormer"
+}
+
 test "an empty order says so" {
   tab = open_with([])
   expect order_on(tab) == []
