@@ -21,6 +21,61 @@ test "and so can a part of an inch" {
   expect read_runs(text) == one(2408)
 }
 
+test "every length is read exactly, in fractions or decimals, with or without its feet" {
+  for sixteenths in 1..19200 {
+    (all_inches, part) = (sixteenths / 16, sixteenths % 16)
+    for ending in [" {part}/16", ".{(part * 625).zero_pad(4)}"] {
+      expect read_runs("{all_inches / 12} {all_inches % 12}{ending}") == one(sixteenths)
+      expect read_runs("{all_inches}{ending}\"") == one(sixteenths)
+    }
+  }
+}
+
+test "so is a decimal part of a foot" {
+  part = each(0..16)
+  expect read_runs("7.{(part * 625).zero_pad(4)}'") == one(1344 + part * 12)
+}
+
+test "each name for feet, inches, a step or a valley means just that" {
+  for feet in ["'", "’", "‘", "′", "ft", " feet"] { expect read_runs("7{feet}") == one(1344) }
+  for inches in [`"`, "”", "“", "\u{2033}", "''", "’’", "in", " inches"] {
+    expect read_runs("7{inches}") == one(112)
+  }
+
+  for text in ["2…1x3 valley", "2...1x3v"] {
+    expect read_runs(text) == [Run { first: 384, last: 192, count: 3, is_valley: true }]
+  }
+}
+
+test "a fraction is read only if it's a mark on the tape" {
+  for bottom in 0..=64 {
+    for top in 0..=bottom + 1 {
+      text = "1 0 {top}/{bottom}"
+      if [2, 4, 8, 16].has(bottom) and top < bottom {
+        expect (read_runs(text)[0].first - 192) * bottom == top * 16
+      } else {
+        expect read_runs(text) fails Mistake.not_on_tape(_)
+      }
+    }
+  }
+}
+
+test "a decimal between two sixteenths is refused, and never rounded" {
+  for part in 0..10000 {
+    if part % 625 != 0 {
+      expect read_runs("1 0.{part.zero_pad(4)}") fails Mistake.not_on_tape(_)
+    }
+  }
+}
+
+test "the limits are just where they're said to be" {
+  for text in ["100", `1200"`, "9 to 100 x2"] { expect read_runs(text) fails Mistake.too_long }
+  expect read_runs("0 0 1/16") == one(1)
+  expect read_runs("1 x200") == [Run { first: 192, last: 192, count: 200 }]
+  expect read_overhang("0") == 0 and read_overhang("12") == 192
+  expect read_overhang("12 1/16") fails Mistake.bad_overhang
+}
+
 expect read_runs("12") == one(2304)
 expect read_runs("12' 1/16") == one(2305)
 expect read_runs("99 11 15/16") == one(19199)
