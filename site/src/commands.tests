@@ -89,3 +89,24 @@ test "copying warns of a bad tooth until it's settled" {
   tab.click("Copy")
   expect tab.is_visible("Copied. Paste it into a message to the supplier.")
 }
+
+test "so it does of one on a later face" {
+  tab = open_with(["9", "#Back", "9 x2, 6, 9 x2", "a"])
+  tab.click("Copy")
+  expect tab.is_visible("Copied, but see the warning on the order before you send it.")
+}
+
+test "copying warns of typing that isn't entered, even if it's set aside or is a correction" {
+  tab = open_with(["9"])
+  (waiting, correction) = each(("8", ""), ("8", "9 0"), ("", "8"))
+  tab.type("Entry", waiting)
+  if correction != "" {
+    tab.press("up")
+    tab.type("Entry", correction)
+  }
+
+  tab.click("Copy")
+  expect tab.is_visible("Copied, but see the warning on the order before you send it.")
+  expect tab.is_visible("“8” is typed but not entered, so it isn't on this order.")
+  expect order_on(tab) == [`1 @ 9' 1 1/2": A1`]
+}

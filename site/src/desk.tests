@@ -24,6 +24,57 @@ test "two tabs write on one pad, and neither can undo the other's work" {
   expect lines_on(each(first, second)) == [`10' 0"`, `9' 0"`, `8' 0"`]
 }
 
+test "an overhang or a rounding that's changed in one tab is kept by the other" {
+  first = open_with(["10", "#Back"])
+  second = open_tab("/")
+  call(second, ["eave 2 1/8"])
+  second.type("Round up to", `1/4"`)
+  call(first, ["8"])
+  expect order_on(each(first, second)) == [`1 @ 10' 2 1/4": A1`, `1 @ 8' 2 1/4": B1`]
+}
+
+test "two tabs can call different faces, and turning to one costs the other tab nothing" {
+  first = open_with(["10", "#Back", "9"])
+  second = open_tab("/")
+  call(second, ["a"])
+  expect not first.is_disabled("Undo")
+  for feet in ["1", "2"] {
+    first.type("Entry", "{feet} 6")
+    second.type("Entry", feet)
+    first.press("enter")
+    second.press("enter")
+  }
+
+  expect lines_on(each(first, second)) == [`10' 0"`, `1' 0"`, `2' 0"`, `9' 0"`, `1' 6"`, `2' 6"`]
+}
+
+test "a saved length, count or overhang that couldn't have been typed is never ordered" {
+  tab = open_with(["10 to 5 x3"])
+  text = tab.stored(:unsent, "sheet") else panic("the job has been saved")
+  (good, bad) = each(
+    (`"last":960`, `"last":0`),
+    (`"count":3`, `"count":0`),
+    (`"count":3`, `"count":1`),
+    (`"overhang":24`, `"overhang":-24`),
+  )
+  expect text.contains(good)
+  tab.store(:unsent, "sheet", text.replace(good, bad))
+  tab.reload()
+  expect tab.is_visible("The saved job couldn't be read, so this is the sample.")
+}
+
+test "the order stays whole while the browser can't save, and is saved once it can" {
+  tab = open_with(["10"])
+  tab.set_storage_full(true)
+  call(tab, ["9", "8"])
+  expect lines_on(tab) == [`10' 0"`, `9' 0"`, `8' 0"`]
+  expect tab.screen().contains("Your changes couldn't be saved on this device.")
+  tab.set_storage_full(false)
+  call(tab, ["7"])
+  tab.reload()
+  expect lines_on(tab) == [`10' 0"`, `9' 0"`, `8' 0"`, `7' 0"`]
+}
+
 test "a correction is closed if another tab takes its line away" {
   first = open_with(["10", "a1"])
   call(open_tab("/"), ["new"])

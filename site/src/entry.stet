@@ -51,6 +51,11 @@ fn about_panel(job: Job, face: Int, place: Int, is_ok: Bool) -> Entry {
     result == :correct(Row { face, line: job.panels(face)[place].line })
   }
 
+  // An "ok" never settles a doubt about some other panel.
+  claim if succeeds and is_ok {
+    result is :confirm(its_face, settled) and its_face == face and settled.covers(place)
+  }
+
   mark = marks.mark(face, place)
   panels = job.panels(face)
   panel = panels.get(place) else fail Mistake.no_such_panel(mark)

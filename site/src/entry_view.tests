@@ -53,3 +53,18 @@ test "Escape drops a correction, and brings back the entry that was half typed" 
   tab.press("escape")
   expect lines_on(tab) == [`9' 0"`] and tab.value("Entry") == "12 6 to"
 }
+
+test "each face's lines have that face's marks" {
+  tab = open_with(["9 x2", "#Back", "8", "7 x3", "a", "6"])
+  expect tab.texts(css(".pad .marks")) == ["A1-A2", "A3", "B1", "B2-B4"]
+}
+
+test "the arrows start from the face that's being called, and the read-back names what will go" {
+  tab = open_with(["9", "#Back", "8", "a"])
+  tab.press("down")
+  expect tab.is_visible("Correcting face B")
+  tab.type("Entry", "")
+  expect tab.is_visible("Enter strikes out face B and all its panels.")
+  tab.press("enter")
+  expect lines_on(tab) == [`9' 0"`]
+}

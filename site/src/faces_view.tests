@@ -1,5 +1,5 @@
 import test_tabs { BrowserTab, css, open_tab }
-import ./helpers { call, open_with }
+import ./helpers { call, open_with, order_on }
 
 with test_tabs
 
@@ -72,4 +72,45 @@ test "a wide face draws every panel, and numbers those that there's room for" {
   expect tab.count(css("article .panel")) == 45
   expect tab.texts(css("article .place")).join(" ") == "5 10 15 20 25 30 35 40 45"
   expect tab.is_visible(`45 panels, 90' 0" across`)
+}
+
+test "each face has its own queries, and an ok settles just the one that it names" {
+  teeth = "9 x3, 6, 9 x3, 5, 9 x3"
+  tab = open_with([teeth, "#Back", teeth, "a"])
+  expect tab.texts(css("article .doubted .place")) == ["4", "8", "4", "8"]
+  call(tab, ["b8 ok"])
+  left: List<Text> = [
+    `A4 sticks out at 6' 0".`,
+    `A8 sticks out at 5' 0".`,
+    `B4 sticks out at 6' 0".`,
+  ]
+  expect tab.texts(css("article .query strong")) == left
+  _ = order_on(tab)
+  expect tab.texts(css(".sheet .query strong")) == left
+  expect tab.texts(css(".plan .doubted .place")) == ["4", "8", "4"]
+}
+
+test "a click on another face corrects that face, from the sketch, the plan or the pad" {
+  tab = open_with(["1, 1, 1", "#Back", "9 x2, 6, 9 x2", "#Shed", "2, 2, 2"])
+  match each("sketch", "plan", "pad") {
+    "sketch" => tab.click(css("article .doubted"))
+    "plan" => {
+      tab.press("ctrl+enter")
+      tab.click(css(".plan .doubted"))
+      tab.press("ctrl+enter")
+    }
+    else => tab.click(css(".called", text: `6' 0"`))
+  }
+
+  expect tab.is_visible("Correcting B3") and tab.value("Entry") == "6 0"
+  expect tab.texts(css(".chosen .figure")) == [`6' 0"`]
+  call(tab, [""])
+  expect order_on(tab) == [`4 @ 9' 1 1/2": B1-B4`, `3 @ 2' 1 1/2": C1-C3`, `3 @ 1' 1 1/2": A1-A3`]
+}
+
+test "lengths are written on a face of up to 62 panels" {
+  tab = open_with(["20 x62"])
+  expect tab.count(css("article .figure")) == 62
+  call(tab, ["20"])
+  expect tab.count(css("article .figure")) == 0
 }
