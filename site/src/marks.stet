@@ -4,6 +4,7 @@ import ./job { Panel }
 // I and O are left out, since I1 and O1 read as numbers when they're written on a panel.
 const letters = "ABCDEFGHJKLMNPQRSTUVWXYZ"
 
+// This counts through the alphabet, so that it checks the list of letters too.
 spec fn lettered(face: Int) -> [u8] {
   claim result.size > 0 and every c in result { 'A' <= c <= 'Z' and c != 'I' and c != 'O' }
 
@@ -40,9 +41,9 @@ pub fn span(face: Int, from: Int, count: Int) -> Text {
 }
 
 // Some panels that lie side by side.
-pub data Stretch { face: Int, from: Int, count: Int }
+data Stretch { face: Int, from: Int, count: Int }
 
-pub spec fn Stretch.places(self) -> [(Int, Int)] {
+spec fn Stretch.places(self) -> [(Int, Int)] {
   range_list(@from, @from + @count).map(place => (@face, place))
 }
 
@@ -51,7 +52,7 @@ spec fn places_of(panels: [Panel]) -> [(Int, Int)] {
 }
 
 // Splits the panels into stretches of neighbors.
-pub fn stretches(panels: [Panel]) -> List<Stretch> {
+fn stretches(panels: [Panel]) -> List<Stretch> {
   claim result.flat_map(stretch => stretch.places()) == places_of(panels)
   claim every stretch in result { stretch.count > 0 }
 
@@ -72,7 +73,6 @@ pub fn stretches(panels: [Panel]) -> List<Stretch> {
     }
 
     found.push(Stretch { face: panel.face, from: panels[start].place, count: i + 1 - start })
-    prove found[found.size - 1].places() == places_of(panels[start..i + 1])
     start = i + 1
   }
 
@@ -91,6 +91,7 @@ proof fn letters_differ(face: Int, other: Int) {
   require face >= 0 and other >= 0 and lettered(face) == lettered(other)
   claim face == other
 
+  // The last letters match, and by induction so do those before them.
   size = lettered(face).size
   prove lettered(face)[size - 1] == lettered(other)[size - 1]
   if face >= 24 and other >= 24 {
@@ -108,6 +109,8 @@ pub proof fn marks_differ(face: Size, place: Size, other_face: Size, other_place
   (size, other_size) = (lettered(face).size, lettered(other_face).size)
   prove marked(face, place)[size] <= '9' and marked(other_face, other_place)[other_size] <= '9'
   prove size == other_size
+
+  // So the letters match, and so do the numbers.
   letters_differ(face, other_face)
   prove signed_decimal(place + 1) == signed_decimal(other_place + 1)
 }

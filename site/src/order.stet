@@ -112,7 +112,5 @@ proof fn counts_by_group(groups: [Group], cut: Int) {
     earlier = groups[..groups.size - 1]
     counts_by_group(earlier, cut)
     prove every group in earlier { group.cut > last.cut }
-    prove last.panels.count(panel => panel.cut == cut)
-      == if last.cut == cut { last.panels.size } else { 0 }
   }
 }
