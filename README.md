@@ -35,18 +35,38 @@ These are proved, in the files named, which are in site/src.
 
 - **The overhang is added exactly once, and rounding never makes a panel shorter.** Each cut is the
   shortest multiple of the rounding step that covers the panel's exact length and one overhang, even
-  where a run's step falls between two sixteenths (run.stet, job.stet).
-- **The grouped order has precisely the panels that the sketches are drawn from.** Each is under its
-  own cut length, and no length is listed twice (order.stet). A face has as many panels as its lines
-  call for, numbered in laying order (job.stet).
+  where a run's step falls between two sixteenths. Each rounding steps by what its label says
+  (run.stet, job.stet).
+- **The sketches are drawn from the lengths on the pad.** A face has as many panels as its lines
+  call for, numbered in laying order. Each has its length along its run, taken up to the next
+  sixteenth, and gets one bar in the sketch (job.stet, drawing.stet). A bar's size, place and label
+  are only tested.
+- **The grouped order has precisely those panels.** No length is listed twice, each quantity is the
+  number of sketched panels with that cut, and the totals are theirs too (order.stet,
+  order_text.stet). The area is only tested.
+- **A length's marks name just its own panels,** and no two panels share a mark (marks.stet,
+  order_text.stet). That they're listed in laying order, in the fewest spans, is only tested.
+- **The copied message has every line of the order,** with its quantity, its marks and its exact
+  length in feet and inches, and then the totals (order_text.stet, length.stet, commands.stet). Its
+  heading, with the note about the overhang, is only tested.
 - **An entry that's refused stays put and changes nothing,** not even what Undo would do (pad.stet).
-  Which entries are refused is only tested.
-- **One undo takes back all that an entry did to the job,** so it removes a whole stepped run
+  Which entries are refused, and what the others are read as, is only tested.
+- **An entry that's read is carried out, and changes nothing else in the job.** New lengths go at
+  the end of the face that's being called. A correction replaces or strikes out its own line,
+  whichever face that's on (pad.stet, sheet.stet).
+- **Typing, moving about the pad and changing the boxes at its top leave every face as it was**
   (pad.stet).
+- **One undo takes back all that an entry did to the job,** so it removes a whole stepped run, and
+  Redo puts it back. Neither can go back past a job that came from another tab (pad.stet). Several
+  undos in a row are only tested.
 
-The proofs are about calls that return, and don't rule out a panic. Everything else is only tested:
-reading the shorthand, writing out lengths and marks, corrections, the total length and area,
-finding bad teeth, saving, the keys, and all that the page draws, copies and prints.
+The proofs stop at the page. It's only tested that a key or a click calls the right rule, that the
+order is made from the job on the pad, and that the screen and the printout show what the rules
+gave. So are reading the shorthand, the read-back, finding bad teeth, the warnings, saving, and
+hearing from another tab. No test presses Print, though one checks what the print styles show.
+
+The proofs are about calls that return, and don't rule out a panic. The limits on a length, a count
+and the overhang are checked at run time, as an entry or a saved job is read.
 
 ## What was decided
 
