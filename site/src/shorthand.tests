@@ -100,6 +100,10 @@ test "what could mean two things is refused" {
   expect read_runs("8 x 12 6") fails Mistake.bad_count
 }
 
+test "feet, a comma and inches aren't two panels, and 12 .5 isn't half an inch over 12 feet" {
+  expect read_runs(each(`12', 6"`, "12 ft, 6 in x8", "12 .5")) fails _
+}
+
 test "a slip of the finger is refused" {
   expect read_runs("126") fails Mistake.too_long
   expect read_runs("12 12") fails Mistake.too_many_inches
