@@ -104,6 +104,21 @@ test "feet, a comma and inches aren't two panels, and 12 .5 isn't half an inch o
   expect read_runs(each(`12', 6"`, "12 ft, 6 in x8", "12 .5")) fails _
 }
 
+test "a stray comma or space never changes a length that has its units" (sixteenths: Length) {
+  (feet, inches, part) = (sixteenths / 192, sixteenths / 16, sixteenths % 16)
+  whole = each("{feet}' {inches % 12}", "{feet} ft {inches % 12}", "{inches}")
+  text = whole + each(" {part}/16\"", ".{(part * 625).zero_pad(4)} in", "\"")
+  if inches == 0 and text == "{whole}\"" { return }  // That's no length at all.
+  stray = each(" ", ",", ", ")
+  meant = read_runs(text)
+  for at in 1..text.size {
+    // Between two digits, it makes two numbers of one.
+    if text[at - 1].is_digit() and text[at].is_digit() { continue }
+    found = read_runs("{text[..at]}{stray}{text[at..]}") catch _ { continue }
+    expect found == meant
+  }
+}
+
 test "a slip of the finger is refused" {
   expect read_runs("126") fails Mistake.too_long
   expect read_runs("12 12") fails Mistake.too_many_inches
