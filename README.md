@@ -72,8 +72,8 @@ and the overhang are checked at run time, as an entry or a saved job is read.
 
 - Every panel gets the overhang, including one that ends in a valley. Nothing is added for the
   angled cut at a hip or valley, so measure each panel on its long side.
-- Whatever could mean two things is refused, such as `12.5`, `12 1/2` or `12,6`. So is a number that
-  isn't a whole sixteenth, so reading never rounds.
+- Whatever could mean two things is refused, such as `12.5`, `12 1/2`, `12,6` or `12', 6"`. So is a
+  number that isn't a whole sixteenth, so reading never rounds.
 - A length is under 100 feet, a line has up to 200 panels, and the overhang is up to 12 inches.
 - A panel is queried when it breaks the face's outline by over 2 inches. That's a hint, which never
   blocks an order, and it can miss a wrong number that happens to fit the outline.

@@ -6,6 +6,7 @@ pub type Mistake =
   | not_on_tape(number: Text)
   | no_length
   | feet_or_inches
+  | one_or_two
   | too_many_inches
   | too_long
   | zero
@@ -24,6 +25,7 @@ pub fn Mistake.message(self) -> Text {
     :not_on_tape(number) => "{number} isn't a mark on a tape. A length looks like 12 6 3/8."
     :no_length => "Give feet, inches and any fraction, like 12 6 1/2."
     :feet_or_inches => "Is that part of a foot or of an inch? Give the inches too, like 12 0 1/2."
+    :one_or_two => "Is that one panel or two? Drop the comma, or give each its feet, like 12, 0 6."
     :too_many_inches => "The inches after the feet have to be under 12."
     :too_long => "That's 100 feet or more. Is a space missing after the feet?"
     :zero => "A panel has to be longer than nothing."

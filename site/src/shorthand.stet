@@ -8,7 +8,21 @@ import ./tokens { Token }
 // Reads one run, or several with commas between them. A comma needs a space after it, since "12,6"
 // may have been meant as one length.
 pub fn read_runs(text: Str) -> List<Run> {
-  text.split_text(", ").list().map(part => run_of(tokens.read(part)))
+  var runs = List<Run>()
+  for part in text.split_text(", ") {
+    words = tokens.read(part)
+    if not runs.is_empty() and starts_with_loose_inches(words) { fail Mistake.one_or_two }
+    runs.push(run_of(words))
+  }
+
+  runs
+}
+
+// Whether these could be the rest of the length before them, as in 12', 6".
+fn starts_with_loose_inches(words: [Token]) -> Bool {
+  end = words.find(:inches) else return false
+  sixteenths = inches_of(words[..end]) catch _ { return false }
+  sixteenths < foot
 }
 
 pub fn read_overhang(text: Str) -> Overhang {

@@ -101,8 +101,11 @@ test "what could mean two things is refused" {
 }
 
 test "feet, a comma and inches aren't two panels, and 12 .5 isn't half an inch over 12 feet" {
-  expect read_runs(each(`12', 6"`, "12 ft, 6 in x8", "12 .5")) fails _
+  expect read_runs(each(`12', 6"`, "12 ft, 6 in x8")) fails Mistake.one_or_two
+  expect read_runs("12 .5") fails Mistake.feet_or_inches
 }
+
+expect read_runs(`6", 12", 0' 6", 0 6"`) == one(96) + one(192) + one(96) + one(96)
 
 test "a stray comma or space never changes a length that has its units" (sixteenths: Length) {
   (feet, inches, part) = (sixteenths / 192, sixteenths / 16, sixteenths % 16)

@@ -31,6 +31,9 @@ pub fn read(typed: Str) -> List<Token> {
   var tokens = List<Token>(), at = 0
   while at < text.size {
     word = first_word(text[at..])
+
+    // 12 .5 may be 12.5 with a slip of the thumb.
+    if word.starts_with(".") and tokens.last() is some(:whole(_)) { fail Mistake.feet_or_inches }
     is_gap = word.is_blank() or (word == "-" and joins_one_length(text[..at], text[at + 1..]))
     if not is_gap {
       tokens.push(if number_bytes.has(word[0]) { number(word) } else { sign(word) })
