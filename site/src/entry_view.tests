@@ -43,6 +43,12 @@ test "the arrows open a line, and typing replaces it" {
   expect lines_on(tab) == [`7' 0"`, `8' 0"`]
 }
 
+test "a line that's opened by a second of its marks is still typed over" {
+  tab = open_with(["9 x2", "a1", "a2"])
+  for key in ["7", "enter"] { tab.press(key) }
+  expect (lines_on(tab), tab.texts(css(".pad .count"))) == ([`7' 0"`], ["1"])
+}
+
 test "Escape drops a correction, and brings back the entry that was half typed" {
   tab = open_with(["9"])
   tab.type("Entry", "12 6 to")
