@@ -49,6 +49,26 @@ test "a line that's opened by a second of its marks is still typed over" {
   expect (lines_on(tab), tab.texts(css(".pad .count"))) == ([`7' 0"`], ["1"])
 }
 
+test "whatever comes between opening a line and typing, the typing takes its place" {
+  tab = open_with(["9", "a1"])
+  for step in [each(0..9), each(0..9)] {
+    match step {
+      0 => call(tab, ["a1"])
+      1 => tab.click(css(".called"))
+      2 => tab.click("Sketches")
+      3 => tab.click(css("h1"))
+      4 => tab.click("Copy")
+      5 => tab.focus("Print")
+      6 => tab.press("ctrl+enter")
+      7 => tab.press_in("Job", "enter")
+      else => for key in ["?", "escape"] { tab.press(key) }
+    }
+  }
+
+  for key in ["7", "space", "6", "enter"] { tab.press(key) }
+  expect lines_on(tab) == [`7' 6"`]
+}
+
 test "Escape drops a correction, and brings back the entry that was half typed" {
   tab = open_with(["9"])
   tab.type("Entry", "12 6 to")
