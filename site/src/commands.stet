@@ -28,7 +28,7 @@ pub fn press(key: KeyEvent) {
   is_typing = key.key.size == 1 and key.key != " " and not (key.ctrl or key.meta or key.alt)
   if is_typing and not key.in_text_field {
     key.prevent_default()
-    desk.set_text(desk.pad.text + key.key)
+    desk.set_text(if desk.pad.has_untouched_row() { key.key } else { desk.pad.text + key.key })
     Window.focus("entry")
   }
 }

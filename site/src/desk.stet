@@ -1,4 +1,5 @@
 // The page's state, and everything that a handler can do to it.
+import browser
 import storage
 import widgets/toasts
 import ./entry { Row }
@@ -55,6 +56,14 @@ fn act(change: fn(edit Pad) fails Mistake) {
   // New panels should be seen, even if the order was on top.
   if @order.panel_count() > count_before { @paper = :sketches }
   Window.focus("entry")
+  if @pad.has_untouched_row() { select_entry() }
+}
+
+action select_entry() {
+  restart if running
+
+  await next_draw()
+  if document.get_element_by_id("entry")?.as<HTMLInputElement>() is some(field) { field.select() }
 }
 
 pub fn show(paper: Paper) { @paper = paper }

@@ -1,5 +1,4 @@
 // The one field that everything is typed into.
-import browser
 import ./commands
 import ./desk
 import ./entry { Row }
@@ -8,15 +7,6 @@ import ./pad { Pad }
 import ./readback
 
 pub view EntryLine() {
-  // A line opens with its text selected, so that the right number can be typed straight over it.
-  task select_correction {
-    run while desk.pad.correcting is not none
-    restart on desk.pad.correcting
-
-    await next_draw()
-    if document.get_element_by_id("entry")?.as<HTMLInputElement>() is some(field) { field.select() }
-  }
-
   <form class.refused={desk.mistake is not none} on.submit={desk.enter()}>
     <p class="prompt">{prompt(desk.pad)}</p>
     <input

@@ -119,6 +119,9 @@ pub fn Pad.has_typing(self) -> Bool {
   if @correcting is some(row) { @text != row.text_in(@sheet.job) } else { not @text.is_blank() }
 }
 
+// Whether a row is open just as it was written, for the right number to be typed straight over it.
+pub fn Pad.has_untouched_row(self) -> Bool { @correcting is not none and not @has_typing() }
+
 // Gives any typing that's waiting for Enter, even if it's been set aside.
 pub fn Pad.unentered(self) -> Text? {
   text = if @has_typing() { @text } else { @set_aside }
