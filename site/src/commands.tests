@@ -64,6 +64,15 @@ test "a number that's typed while the focus is elsewhere still reaches the pad" 
   expect lines_on(tab) == [`12' 6"`]
 }
 
+test "a length that's called just after the width is picked doesn't change the width" {
+  tab = open_with([])
+  tab.type("Panel covers", `24"`)
+  tab.focus("Panel covers")
+  for key in ["1", "2", "space", "6", "enter"] { tab.press(key) }
+  expect tab.value("Panel covers") == "twenty_four"
+  expect lines_on(tab) == [`12' 6"`]
+}
+
 test "the copied order has everything, including a box that was still being typed in" {
   tab = open_with(["10 x2", "10 to 7 x2"])
   tab.type("Job", "Mill barn")
