@@ -58,10 +58,25 @@ test "flipping to the order doesn't enter what's half typed" {
 }
 
 test "a number that's typed while the focus is elsewhere still reaches the pad" {
-  tab = open_with([])
-  tab.focus("Print")
-  for key in ["1", "2", "space", "6", "enter"] { tab.press(key) }
-  expect lines_on(tab) == [`12' 6"`]
+  set_time_limit(2m)
+  tab = open_with(["9"])
+  boxes = ["Panel covers", "Round up to", "Eave overhang"]
+  before = boxes.map(box => tab.value(box))
+
+  // Each round tabs one control further, until it gets back to the entry.
+  var called = 0
+  for distance in 1..40 {
+    tab.focus("Entry")
+    for _ in 0..distance { tab.press("tab") }
+    if tab.is_focused("Entry") { break }
+    if tab.count(css("input:focus")) > 0 { continue }
+    for key in ["1", "2", "space", "6", "enter"] { tab.press(key) }
+    called += 1
+    expect lines_on(tab)[1..] == List.filled(called, Text(`12' 6"`))
+    expect boxes.map(box => tab.value(box)) == before
+  }
+
+  expect called >= 9
 }
 
 test "a length that's called just after the width is picked doesn't change the width" {
