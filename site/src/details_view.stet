@@ -1,4 +1,5 @@
 // The boxes at the top of the pad, which apply to the whole job.
+import ./commands
 import ./desk
 import ./job { Job, Width }
 import ./length { inches }
@@ -28,7 +29,11 @@ pub view Details() {
     </label>
     <label>
       "Panel covers"
-      <select value={desk.job.width} on.change={desk.set_details(Job { ..desk.job, width: value })}>
+      <select
+        value={desk.job.width}
+        on.change={desk.set_details(Job { ..desk.job, width: value })}
+        on.keydown={commands.press_in_list(event)}
+      >
         for width in Width.all { <option value={width.name}>"{width.inches}\""</option> }
       </select>
     </label>
@@ -37,6 +42,7 @@ pub view Details() {
       <select
         value={desk.job.rounding}
         on.change={desk.set_details(Job { ..desk.job, rounding: value })}
+        on.keydown={commands.press_in_list(event)}
       >
         for rounding in Rounding.all { <option value={rounding.name}>{rounding.label}</option> }
       </select>

@@ -17,6 +17,12 @@ test "the boxes at the top of the pad carry through to the order" {
     == ["Mill barn", `29 ga rib, 36" cover`, "3", `30' 9"`, "93 sq ft"]
 }
 
+test "the arrow keys pick from a list" {
+  tab = open_with(["10"])
+  tab.press_in("Round up to", "down")
+  expect order_on(tab) == [`1 @ 10' 2": A1`]
+}
+
 test "Enter in a box goes back to the entry, without entering what's half typed there" {
   tab = open_with([])
   tab.type("Entry", "12")
