@@ -1,4 +1,4 @@
-import test_tabs { css, open_tab, role }
+import test_tabs { BrowserTab, css, open_tab, role }
 import ./helpers { call, lines_on, open_with }
 
 with test_tabs
@@ -49,24 +49,34 @@ test "a line that's opened by a second of its marks is still typed over" {
   expect (lines_on(tab), tab.texts(css(".pad .count"))) == ([`7' 0"`], ["1"])
 }
 
+type Detour = same_mark | same_line | paper | title | copy_order | button | flip | box | help
+
+fn go_on(detour: Detour, tab: BrowserTab) {
+  match detour {
+    :same_mark => call(tab, ["a1"])
+    :same_line => tab.click(css(".called"))
+    :paper => tab.click("Sketches")
+    :title => tab.click(css("h1"))
+    :copy_order => tab.click("Copy")
+    :button => tab.focus("Print")
+    :flip => tab.press("ctrl+enter")
+    :box => tab.press_in("Job", "enter")
+    :help => for key in ["?", "escape"] { tab.press(key) }
+  }
+}
+
 test "whatever comes between opening a line and typing, the typing takes its place" {
-  tab = open_with(["9", "a1"])
-  for step in [each(0..9), each(0..9)] {
-    match step {
-      0 => call(tab, ["a1"])
-      1 => tab.click(css(".called"))
-      2 => tab.click("Sketches")
-      3 => tab.click(css("h1"))
-      4 => tab.click("Copy")
-      5 => tab.focus("Print")
-      6 => tab.press("ctrl+enter")
-      7 => tab.press_in("Job", "enter")
-      else => for key in ["?", "escape"] { tab.press(key) }
+  set_time_limit(2m)
+  tab = open_with(["9"])
+  for feet, first in Detour.all {
+    for inches, second in Detour.all {
+      call(tab, ["a1"])
+      go_on(first, tab)
+      go_on(second, tab)
+      for key in ["{feet + 1}", "space", "{inches}", "enter"] { tab.press(key) }
+      expect lines_on(tab) == ["{feet + 1}' {inches}\""]
     }
   }
-
-  for key in ["7", "space", "6", "enter"] { tab.press(key) }
-  expect lines_on(tab) == [`7' 6"`]
 }
 
 test "Escape drops a correction, and brings back the entry that was half typed" {
