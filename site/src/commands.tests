@@ -134,3 +134,10 @@ test "copying warns of typing that isn't entered, even if it's set aside or is a
   expect tab.is_visible("“8” is typed but not entered, so it isn't on this order.")
   expect order_on(tab) == [`1 @ 9' 1 1/2": A1`]
 }
+
+test "copying warns of an overhang that couldn't be read" {
+  tab = open_with(["9"])
+  tab.type("Eave overhang", "3 1/3")
+  tab.press("ctrl+shift+enter")
+  expect tab.is_visible("Copied, but see the warning on the order before you send it.")
+}
