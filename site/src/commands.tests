@@ -141,3 +141,26 @@ test "copying warns of an overhang that couldn't be read" {
   tab.press("ctrl+shift+enter")
   expect tab.is_visible("Copied, but see the warning on the order before you send it.")
 }
+
+test "the order warns of each thing that's typed but isn't on it, and of nothing else" {
+  set_time_limit(2m)
+  tab = open_with(["9"])
+  (waiting, correction, overhang) = (each("", "8"), each("9 0", "7", ""), each("2", "3 1/3"))
+  tab.type("Entry", waiting)
+  tab.press("up")
+  tab.type("Entry", correction)
+  tab.type("Eave overhang", overhang)
+  tab.click("Copy")
+
+  var topics = List<Text>()
+  if correction != "9 0" {
+    topics.push(if correction == "" { "struck out" } else { "“7”" })
+  }
+
+  if waiting != "" { topics.push("“8”") }
+  if overhang != "2" { topics.push("overhang") }
+  warnings = tab.texts(css(".caution"))
+  expect warnings.size == topics.size
+  for topic in topics { expect warnings.any(warning => warning.contains(topic)) }
+  expect tab.is_visible("Copied. Paste it into a message to the supplier.") == topics.is_empty()
+}
