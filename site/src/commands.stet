@@ -98,7 +98,7 @@ action copy_order() {
     toasts.show("There's nothing to copy yet.")
   } else if not await Clipboard.write(order_text.message(desk.job, desk.order)) {
     toasts.show("This browser wouldn't copy the order. Try Print.", kind: :error)
-  } else if desk.pad.has_loose_ends() {
+  } else if desk.has_loose_ends() {
     toasts.show("Copied, but see the warning on the order before you send it.", kind: :warning)
   } else {
     toasts.show("Copied. Paste it into a message to the supplier.", kind: :success)

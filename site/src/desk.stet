@@ -4,11 +4,13 @@ import storage
 import widgets/toasts
 import ./entry { Row }
 import ./job { Job }
+import ./length { inches }
 import ./mistake { Mistake }
 import ./order { Order }
 import ./pad { Pad }
 import ./sample
 import ./sheet { Sheet }
+import ./shorthand
 
 pub type Paper = sketches | order
 
@@ -25,8 +27,34 @@ pub var pad = Pad(@saved.value.job, face: @saved.value.face)
 // Why the last thing that was asked for was refused. It shows until the next change.
 pub var mistake: Mistake? = none
 
+// Text in the overhang's box that couldn't be read, which stays there until it's put right.
+pub var unread_overhang: Text? = none
+
 pub live job = @pad.sheet.job
 pub live order = Order(@job)
+
+// A warning for each thing that's typed but isn't in the job.
+pub live unentered = @pad.unentered() + overhang_warning()
+
+fn overhang_warning() -> List<Text> {
+  if @unread_overhang is none { return [] }
+  ["The overhang that's typed can't be read, so this order still has {inches(@job.overhang)}."]
+}
+
+// Whether anything ought to be settled before the order is sent.
+pub fn has_loose_ends() -> Bool {
+  for face in 0..@job.faces.size {
+    if not @job.doubts(face).is_empty() { return true }
+  }
+
+  not @unentered.is_empty()
+}
+
+task forget_unread_overhang {
+  restart on @job.overhang
+
+  @unread_overhang = none
+}
 
 task report_unreadable_job {
   if @saved.is_unreadable {
@@ -86,6 +114,16 @@ pub fn turn_to(face: Int) { act(it => it.turn_to(face)) }
 pub fn set_details(details: Job) {
   @pad.set_details(details)
   save()
+}
+
+pub fn set_overhang(text: Str) {
+  overhang = shorthand.read_overhang(text) catch _ {
+    @unread_overhang = text
+    return
+  }
+
+  @unread_overhang = none
+  set_details(Job { ..@job, overhang })
 }
 
 pub fn start_new_job() { act(it => it.start_new_job()) }

@@ -5,7 +5,6 @@ import ./job { Job, Width }
 import ./length { inches }
 import ./mistake { Mistake }
 import ./run { Rounding }
-import ./shorthand
 
 pub view Details() {
   <div class="details">
@@ -52,38 +51,19 @@ pub view Details() {
 }
 
 view OverhangField() {
-  // Text that couldn't be read stays in the box until it's put right.
-  var unread: Text? = none
-
-  task forget_unread {
-    restart on desk.job.overhang
-
-    @unread = none
-  }
-
-  fn set(text: Str) {
-    overhang = shorthand.read_overhang(text) catch _ {
-      @unread = text
-      return
-    }
-
-    @unread = none
-    desk.set_details(Job { ..desk.job, overhang })
-  }
-
   <label>
     "Eave overhang"
     <input
-      value={@unread else inches(desk.job.overhang)}
-      aria-invalid={@unread is not none}
-      on.change={set(value)}
+      value={desk.unread_overhang else inches(desk.job.overhang)}
+      aria-invalid={desk.unread_overhang is not none}
+      on.change={desk.set_overhang(value)}
       on.keydown.enter.prevent={
-        set(value)
-        if @unread is none { Window.focus("entry") }
+        desk.set_overhang(value)
+        if desk.unread_overhang is none { Window.focus("entry") }
       }
     />
   </label>
-  if @unread is not none {
+  if desk.unread_overhang is not none {
     <p role="alert">"{Mistake.bad_overhang.message()} It's still {inches(desk.job.overhang)}."</p>
   }
 }

@@ -33,9 +33,7 @@ pub view OrderSheet() {
 
 // Whatever ought to be settled before the order is sent.
 view Cautions() {
-  if desk.pad.unentered() is some(text) {
-    <p class="caution">"“{text}” is typed but not entered, so it isn't on this order."</p>
-  }
+  for i, warning in desk.unentered key i { <p class="caution">{warning}</p> }
   for face in 0..desk.job.faces.size {
     for doubt in desk.job.doubts(face) key doubt { <Query face={face} doubt={doubt}/> }
   }

@@ -122,19 +122,22 @@ pub fn Pad.has_typing(self) -> Bool {
 // Whether a row is open just as it was written, for the right number to be typed straight over it.
 pub fn Pad.has_untouched_row(self) -> Bool { @correcting is not none and not @has_typing() }
 
-// Gives any typing that's waiting for Enter, even if it's been set aside.
-pub fn Pad.unentered(self) -> Text? {
-  text = if @has_typing() { @text } else { @set_aside }
-  if text.is_blank() { none } else { text }
+// The half-typed entry for the next panel, even if it's been set aside.
+fn Pad.waiting(self) -> Text { if @correcting is none { @text } else { @set_aside } }
+
+// Gives a warning for each piece of typing that's waiting for Enter.
+pub fn Pad.unentered(self) -> List<Text> {
+  claim result.is_empty() == (not @has_typing() and @set_aside.is_blank())
+
+  var warnings = List<Text>()
+  if @correcting is not none and @has_typing() { warnings.push(not_entered(@text)) }
+  if not @waiting().is_blank() { warnings.push(not_entered(@waiting())) }
+  warnings
 }
 
-// Whether anything ought to be settled before the order is sent.
-pub fn Pad.has_loose_ends(self) -> Bool {
-  for face in 0..@sheet.job.faces.size {
-    if not @sheet.job.doubts(face).is_empty() { return true }
-  }
-
-  @unentered() is not none
+fn not_entered(text: Str) -> Text {
+  if text.is_blank() { return "A line is emptied but not entered, so it isn't struck out." }
+  "“{text}” is typed but not entered, so it isn't on this order."
 }
 
 // A correction that has been begun is never dropped by moving elsewhere.
