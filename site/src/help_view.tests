@@ -19,3 +19,10 @@ test "every example in the help works on the sample roof" {
   call(tab, [Example.all[each(0..Example.all.size)].typed])
   expect tab.attribute("Entry", "aria-invalid") == "false"
 }
+
+test "printing with the help open gives the order" {
+  tab = open_tab("/")
+  tab.press("?")
+  tab.set_printing(true)
+  expect tab.is_visible(css(".sheet")) and not tab.is_visible(role(:dialog))
+}
