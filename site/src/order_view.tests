@@ -75,3 +75,17 @@ test "the order is what's printed, even while the sketches are on top" {
   expect tab.is_visible(css(".sheet"))
   expect not tab.is_visible(css(".pad")) and not tab.is_visible(css("article"))
 }
+
+test "the printout is the same whatever was on the screen" {
+  set_time_limit(2m)
+  tab = open_with(["10"])
+  tab.set_printing(true)
+  plain = tab.screen()
+  expect plain.contains(`10' 1 1/2"`)
+  for button in ["Order · 1 panel", "Copy", "Sketches", "Help"] {
+    tab.set_printing(false)
+    tab.click(button)
+    tab.set_printing(true)
+    expect tab.screen() == plain
+  }
+}
