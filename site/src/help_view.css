@@ -10,3 +10,7 @@ h2 { margin: 0; color: var(--red); font: 700 1.55rem var(--font-heading); letter
 .examples { flex: 2 1 28rem; display: grid; grid-template-columns: auto 1fr; gap: 0; margin: 0 }
 .examples > * { margin: 0; padding-block: 0.35rem; font-size: 0.9rem; line-height: 1.25rem; border-top: 1px solid var(--rule) }
 .examples dt { padding-right: 1rem; color: var(--carbon); font-family: var(--typed); font-weight: 700; white-space: nowrap }
+
+@media print {
+  .help { display: none }
+}

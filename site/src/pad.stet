@@ -123,7 +123,9 @@ pub fn Pad.has_typing(self) -> Bool {
 pub fn Pad.has_untouched_row(self) -> Bool { @correcting is not none and not @has_typing() }
 
 // The half-typed entry for the next panel, even if it's been set aside.
-fn Pad.waiting(self) -> Text { if @correcting is none { @text } else { @set_aside } }
+fn Pad.waiting(self) -> Text {
+  if @correcting is none { @text } else { @set_aside }
+}
 
 // Gives a warning for each piece of typing that's waiting for Enter.
 pub fn Pad.unentered(self) -> List<Text> {
@@ -136,7 +138,10 @@ pub fn Pad.unentered(self) -> List<Text> {
 }
 
 fn not_entered(text: Str) -> Text {
-  if text.is_blank() { return "A line is emptied but not entered, so it isn't struck out." }
+  if text.is_blank() {
+    return "A line is emptied but not entered, so it isn't struck out."
+  }
+
   "“{text}” is typed but not entered, so it isn't on this order."
 }
 
