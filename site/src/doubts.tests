@@ -22,6 +22,10 @@ test "so is one at either end" {
   expect in_feet([16, 16, 16, 13]) == [:tooth(3, 13 * foot)]
 }
 
+test "so is one just past a corner, and its neighbors aren't" {
+  expect in_feet([3, 5, 7, 9, 9, 7, 15, 3]) == [:tooth(6, 15 * foot)]
+}
+
 test "a run that doesn't meet its neighbor is a jump" {
   expect in_feet([9, 11, 13, 16, 16, 16]) == [:jump(2, 13 * foot, 16 * foot)]
 }
