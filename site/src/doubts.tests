@@ -26,6 +26,19 @@ test "so is one just past a corner, and its neighbors aren't" {
   expect in_feet([3, 5, 7, 9, 9, 7, 15, 3]) == [:tooth(6, 15 * foot)]
 }
 
+test "wherever one panel is badly misheard, it's queried, and no other is said to stick out" {
+  (up, level, down) = (each(0, 3, 4, 6), each(1, 3, 5), each(0, 3, 4, 6))
+  roof = List.filled_by(up + level + down, i => 30 - 2 * max(0, max(up - i, i + 1 - up - level)))
+  if roof.size < 3 { return }
+  for place in 0..roof.size {
+    for error in [-10, -5, -3, 3, 5, 10] {
+      found = in_feet(roof[..place] + [roof[place] + error] + roof[place + 1..])
+      expect found.any(doubt => doubt.covers(place))
+      expect found.all(doubt => doubt.covers(place) or doubt is :jump(_, _, _))
+    }
+  }
+}
+
 test "a run that doesn't meet its neighbor is a jump" {
   expect in_feet([9, 11, 13, 16, 16, 16]) == [:jump(2, 13 * foot, 16 * foot)]
 }
