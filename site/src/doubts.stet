@@ -19,6 +19,13 @@ pub fn Doubt.covers(self, place: Int) -> Bool {
   }
 }
 
+fn Doubt.last_place(self) -> Int {
+  match self {
+    :tooth(at, _) => at
+    :jump(at, _, _) => at + 1
+  }
+}
+
 // `lengths` are those of one face, in laying order.
 pub fn find(lengths: [Int]) -> List<Doubt> {
   // Any two panels make a straight line.
@@ -28,10 +35,11 @@ pub fn find(lengths: [Int]) -> List<Doubt> {
   var found = List<Doubt>()
   for seam in 0..steps.size {
     if not is_break(steps, seam) { continue }
-    if found.last() is some(latest) and latest.covers(seam) { continue }
-    found.push(match odd_panel(steps, seam) {
-      some(place) => :tooth(place, lengths[place])
-      none => :jump(seam, lengths[seam], lengths[seam + 1])
+    if found.last() is some(latest) and seam <= latest.last_place() { continue }
+    found.push(match suspects(steps, seam) {
+      [place] => :tooth(place, lengths[place])
+      [left, right] => :jump(left, lengths[left], lengths[right])
+      else => panic("a break has one suspect or two")
     })
   }
 
@@ -52,8 +60,31 @@ fn nearby_steps(steps: [Int], seam: Int) -> List<Int> {
   [steps[seam - 1], steps[seam + 1]]
 }
 
-// A break is one panel's fault if the outline comes straight back, or if that panel is at an end.
-fn odd_panel(steps: [Int], seam: Int) -> Int? {
-  if seam == steps.size - 1 or is_break(steps, seam + 1) { return seam + 1 }
-  if seam == 0 { 0 } else { none }
+// Gives the panel that a break is blamed on, or two neighbors if it could be either. It's one
+// panel's fault if the outline comes straight back, or if that panel is at an end.
+fn suspects(steps: [Int], seam: Int) -> List<Int> {
+  if seam == steps.size - 1 { return [seam + 1] }
+  if not is_break(steps, seam + 1) {
+    return if seam == 0 { [0] } else { [seam, seam + 1] }
+  }
+
+  // Near a corner, a bad tooth can make its neighbor look like one too.
+  likely = [seam, seam + 1, seam + 2].filter(place => explains(steps, place, seam))
+  if likely.size == 1 or (likely.size == 2 and likely.has(seam + 1)) { likely } else { [seam + 1] }
+}
+
+// Whether putting one panel in line with its neighbors would mend the breaks that begin at `seam`.
+fn explains(steps: [Int], place: Int, seam: Int) -> Bool {
+  var mended: List<Int> = copy steps
+  if place == 0 or place == steps.size {
+    mended[max(0, place - 1)] = 0
+  } else {
+    mended[place - 1..=place].fill((steps[place - 1] + steps[place]) / 2)
+  }
+
+  for near in seam..min(seam + 4, steps.size) {
+    if is_break(mended, near) { return false }
+  }
+
+  true
 }
