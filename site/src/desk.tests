@@ -75,6 +75,14 @@ test "the order stays whole while the browser can't save, and is saved once it c
   expect lines_on(tab) == [`10' 0"`, `9' 0"`, `8' 0"`, `7' 0"`]
 }
 
+test "half a correction is still there after another tab adds a line" {
+  first = open_with(["10", "a1"])
+  first.type("Entry", "12 ")
+  call(open_tab("/"), ["9"])
+  for key in ["6", "enter"] { first.press(key) }
+  expect lines_on(first) == [`12' 6"`, `9' 0"`]
+}
+
 test "a correction is closed if another tab takes its line away" {
   first = open_with(["10", "a1"])
   call(open_tab("/"), ["new"])
