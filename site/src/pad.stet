@@ -223,8 +223,26 @@ pub fn Pad.redo(edit self) {
 
 // Takes over a job that another tab has saved. Undo starts afresh, or it would erase that work.
 pub fn Pad.adopt(edit self, job: Job) {
-  claim @sheet.job == job and @correcting is none
-  claim @undone() == @sheet and @redone() == @sheet
+  claim @sheet.job == job and @waiting() == (old self).waiting()
+  claim not @history.can_undo() and not @history.can_redo()
+  claim if @correcting is none { @undone() == @sheet and @redone() == @sheet }
+
+  // A correction stays open if its face is as it was, and never goes on over a row that has
+  // changed.
+  claim if old @correcting is some(row)
+      and job.faces.get(row.face) == (old @sheet.job).faces[row.face] {
+    @correcting == row and @text == old @text
+  }
+
+  claim if @correcting is some(row) {
+    old @correcting == row and row.text_in(job) == row.text_in(old @sheet.job)
+  }
+
+  // New lengths go on to the same face, even if striking out another has changed its letter.
+  spec called = old @sheet.job.faces[@sheet.face]
+  claim if job.faces.size != old @sheet.job.faces.size and job.faces.has(called) {
+    job.faces[@sheet.face] == called
+  }
 
   if @correcting is not none { @clear_entry() }
   @sheet = Sheet { job, face: min(@sheet.face, job.faces.size - 1) }
