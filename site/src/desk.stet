@@ -67,7 +67,18 @@ task report_unreadable_job {
 }
 
 fn follow_other_tab() {
-  if @saved.found is some(sheet) and sheet.job != @job { @pad.adopt(sheet.job) }
+  newest = @saved.found?.job else return
+  if newest == @job { return }
+
+  correction = if @pad.correcting is not none and @pad.has_typing() { @pad.text } else { "" }
+  @pad.adopt(newest)
+  if @pad.correcting is none and not correction.is_blank() {
+    toasts.show(
+      "Another tab changed that face, so your correction “{correction}” wasn't entered.",
+      kind: :warning,
+      duration: 0s,
+    )
+  }
 }
 
 fn save() {

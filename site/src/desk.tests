@@ -89,6 +89,25 @@ test "a correction is closed if another tab takes its line away" {
   expect first.is_visible("Next panel: A1") and first.value("Entry") == ""
 }
 
+test "a correction that another tab has overtaken is quoted, and what was set aside comes back" {
+  first = open_with(["10", "9"])
+  first.type("Entry", "8")
+  first.press("up")
+  first.type("Entry", "9 6")
+  call(open_tab("/"), ["a1", "", "7"])
+  expect first.is_visible("Another tab changed that face, so your correction “9 6” wasn't entered.")
+  expect first.is_visible("Next panel: A3") and first.value("Entry") == "8"
+}
+
+test "a tab goes on with its face when another tab strikes out an earlier one" {
+  first = open_with(["#One", "#Two", "2", "#Three", "3", "b"])
+  second = open_tab("/")
+  second.click(css(".letter", text: "Face A"))
+  call(second, [""])
+  call(first, ["5"])
+  expect lines_on(first) == [`2' 0"`, `5' 0"`, `3' 0"`]
+}
+
 test "a damaged save doesn't replace the open job, and is reported after a reload" {
   tab = open_with(["10"])
   tab.store(:unsent, "sheet", `{"job":{"faces":[]},"face":0}`)

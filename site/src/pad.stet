@@ -227,8 +227,7 @@ pub fn Pad.adopt(edit self, job: Job) {
   claim not @history.can_undo() and not @history.can_redo()
   claim if @correcting is none { @undone() == @sheet and @redone() == @sheet }
 
-  // A correction stays open if its face is as it was, and never goes on over a row that has
-  // changed.
+  // A correction stays open if its face is as it was, but never over a row that has changed.
   claim if old @correcting is some(row)
       and job.faces.get(row.face) == (old @sheet.job).faces[row.face] {
     @correcting == row and @text == old @text
@@ -244,8 +243,8 @@ pub fn Pad.adopt(edit self, job: Job) {
     job.faces[@sheet.face] == called
   }
 
-  if @correcting is not none { @clear_entry() }
-  @sheet = Sheet { job, face: min(@sheet.face, job.faces.size - 1) }
+  if @correcting is some(row) and not @sheet.is_kept_by(job, row.face) { @clear_entry() }
+  @sheet = Sheet { job, face: @sheet.face_in(job) }
   @history = History.new()
 }
 

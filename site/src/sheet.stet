@@ -123,3 +123,19 @@ fn Sheet.remove_face(edit self, removed: Int) {
   face = min(if removed < @face { @face - 1 } else { @face }, faces.size - 1)
   self = Sheet { job: Job { ..@job, faces }, face }
 }
+
+// Whether a later job has this face as it is here, apart from lines that were added at its end.
+pub fn Sheet.is_kept_by(self, later: Job, face: Int) -> Bool {
+  after = later.faces.get(face) else return false
+  before = @job.faces[face]
+  size = before.runs.size
+  after.name == before.name and after.runs.size >= size and after.runs[..size] == before.runs
+}
+
+// Finds the face that's being called in a later job, where it may have another letter.
+pub fn Sheet.face_in(self, later: Job) -> Int {
+  called = @job.faces[@face]
+  has_moved = later.faces.size != @job.faces.size and later.faces.get(@face) != called
+  if has_moved and later.faces.find(called) is some(face) { return face }
+  min(@face, later.faces.size - 1)
+}
