@@ -1,4 +1,4 @@
-import test_tabs { css, open_tab }
+import test_tabs { BrowserTab, css, open_tab }
 import ./helpers { call, lines_on, open_with, order_on }
 
 with test_tabs
@@ -46,6 +46,25 @@ test "two tabs can call different faces, and turning to one costs the other tab 
   }
 
   expect lines_on(each(first, second)) == [`10' 0"`, `1' 0"`, `2' 0"`, `9' 0"`, `1' 6"`, `2' 6"`]
+}
+
+// Makes entries as if in another tab, while this one is frozen in the background and hears nothing.
+fn call_unheard(tab: BrowserTab, entries: [Str]) {
+  other = open_tab("/", browser: "other")
+  other.store(:unsent, "sheet", tab.stored(:unsent, "sheet"))
+  other.reload()
+  call(other, entries)
+  tab.store(:unsent, "sheet", other.stored(:unsent, "sheet"), is_heard: false)
+}
+
+test "a tab that was frozen doesn't erase the lengths that were called meanwhile" {
+  tab = open_with(["10"])
+  tab.hide()
+  call_unheard(tab, ["9", "8"])
+  tab.show()
+  call(tab, ["7"])
+  tab.reload()
+  expect lines_on(tab) == [`10' 0"`, `9' 0"`, `8' 0"`, `7' 0"`]
 }
 
 test "a saved length, count or overhang that couldn't have been typed is never ordered" {
