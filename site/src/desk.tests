@@ -67,6 +67,36 @@ test "a tab that was frozen doesn't erase the lengths that were called meanwhile
   expect lines_on(tab) == [`10' 0"`, `9' 0"`, `8' 0"`, `7' 0"`]
 }
 
+test "whatever is done first in a tab that has missed a save, it has that work and keeps it" {
+  set_time_limit(2m)
+  tab = open_with(["10", "#Back", "5", "4"])
+  tab.press("ctrl+z")
+  call_unheard(tab, ["9", "eave 3"])
+  match each("back", "type", "key", "click", "box", "list", "overhang") {
+    "back" => {
+      tab.hide()
+      tab.show()
+    }
+    "type" => tab.press("7")
+    "key" => tab.press(each("enter", "up", "pageup", "ctrl+z", "ctrl+shift+z", "ctrl+p"))
+    "click" => tab.click(each("Copy", "New job", "Order · 2 panels"))
+    "box" => {
+      tab.type(each("Job", "Panel"), "Mill")
+      tab.press("enter")
+    }
+    "list" => tab.type("Panel covers", `24"`)
+    else => {
+      tab.type("Eave overhang", "3")
+      tab.press("enter")
+    }
+  }
+
+  expect lines_on(tab) == [`10' 0"`, `5' 0"`, `9' 0"`]
+  if tab.copied() is some(message) { expect message.contains(`1 @ 9' 3" (B2)`) }
+  tab.reload()
+  expect order_on(tab) == [`1 @ 10' 3": A1`, `1 @ 9' 3": B2`, `1 @ 5' 3": B1`]
+}
+
 test "a saved length, count or overhang that couldn't have been typed is never ordered" {
   tab = open_with(["10 to 5 x3"])
   text = tab.stored(:unsent, "sheet") else panic("the job has been saved")
