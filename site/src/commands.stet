@@ -82,6 +82,7 @@ fn finish_typing() {
 action print() {
   skip if running
 
+  desk.catch_up()
   await finish_typing()
   Window.print()
 }

@@ -81,16 +81,36 @@ fn follow_other_tab() {
   }
 }
 
+// A tab that's frozen in the background misses other tabs' saves, so this comes before anything
+// that saves or sends the job. It returns whether there was one.
+pub fn catch_up() -> ignorable Bool {
+  before = @job
+  @saved.read_again()
+  @job != before
+}
+
+task catch_up_on_return {
+  loop {
+    await Window.wait_for(["visibilitychange", "pageshow", "focus"])
+    catch_up()
+  }
+}
+
 fn save() {
   if @pad.sheet != @saved.value { @saved.set(@pad.sheet) }
 }
 
 // Makes a change to the pad, and leaves the keyboard ready for the next length.
 fn act(change: fn(edit Pad) fails Mistake) {
+  was_behind = catch_up()
   count_before = @order.panel_count()
-  @mistake = none
-  change(edit @pad) catch refusal { @mistake = refusal }
-  save()
+  if was_behind {
+    @mistake = :out_of_date
+  } else {
+    @mistake = none
+    change(edit @pad) catch refusal { @mistake = refusal }
+    save()
+  }
 
   // New panels should be seen, even if the order was on top.
   if @order.panel_count() > count_before { @paper = :sketches }
@@ -105,11 +125,15 @@ action select_entry() {
   if document.get_element_by_id("entry")?.as<HTMLInputElement>() is some(field) { field.select() }
 }
 
-pub fn show(paper: Paper) { @paper = paper }
+pub fn show(paper: Paper) {
+  catch_up()
+  @paper = paper
+}
 
 pub fn set_text(text: Str) {
   @pad.set_text(text)
   @mistake = none
+  catch_up()
 }
 
 pub fn enter() { act(it => it.enter()) }
@@ -122,7 +146,10 @@ pub fn move_by(distance: Int) { act(it => it.move_by(distance)) }
 
 pub fn turn_to(face: Int) { act(it => it.turn_to(face)) }
 
-pub fn set_details(details: Job) {
+pub fn change_details(change: fn(edit Job)) {
+  catch_up()
+  var details = copy @job
+  change(edit details)
   @pad.set_details(details)
   save()
 }
@@ -134,7 +161,7 @@ pub fn set_overhang(text: Str) {
   }
 
   @unread_overhang = none
-  set_details(Job { ..@job, overhang })
+  change_details(it => it.overhang = overhang)
 }
 
 pub fn start_new_job() { act(it => it.start_new_job()) }

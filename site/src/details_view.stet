@@ -1,7 +1,7 @@
 // The boxes at the top of the pad, which apply to the whole job.
 import ./commands
 import ./desk
-import ./job { Job, Width }
+import ./job { Width }
 import ./length { inches }
 import ./mistake { Mistake }
 import ./run { Rounding }
@@ -13,7 +13,7 @@ pub view Details() {
       <input
         placeholder="name or PO"
         value={desk.job.name}
-        on.change={desk.set_details(Job { ..desk.job, name: value.trim() })}
+        on.change={desk.change_details(it => it.name = value.trim())}
         on.keydown.enter.prevent={Window.focus("entry")}
       />
     </label>
@@ -22,7 +22,7 @@ pub view Details() {
       <input
         placeholder="gauge, profile, color"
         value={desk.job.material}
-        on.change={desk.set_details(Job { ..desk.job, material: value.trim() })}
+        on.change={desk.change_details(it => it.material = value.trim())}
         on.keydown.enter.prevent={Window.focus("entry")}
       />
     </label>
@@ -30,7 +30,7 @@ pub view Details() {
       "Panel covers"
       <select
         value={desk.job.width}
-        on.change={desk.set_details(Job { ..desk.job, width: value })}
+        on.change={desk.change_details(it => it.width = value)}
         on.keydown={commands.press_in_list(event)}
       >
         for width in Width.all { <option value={width.name}>"{width.inches}\""</option> }
@@ -40,7 +40,7 @@ pub view Details() {
       "Round up to"
       <select
         value={desk.job.rounding}
-        on.change={desk.set_details(Job { ..desk.job, rounding: value })}
+        on.change={desk.change_details(it => it.rounding = value)}
         on.keydown={commands.press_in_list(event)}
       >
         for rounding in Rounding.all { <option value={rounding.name}>{rounding.label}</option> }

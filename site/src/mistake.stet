@@ -18,6 +18,7 @@ pub type Mistake =
   | no_doubt(mark: Text)
   | not_a_heading
   | unfinished
+  | out_of_date
 
 pub fn Mistake.message(self) -> Text {
   match self {
@@ -37,5 +38,6 @@ pub fn Mistake.message(self) -> Text {
     :no_doubt(mark) => "Nothing is queried about {mark}."
     :not_a_heading => "This line is the face's name, like #Garage. Esc goes back to lengths."
     :unfinished => "Finish this correction first. Enter keeps it, and Esc drops it."
+    :out_of_date => "Another tab had changed this job. Look it over, and then try again."
   }
 }
