@@ -164,3 +164,9 @@ test "a damaged save doesn't replace the open job, and is reported after a reloa
   tab.reload()
   expect tab.is_visible("The saved job couldn't be read, so this is the sample.")
 }
+
+test "a reload doesn't silently drop an entry that's waiting to be corrected" {
+  tab = open_with(["12 6 to 3"])
+  tab.reload()
+  expect tab.browser_messages() == ["Leave site?"]
+}
