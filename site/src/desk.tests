@@ -170,3 +170,18 @@ test "a reload doesn't silently drop an entry that's waiting to be corrected" {
   tab.reload()
   expect tab.browser_messages() == ["Leave site?"]
 }
+
+test "the browser asks before leaving just when something would be lost" {
+  set_time_limit(2m)
+  tab = open_with(["10"])
+  tab.set_storage_full(each(false, true))
+  fields = ["Entry", "Job", "Panel", "Eave overhang"]
+  (field, text) = each((0, "9"), (0, "9 to"), (1, "Mill"), (2, "rib"), (3, `2"`), (3, "2 ft"))
+  tab.type(fields[field], text)
+  if each(false, true) { tab.press("enter") }
+
+  before = (lines_on(tab), fields.map(name => tab.value(name)))
+  tab.reload()
+  is_lost = (lines_on(tab), fields.map(name => tab.value(name))) != before
+  expect tab.browser_messages().has("Leave site?") == is_lost
+}
