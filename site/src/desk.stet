@@ -1,5 +1,6 @@
 // The page's state, and everything that a handler can do to it.
 import browser
+import router
 import storage
 import widgets/toasts
 import ./entry { Row }
@@ -30,6 +31,9 @@ pub var mistake: Mistake? = none
 // Text in the overhang's box that couldn't be read, which stays there until it's put right.
 pub var unread_overhang: Text? = none
 
+// Whether a box at the top of the pad has typing in it that hasn't been stored yet.
+var is_box_open = false
+
 pub live job = @pad.sheet.job
 pub live order = Order(@job)
 
@@ -48,6 +52,12 @@ pub fn has_loose_ends() -> Bool {
   }
 
   not @unentered.is_empty()
+}
+
+task guard_unsaved_work {
+  run while @is_box_open or @saved.has_failed or not @unentered.is_empty()
+
+  await router.ask_before_leaving("Some of what you've typed isn't saved. Leave anyway?")
 }
 
 task forget_unread_overhang {
@@ -145,6 +155,8 @@ pub fn correct(row: Row) { act(it => it.correct(row)) }
 pub fn move_by(distance: Int) { act(it => it.move_by(distance)) }
 
 pub fn turn_to(face: Int) { act(it => it.turn_to(face)) }
+
+pub fn set_box_open(is_open: Bool) { @is_box_open = is_open }
 
 pub fn change_details(change: fn(edit Job)) {
   catch_up()

@@ -7,7 +7,12 @@ import ./mistake { Mistake }
 import ./run { Rounding }
 
 pub view Details() {
-  <div class="details">
+  <div
+    class="details"
+    on.input={desk.set_box_open(true)}
+    on.change={desk.set_box_open(false)}
+    on.focusout={desk.set_box_open(false)}
+  >
     <label class="name">
       "Job"
       <input
