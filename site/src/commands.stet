@@ -56,8 +56,14 @@ pub fn run(asked: Action) {
     :page_up => turn_page(-1)
     :page_down => turn_page(1)
     :flip => desk.show(if desk.paper is :order { :sketches } else { :order })
-    :copy_order => copy_order()
-    :print => print()
+    :copy_order => {
+      desk.show(:order)
+      copy_order()
+    }
+    :print => {
+      desk.catch_up()
+      print()
+    }
     :help => @shows_help = true
   }
 }
@@ -82,7 +88,6 @@ fn finish_typing() {
 action print() {
   skip if running
 
-  desk.catch_up()
   await finish_typing()
   Window.print()
 }
@@ -93,7 +98,6 @@ action copy_order() {
   // What's copied is the whole message.
   claim before Clipboard.write(text) { order_text.message returned text }
 
-  desk.show(:order)
   await finish_typing()
   if desk.order.panel_count() == 0 {
     toasts.show("There's nothing to copy yet.")
