@@ -80,7 +80,7 @@ fn follow_other_tab() {
   newest = @saved.found?.job else return
   if newest == @job { return }
 
-  correction = if @pad.correcting is not none and @pad.has_typing() { @pad.text } else { "" }
+  correction = if @pad.is_mid_correction() { @pad.text } else { "" }
   @pad.adopt(newest)
   if @pad.correcting is none and not correction.is_blank() {
     toasts.show(

@@ -62,6 +62,7 @@ spec fn Pad.has_carried_out(self, asked: Entry, before: Pad) -> Bool {
   match asked {
     :turn_to(face) => is_ready and @sheet.face == face and @has_work_of(before)
     :correct(row) => @correcting == row
+      and @text == row.text_in(before.sheet.job)
       and @set_aside == before.set_aside
       and @sheet.face == before.sheet.face
       and @has_work_of(before)
@@ -119,6 +120,9 @@ pub fn Pad.has_typing(self) -> Bool {
   if @correcting is some(row) { @text != row.text_in(@sheet.job) } else { not @text.is_blank() }
 }
 
+// Whether a correction has been begun, and not yet entered.
+pub fn Pad.is_mid_correction(self) -> Bool { @correcting is not none and @has_typing() }
+
 // Whether a row is open just as it was written, for the right number to be typed straight over it.
 pub fn Pad.has_untouched_row(self) -> Bool { @correcting is not none and not @has_typing() }
 
@@ -132,7 +136,7 @@ pub fn Pad.unentered(self) -> List<Text> {
   claim result.is_empty() == (not @has_typing() and @set_aside.is_blank())
 
   var warnings = List<Text>()
-  if @correcting is not none and @has_typing() { warnings.push(not_entered(@text)) }
+  if @is_mid_correction() { warnings.push(not_entered(@text)) }
   if not @waiting().is_blank() { warnings.push(not_entered(@waiting())) }
   warnings
 }
@@ -164,6 +168,7 @@ fn Pad.open(edit self, row: Row) {
 }
 
 pub fn Pad.correct(edit self, row: Row) {
+  claim fails == (old self).is_mid_correction() and @waiting() == (old self).waiting()
   claim @has_work_of(old self)
   claim if fails { identical(self, old self) } else { @correcting == row }
 
@@ -172,6 +177,7 @@ pub fn Pad.correct(edit self, row: Row) {
 }
 
 pub fn Pad.turn_to(edit self, face: Int) {
+  claim fails == (old self).is_mid_correction() and @waiting() == (old self).waiting()
   claim @has_work_of(old self)
   claim if fails { identical(self, old self) }
   claim if succeeds and 0 <= face < @sheet.job.faces.size { @sheet.face == face }
@@ -182,6 +188,7 @@ pub fn Pad.turn_to(edit self, face: Int) {
 
 // Moves up or down the pad's rows. The blank line that's waiting for a length counts as one.
 pub fn Pad.move_by(edit self, distance: Int) {
+  claim fails == (old self).is_mid_correction() and @waiting() == (old self).waiting()
   claim @has_work_of(old self)
   claim if fails { identical(self, old self) }
 
@@ -198,6 +205,8 @@ pub fn Pad.move_by(edit self, distance: Int) {
 }
 
 pub fn Pad.start_new_job(edit self) {
+  claim fails == (old self).is_mid_correction()
+  claim if succeeds { (old @sheet).is_carried_out(:new_job, none, @sheet) }
   claim if fails { identical(self, old self) } else { @sheet.job.faces == [Face {}] }
   claim if @sheet.job != old @sheet.job { @undone() == old @sheet }
 
@@ -206,6 +215,7 @@ pub fn Pad.start_new_job(edit self) {
 }
 
 pub fn Pad.undo(edit self) {
+  claim fails == (old self).is_mid_correction() and @waiting() == (old self).waiting()
   claim if fails { identical(self, old self) }
   claim if @sheet != old @sheet { @redone() == old @sheet }
 
@@ -214,6 +224,7 @@ pub fn Pad.undo(edit self) {
 }
 
 pub fn Pad.redo(edit self) {
+  claim fails == (old self).is_mid_correction() and @waiting() == (old self).waiting()
   claim if fails { identical(self, old self) }
   claim if @sheet != old @sheet { @undone() == old @sheet }
 
