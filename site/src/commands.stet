@@ -88,11 +88,14 @@ fn finish_typing() {
 action print() {
   skip if running
 
+  // Nothing is printed until any box that's being typed in has been left.
+  claim before Window.print() { finish_typing returned _ }
+
   await finish_typing()
   Window.print()
 }
 
-action copy_order() {
+pub action copy_order() {
   skip if running
 
   // What's copied is the whole message.

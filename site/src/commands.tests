@@ -1,4 +1,4 @@
-import test_tabs { css, open_tab }
+import test_tabs { css, open_blank_tab, open_tab }
 import ./helpers { call, lines_on, open_with, order_on }
 
 with test_tabs
@@ -103,6 +103,18 @@ test "the copied order has everything, including a box that was still being type
 
     4 panels, 37' 8" in all
     """
+}
+
+test "so does the printout, even on a touch screen, where the focus doesn't go back to the entry" {
+  tab = open_blank_tab()
+  if each(false, true) { tab.add_touch_screen() }
+  tab.visit("/")
+  call(tab, ["new", "10"])
+  tab.press("ctrl+enter")
+  tab.type("Eave overhang", "3")
+  expect tab.texts(css(".sheet .cut")) == [`10' 1 1/2"`]
+  tab.press("ctrl+p")
+  expect tab.texts(css(".sheet .cut")) == [`10' 3"`]
 }
 
 test "copying warns of a bad tooth until it's settled" {
