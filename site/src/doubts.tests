@@ -47,3 +47,8 @@ test "two inches out of line passes, and any more doesn't" {
   expect find([900, 900, 932, 900, 900]) == []
   expect find([900, 900, 933, 900, 900]) == [:tooth(2, 933)]
 }
+
+test "on any face at all, no panel has two queries" (feet: List<u8>) {
+  found = in_feet(feet.map(it => 1 + Int(it) % 8))
+  for place in 0..feet.size { expect found.count(doubt => doubt.covers(place)) <= 1 }
+}
