@@ -10,6 +10,23 @@ It's written in Stet, whose pages are experimental. It has only been tried in Ch
     stet prove --thorough
     stet test --thorough --scripts
 
+## Questions for the owner
+
+The spec doesn't settle these, and each can cost panels or work.
+
+1. **Should a mark correct one panel, or its whole line?** It opens the line. So after `16 4 x5`,
+   typing `A3` and `16 6` leaves one panel where there were five. The prompt says "Correcting
+   A1-A5", but nothing warns of the drop. It could split the run, or ask for the count.
+2. **Should a cleared job outlast a reload?** Only Undo brings it back after `new`, so a reload then
+   loses it for good. The page could keep the last job too.
+3. **Does a panel at a hip or a valley need an allowance?** Nothing is added for the angled cut, so
+   one that isn't measured on its long side comes up short, and the page itself doesn't say so. One
+   that ends in a valley gets the eave overhang, like any other.
+4. **Should `12, 6` and `12-3 x7` be refused?** They're read as two panels, and as seven of 12' 3",
+   though they could be meant as 12' 6" and as a stepped run. The read-back shows which.
+5. **Should a face of over 62 panels be drawn in several rows?** It's squeezed into one, with no
+   lengths on its panels, in the sketch and the laying plan. The cut list still has every mark.
+
 ## Using it
 
 It opens on a sample roof with one misheard number. Type `A16`, Enter, `16 4`, Enter to mend that,
@@ -48,7 +65,8 @@ These are proved, in the files named, which are in site/src.
   order_text.stet). That they're listed in laying order, in the fewest spans, is only tested.
 - **The copied message has every line of the order,** with its quantity, its marks and its exact
   length in feet and inches, and then the totals (order_text.stet, length.stet, commands.stet). Its
-  heading, with the note about the overhang, is only tested.
+  heading, with the note about the overhang, is only tested. Nothing but Copy writes to the
+  clipboard (app.stet).
 - **An entry that's refused stays put and changes nothing,** not even what Undo would do (pad.stet).
   Which entries are refused, and what the others are read as, is only tested.
 - **An entry that's read is carried out, and changes nothing else in the job.** New lengths go at
@@ -56,6 +74,10 @@ These are proved, in the files named, which are in site/src.
   whichever face that's on (pad.stet, sheet.stet).
 - **Typing, moving about the pad and changing the boxes at its top leave every face as it was**
   (pad.stet).
+- **A half-typed entry outlasts moving about, Undo and Redo,** which are refused only in the middle
+  of a correction (pad.stet).
+- **Taking over another tab's job keeps a half-typed entry,** and a correction on a face that hasn't
+  changed. A correction never stays open over a line that now reads differently (pad.stet).
 - **One undo takes back all that an entry did to the job,** so it removes a whole stepped run, and
   Redo puts it back. Neither can go back past a job that came from another tab (pad.stet). Several
   undos in a row are only tested.
@@ -63,7 +85,8 @@ These are proved, in the files named, which are in site/src.
 The proofs stop at the page. It's only tested that a key or a click calls the right rule, that the
 order is made from the job on the pad, and that the screen and the printout show what the rules
 gave. So are reading the shorthand, the read-back, finding bad teeth, the warnings, saving, and
-hearing from another tab. No test presses Print, though one checks what the print styles show.
+hearing from another tab. Tests press Print and read the page in its print styles, but none sees the
+browser's print dialog open.
 
 The proofs are about calls that return, and don't rule out a panic. The limits on a length, a count
 and the overhang are checked at run time, as an entry or a saved job is read.
@@ -72,15 +95,23 @@ and the overhang are checked at run time, as an entry or a saved job is read.
 
 - Every panel gets the overhang, including one that ends in a valley. Nothing is added for the
   angled cut at a hip or valley, so measure each panel on its long side.
-- Whatever could mean two things is refused, such as `12.5`, `12 1/2`, `12,6` or `12', 6"`. So is a
-  number that isn't a whole sixteenth, so reading never rounds.
+- An unclear length is refused, such as `12.5`, `12 1/2`, `12,6` or `12', 6"`. So is a number that
+  isn't a whole sixteenth, so reading never rounds.
+- Typing goes to the entry from anywhere but a text box or the help, so the width and the rounding
+  are picked with the arrow keys or the mouse.
 - A length is under 100 feet, a line has up to 200 panels, and the overhang is up to 12 inches.
 - A panel is queried when it breaks the face's outline by over 2 inches. That's a hint, which never
   blocks an order, and it can miss a wrong number that happens to fit the outline.
 - The sketches show measured lengths, and the laying plan shows cut lengths. Both are stretched to
   fit, and leave the lengths off a face of over 62 panels. Faces skip the letters I and O.
+- The order warns of anything that's typed but isn't on it. The browser asks before a reload would
+  lose that, or lines that couldn't be saved. A phone that discards the tab doesn't ask.
 - There's one job at a time. Undo goes back 1,000 steps, and is forgotten at a reload. A change in
-  another tab clears it too, and closes any correction that's open.
+  another tab clears it too. If that tab changes the face that's being corrected, other than by
+  adding lines at its end, the correction closes and a notice quotes it.
+- A tab catches up with the saved job before it changes or sends it. If Enter, Undo or a move is
+  what finds it behind, that step is refused once. Two tabs that save within a few milliseconds of
+  each other can still lose one change.
 
 ## The code
 
