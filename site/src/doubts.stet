@@ -69,7 +69,9 @@ fn suspects(steps: [Int], seam: Int) -> List<Int> {
   }
 
   // Near a corner, a bad tooth can make its neighbor look like one too.
-  likely = [seam, seam + 1, seam + 2].filter(place => explains(steps, place, seam))
+  start = max(0, seam - 1)
+  around = steps[start..min(seam + 5, steps.size)]
+  likely = [seam, seam + 1, seam + 2].filter(place => explains(around, place - start, seam - start))
   if likely.size == 1 or (likely.size == 2 and likely.has(seam + 1)) { likely } else { [seam + 1] }
 }
 
