@@ -1,4 +1,7 @@
+import ./length { Length, feet_and_inches }
+import ./run { Run }
 import ./sample
+import ./shorthand
 
 fn Pad.call(edit self, text: Str) {
   @set_text(text)
@@ -29,6 +32,57 @@ test "the first heading names the first face, and the next starts another" {
 test "a correction replaces its line, and new lengths go on where they left off" {
   pad = pad_with(["1", "2", "3", "#B", "a2", "4, 5", "6"])
   expect pad.rows() == ["#", "1 0", "4 0", "5 0", "3 0", "#B", "6 0"]
+}
+
+// Gives each panel of the first face as it's sketched: its length, and whether it's in a valley.
+fn Pad.sketch(self) -> List<(Int, Bool)> {
+  @sheet.job.panels(0).map(panel => (Int(panel.measured), panel.is_valley))
+}
+
+test "lengths with no count change just the panel that's named, or move an end of its run" (
+  drawn: Run,
+  pick: u8,
+  length: Length,
+  more: List<Length>,
+) {
+  run = each(drawn, Run { ..drawn, last: drawn.first })
+  index = each(0, pick % run.count, run.count - 1)
+  var given: List<Length> = [length]
+  if each(false, true) { given += more }
+
+  var pad = pad_with(["9 x2", shorthand.write(run), "8 x2"])
+  (sheet, before, place) = (pad.sheet, pad.sketch(), 2 + index)
+  pad.call("A{place + 1}")
+  pad.call(given.map(it => feet_and_inches(it)).join(", "))
+
+  if given.size == 1 and run.first != run.last and (index == 0 or index == run.count - 1) {
+    meant = if index == 0 { Run { ..run, first: length } } else { Run { ..run, last: length } }
+    expect pad.rows() == pad_with(["9 x2", shorthand.write(meant), "8 x2"]).rows()
+  } else {
+    expect pad.sketch()
+      == before[..place] + given.map(it => (Int(it), run.is_valley)) + before[place + 1..]
+  }
+
+  if pad.sheet != sheet { pad.undo() }
+  expect pad.sheet == sheet
+}
+
+test "lengths with no count are refused if no one panel of the line is named" (
+  run: Run,
+  length: Length,
+  more: List<Length>,
+) {
+  var pad = pad_with([shorthand.write(run)])
+  before = pad.sheet
+  text = ([length] + more).map(it => feet_and_inches(it)).join(", ")
+  pad.move_by(-1)
+  if run.count == 1 {
+    pad.call(text)
+    expect pad.sketch() == ([length] + more).map(it => (Int(it), run.is_valley))
+  } else {
+    expect pad.call(text) fails _
+    expect pad.sheet == before and pad.text == text
+  }
 }
 
 test "an empty correction strikes out its line" {
