@@ -1,9 +1,81 @@
-import test_tabs
-import ./helpers { open_with, order_on }
+import test_tabs { BrowserTab, css }
+import ./helpers { call, lines_on, open_with, order_on }
 
 with test_tabs
+
+fn sketch_on(tab: BrowserTab) -> List<Text> { tab.texts(css("article .figure")) }
 
 test "a panel that's measured again doesn't cost the rest of its line" {
   tab = open_with(["16 4 x5", "A3", "16 6"])
   expect order_on(tab) == [`1 @ 16' 7 1/2": A3`, `4 @ 16' 5 1/2": A1-A2, A4-A5`]
+  tab.press("ctrl+z")
+  expect lines_on(tab) == [`16' 4"`] and tab.texts(css(".pad .count")) == ["5"]
+  call(tab, ["A3", "16 4, 16 6"])
+  expect order_on(tab) == [`1 @ 16' 7 1/2": A4`, `5 @ 16' 5 1/2": A1-A3, A5-A6`]
+}
+
+test "a length for either end of a stepped run fills in its steps afresh" {
+  tab = open_with(["12 to 3 x7 v", "A7", "3 6"])
+  expect lines_on(tab) == [`12' 0" → 3' 6"`] and tab.is_visible(`valley, down 17" each`)
+  expect sketch_on(tab) == [`12' 0"`, `10' 7"`, `9' 2"`, `7' 9"`, `6' 4"`, `4' 11"`, `3' 6"`]
+  call(tab, ["A1", "9 6"])
+  expect lines_on(tab) == [`9' 6" → 3' 6"`] and tab.is_visible(`valley, down 12" each`)
+}
+
+test "the other steps of a run keep their lengths, through a second correction too" {
+  tab = open_with(["2 11 to 16 4 x10"])
+  var meant = sketch_on(tab)
+  expect meant.size == 10 and meant[3..5] == [`7' 4 11/16"`, `8' 10 9/16"`]
+  for (place, length) in [(1, `4' 6"`), (2, `6' 0"`)] {
+    call(tab, ["A{place + 1}", length])
+    meant[place] = length
+    expect sketch_on(tab) == meant
+  }
+}
+
+test "a count anywhere in a correction replaces the whole line" {
+  tab = open_with(["13 4 x5", "A2", "16 4 x5"])
+  expect order_on(tab) == [`5 @ 16' 5 1/2": A1-A5`]
+  call(tab, ["A2", each("9 x1, 9 0", "9 0, 9*1", "9 0, 1 @ 9")])
+  expect order_on(tab) == [`2 @ 9' 1 1/2": A1-A2`]
+}
+
+test "a line that's opened without naming a panel asks for the count" {
+  tab = open_with(["16 4 x5"])
+  match each("arrow", "click", "away and back") {
+    "arrow" => tab.press("up")
+    "click" => tab.click(css(".called"))
+    else => {
+      call(tab, ["A3"])
+      for key in ["up", "down"] { tab.press(key) }
+    }
+  }
+
+  call(tab, ["16 6"])
+  expect tab.texts(css("form [role=alert]"))
+    == ["How many panels? End with the count, like x5. For just one, give its mark, like A1."]
+  expect tab.value("Entry") == "16 6"
+  expect order_on(tab) == [`5 @ 16' 5 1/2": A1-A5`]
+}
+
+test "a click in the sketch or the laying plan names its panel, and only that one is penciled" {
+  tab = open_with(["5", "#Back", "9, 16 x4", "a"])
+  if each(false, true) {
+    tab.click(css("article .panel:nth-of-type(3)"))
+  } else {
+    tab.press("ctrl+enter")
+    tab.click(css(".plan .panel:nth-of-type(3)"))
+    tab.press("ctrl+enter")
+  }
+
+  expect tab.is_visible("Correcting B2-B5, at B3") and tab.value("Entry") == "16 0 x4"
+  expect tab.texts(css("#current-row .marks")) == ["B2-B5"]
+  tab.type("Entry", "12")
+  expect tab.attribute(css(".penciled"), "x")?.to_float() == 80.0
+  tab.press("enter")
+  expect sketch_on(tab) == [`5' 0"`, `9' 0"`, `16' 0"`, `12' 0"`, `16' 0"`, `16' 0"`]
+}
+
+test "a panel that measures the same again leaves its line whole" {
+  expect lines_on(open_with(["12 to 3 x4 v", "A2", "9"])) == [`12' 0" → 3' 0"`]
 }

@@ -1,24 +1,34 @@
 // Works out what a whole entry asks for. Nothing here changes the job.
 import ./doubts { Doubt }
-import ./job { Job }
+import ./job { Job, Panel }
 import ./length { Overhang }
 import ./marks
 import ./mistake { Mistake }
 import ./run { Run }
 import ./shorthand
 
-// A row that's been written on the pad. With no line, it's the face's heading.
-pub data Row { face: Int, line: Int? = none }
+// A row that's been written on the pad. With no line, it's the face's heading. If it was opened by
+// one of its panels, `panel` is that one's place in the line.
+pub data Row { face: Int, line: Int? = none, panel: Int? = none }
+
+pub fn Row.at_panel(job: Job, panel: Panel) -> Row {
+  start = job.faces[panel.face].start_of(panel.line)
+  Row { face: panel.face, line: panel.line, panel: panel.place - start }
+}
+
+pub fn Row.whole(self) -> Row { Row { ..self, panel: none } }
 
 pub fn Row.is_in(self, job: Job) -> Bool {
   face = job.faces.get(@face) else return false
   line = @line else return true
-  0 <= line < face.runs.size
+  0 <= line < face.runs.size and 0 <= (@panel else 0) < face.runs[line].count
 }
 
+// `panel` is lengths with no count, which take the place of one panel in the line that's open.
 pub type Entry =
   | blank
   | runs(List<Run>)
+  | panel(index: Int, given: List<Run>)
   | heading(name: Text)
   | overhang(Overhang)
   | turn_to(face: Int)
@@ -46,9 +56,12 @@ pub fn read(typed: Str, job: Job) -> Entry {
 }
 
 fn about_panel(job: Job, face: Int, place: Int, is_ok: Bool) -> Entry {
-  // A mark opens the line that its panel came from.
+  // A mark opens the line that its panel came from, at that panel.
   claim if succeeds and not is_ok {
-    result == :correct(Row { face, line: job.panels(face)[place].line })
+    result is :correct(Row { face: its_face, line: some(line), panel: some(index) })
+      and its_face == face
+      and line == job.panels(face)[place].line
+      and job.faces[face].start_of(line) + index == place
   }
 
   // An "ok" never settles a doubt about some other panel.
@@ -59,7 +72,7 @@ fn about_panel(job: Job, face: Int, place: Int, is_ok: Bool) -> Entry {
   mark = marks.mark(face, place)
   panels = job.panels(face)
   panel = panels.get(place) else fail Mistake.no_such_panel(mark)
-  if not is_ok { return :correct(Row { face, line: panel.line }) }
+  if not is_ok { return :correct(Row.at_panel(job, panel)) }
 
   open = job.doubts(face)
   doubt = open.first_where(it => it.covers(place)) else fail Mistake.no_doubt(mark)

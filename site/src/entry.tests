@@ -9,9 +9,9 @@ expect read("b", roof) == :turn_to(1)
 expect read("d", roof) fails Mistake.unknown("d")
 
 test "a mark leads to the line that has its panel" {
-  expect read("a15", roof) == :correct(Row { face: 0, line: 1 })
-  expect read("A16", roof) == :correct(Row { face: 0, line: 2 })
-  expect read("c14", roof) == :correct(Row { face: 2, line: 1 })
+  expect read("a15", roof) == :correct(Row { face: 0, line: 1, panel: 4 })
+  expect read("A16", roof) == :correct(Row { face: 0, line: 2, panel: 0 })
+  expect read("c14", roof) == :correct(Row { face: 2, line: 1, panel: 5 })
   expect read("c15", roof) fails Mistake.no_such_panel("C15")
   expect read("a0", roof) fails Mistake.no_such_panel("A0")
 }

@@ -44,9 +44,13 @@ fn prompt(pad: Pad) -> Text {
   faces = pad.sheet.job.faces
   match pad.correcting {
     none => "Next panel: {marks.mark(pad.sheet.face, faces[pad.sheet.face].panel_count())}"
-    some(Row { face, line: none }) => "Correcting face {marks.letter(face)}"
-    some(Row { face, line: some(line) }) =>
-      "Correcting {marks.span(face, faces[face].start_of(line), faces[face].runs[line].count)}"
+    some(Row { face, line: none, .. }) => "Correcting face {marks.letter(face)}"
+    some(Row { face, line: some(line), panel }) => {
+      (start, count) = (faces[face].start_of(line), faces[face].runs[line].count)
+      var text = "Correcting {marks.span(face, start, count)}"
+      if count > 1 and panel is some(index) { text.add(", at {marks.mark(face, start + index)}") }
+      text
+    }
   }
 }
 

@@ -38,15 +38,14 @@ test "the arrows open a line, and typing replaces it" {
   tab.press("up")
   tab.press("up")
   expect tab.is_visible("Correcting A1-A2") and tab.value("Entry") == "9 0 x2"
-  tab.press("7")
-  tab.press("enter")
+  for key in ["7", "x", "1", "enter"] { tab.press(key) }
   expect lines_on(tab) == [`7' 0"`, `8' 0"`]
 }
 
 test "a line that's opened by a second of its marks is still typed over" {
   tab = open_with(["9 x2", "a1", "a2"])
   for key in ["7", "enter"] { tab.press(key) }
-  expect (lines_on(tab), tab.texts(css(".pad .count"))) == ([`7' 0"`], ["1"])
+  expect (lines_on(tab), tab.texts(css(".pad .count"))) == ([`9' 0"`, `7' 0"`], ["1", "1"])
 }
 
 type Detour = same_mark | same_line | paper | title | copy_order | button | flip | box | help

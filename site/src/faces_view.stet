@@ -8,6 +8,7 @@ import ./length { feet_and_inches, inch }
 import ./marks
 import ./pad { Pad }
 import ./sketch_view { Pencil, Sketch }
+import ./splice
 
 pub view Faces() {
   task keep_current_face_in_sight {
@@ -41,7 +42,7 @@ view FaceCard(index: Int, face: Face, panels: List<Panel>) {
         doubts={open_doubts}
         chosen_line={if is_current { desk.pad.correcting?.line } else { none }}
         pencil={if is_current { pencil_for(desk.pad) } else { Pencil {} }}
-        on.pick={desk.correct(Row { face: index, line: value.line })}
+        on.pick={desk.correct(Row.at_panel(desk.job, value))}
       />
     </div>
     for doubt in open_doubts key doubt { <Query face={index} doubt={doubt}/> }
@@ -51,12 +52,11 @@ view FaceCard(index: Int, face: Face, panels: List<Panel>) {
 // The panels that are typed but not yet entered are drawn in outline.
 fn pencil_for(pad: Pad) -> Pencil {
   asked = pad.reading() catch _ { return Pencil {} }
-  :runs(runs) = asked else return Pencil {}
-  face = pad.current_face()
-  first_line = pad.correcting?.line else pad.sheet.job.faces[face].runs.size
+  change = splice.of(asked, pad.sheet, pad.correcting) else return Pencil {}
+  if change.added == 0 { return Pencil {} }
   Pencil {
-    draft: pad.sheet.after(asked, pad.correcting).job.panels(face),
-    drafted: List.filled_by(runs.size, i => first_line + i),
+    draft: pad.sheet.after(asked, pad.correcting).job.panels(change.face),
+    drafted: List.filled_by(change.added, i => change.start + i),
   }
 }
 

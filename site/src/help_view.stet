@@ -11,7 +11,7 @@ table Example | typed: Str       | meaning: Str {
   list        | "9 2, 9 4"       | "Two lines at once. Use it in a correction to slip in a missed panel."
   face        | "#Garage"        | "Start another face."
   turn        | "B"              | "Go back to face B."
-  correct     | "A16"            | "Correct that panel's line. Empty the line to strike it out."
+  correct     | "A16"            | "Open that panel's line to correct it. Empty the line to strike it out."
   confirm     | "A16 ok"         | "It sticks out, but it's right."
   eave        | "eave 1 1/2"     | "Set the overhang, in inches."
   new         | "new"            | "Clear the pad. Undo brings it back."
@@ -40,6 +40,15 @@ pub view Help() {
         <p>
           <kbd>"↑"</kbd>" and "<kbd>"↓"</kbd>" open any line or face name for correction. "
           <kbd>"Esc"</kbd>" drops what you've typed."
+        </p>
+        <p>
+          "After a mark, or a click on a sketched panel, "
+          <strong>"lengths with no count replace just that panel."</strong>
+          " One length for either end of a stepped run moves that end, and its steps with it."
+        </p>
+        <p>
+          <strong>"A count, even x1, replaces the whole line."</strong>
+          " A line of several panels needs one if you haven't named a panel."
         </p>
       </div>
     </div>

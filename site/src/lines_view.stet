@@ -47,7 +47,7 @@ view FaceLines(index: Int, face: Face) {
 }
 
 view WrittenRow(row: Row, children: view()) {
-  is_current = desk.pad.correcting == row
+  is_current = desk.pad.correcting?.whole() == row
 
   <button
     type="button"

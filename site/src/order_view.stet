@@ -88,7 +88,7 @@ view LayingPlan() {
           figures={:cut}
           has_overhang={desk.job.overhang > 0}
           doubts={desk.job.doubts(index)}
-          on.pick={desk.correct(Row { face: index, line: value.line })}
+          on.pick={desk.correct(Row.at_panel(desk.job, value))}
         />
       </figure>
     }

@@ -2,8 +2,10 @@
 import extra/undo { History }
 import ./entry { Entry, Row }
 import ./job { Face, Job }
+import ./marks
 import ./mistake { Mistake }
 import ./sheet { Sheet }
+import ./shorthand
 
 // While a row is being corrected, the entry that was half typed before waits in `set_aside`.
 pub type Pad {
@@ -30,17 +32,33 @@ pub fn Pad.set_text(edit self, text: Str) {
 
 // Says what Enter would do.
 pub fn Pad.reading(self) -> Entry {
-  claim if succeeds { result == entry.read(@text, @sheet.job) }
-  claim if fails and entry.read(@text, @sheet.job) returns asked {
-    asked is :runs(_) and @correcting is some(Row { line: none, .. })
+  claim if succeeds { entry.read(@text, @sheet.job) succeeds }
+  claim if entry.read(@text, @sheet.job) returns asked {
+    match (asked, @correcting) {
+      (:runs(_), some(Row { line: none, .. })) => fails
+      (:runs(given), some(Row { face, line: some(line), panel }))
+        if not shorthand.has_count(@text) => if panel is none
+            and @sheet.job.faces[face].runs[line].count > 1 {
+              fails
+            } else {
+              succeeds and result == :panel(panel else 0, given)
+            }
+      else => succeeds and result == asked
+    }
   }
 
   found = entry.read(@text, @sheet.job)
-  if found is :runs(_) and @correcting is some(Row { line: none, .. }) {
-    fail Mistake.not_a_heading
+  :runs(given) = found else return found
+  row = @correcting else return found
+  line = row.line else fail Mistake.not_a_heading
+  if shorthand.has_count(@text) { return found }
+
+  face = @sheet.job.faces[row.face]
+  if row.panel is none and face.runs[line].count > 1 {
+    fail Mistake.no_panel_named(face.runs[line].count, marks.mark(row.face, face.start_of(line)))
   }
 
-  found
+  :panel(row.panel else 0, given)
 }
 
 pub fn Pad.enter(edit self) {
@@ -199,7 +217,7 @@ pub fn Pad.move_by(edit self, distance: Int) {
     if face == @sheet.face { stops.push(none) }
   }
 
-  here = stops.find(@correcting) else panic("the row that's being corrected is on the pad")
+  here = stops.find(@correcting?.whole()) else panic("the row that's being corrected is on the pad")
   @leave_row()
   if stops[(here + distance).clamp(0, stops.size - 1)] is some(row) { @open(row) }
 }

@@ -8,13 +8,13 @@ import ./sheet { Sheet }
 // `row` is the one that's being corrected, if any.
 pub fn describe(asked: Entry, sheet: Sheet, row: Row?) -> Text {
   match (asked, row) {
-    (:runs(runs), _) => runs.map(describe_run).join("; ")
+    (:runs(runs) | :panel(_, runs), _) => runs.map(describe_run).join("; ")
     (:blank, none) =>
       "Type feet, a space and inches, then Enter. Leave out the overhang: the order adds it."
     (:blank, some(Row { line: some(_), .. })) => "Enter strikes out this line."
     (:blank, some(Row { face, .. })) =>
       "Enter strikes out face {marks.letter(face)} and all its panels."
-    (:heading(_), some(Row { face, line: none })) => "Enter renames face {marks.letter(face)}."
+    (:heading(_), some(Row { face, line: none, .. })) => "Enter renames face {marks.letter(face)}."
     (:heading(_), _) => "Enter starts face {marks.letter(sheet.next_face())}."
     (:overhang(overhang), _) => "Enter makes the overhang {inches(overhang)} on every panel."
     (:turn_to(face), _) => "Enter turns to face {marks.letter(face)}."

@@ -1,5 +1,6 @@
 // What's written on the pad, and what each kind of entry does to it.
 import json { Json }
+import ./correction
 import ./entry { Entry, Row }
 import ./job { Face, Job }
 import ./run { Run }
@@ -14,10 +15,12 @@ pub spec fn Sheet.runs(self) -> [Run] { @job.faces[@face].runs }
 pub spec fn Sheet.is_carried_out(self, asked: Entry, row: Row?, next: Sheet) -> Bool {
   match (asked, row) {
     (:runs(runs), none) => @has_new_runs(@face, @job.faces[@face].runs + runs, next)
-    (:runs(runs), some(Row { face, line: some(line) })) => @has_new_line(face, line, runs, next)
-    (:blank, some(Row { face, line: some(line) })) => @has_new_line(face, line, [], next)
-    (:blank, some(Row { face, line: none })) => @lacks_face(face, next)
-    (:heading(name), some(Row { face, line: none })) => @differs_only_on(face, next)
+    (:runs(runs), some(Row { face, line: some(line), .. })) => @has_new_line(face, line, runs, next)
+    (:panel(index, given), some(Row { face, line: some(line), .. })) =>
+      @has_new_line(face, line, correction.lines(@job.faces[face].runs[line], index, given), next)
+    (:blank, some(Row { face, line: some(line), .. })) => @has_new_line(face, line, [], next)
+    (:blank, some(Row { face, line: none, .. })) => @lacks_face(face, next)
+    (:heading(name), some(Row { face, line: none, .. })) => @differs_only_on(face, next)
       and next.job.faces[face] == Face { ..@job.faces[face], name }
     (:heading(name), _) => @has_new_face(name, next)
     (:overhang(overhang), _) => next.face == @face and next.job == Job { ..@job, overhang }
@@ -84,10 +87,12 @@ pub fn Sheet.after(self, asked: Entry, row: Row?) -> Sheet {
   var next = self
   match (asked, row) {
     (:runs(runs), none) => next.job.faces[@face].runs += runs
-    (:runs(runs), some(Row { face, line: some(line) })) => next.replace_line(face, line, runs)
-    (:blank, some(Row { face, line: some(line) })) => next.replace_line(face, line, [])
-    (:blank, some(Row { face, line: none })) => next.remove_face(face)
-    (:heading(name), some(Row { face, line: none })) => next.job.faces[face].name = name
+    (:runs(runs), some(Row { face, line: some(line), .. })) => next.replace_line(face, line, runs)
+    (:panel(index, given), some(Row { face, line: some(line), .. })) =>
+      next.replace_line(face, line, correction.lines(@job.faces[face].runs[line], index, given))
+    (:blank, some(Row { face, line: some(line), .. })) => next.replace_line(face, line, [])
+    (:blank, some(Row { face, line: none, .. })) => next.remove_face(face)
+    (:heading(name), some(Row { face, line: none, .. })) => next.job.faces[face].name = name
     (:heading(name), _) => next.start_face(name)
     (:overhang(overhang), _) => next.job.overhang = overhang
     (:confirm(face, doubt), _) => next.job.faces[face].confirmed.push(doubt)

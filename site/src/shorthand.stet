@@ -25,6 +25,11 @@ fn starts_with_loose_inches(words: [Token]) -> Bool {
   sixteenths < foot
 }
 
+// Whether lengths have a count anywhere in them, even x1.
+pub fn has_count(text: Str) -> Bool {
+  text.split(',').list().any(part => tokens.read(part).any(word => word is :times | :at))
+}
+
 pub fn read_overhang(text: Str) -> Overhang {
   sixteenths = inches_of(tokens.read(text)) catch _ { fail Mistake.bad_overhang }
   Overhang.of(sixteenths) else fail Mistake.bad_overhang

@@ -7,7 +7,7 @@ import ./length { feet_and_inches }
 // Which length is written on each panel.
 pub type Figures = measured | cut
 
-// `draft` is the face as the entry would leave it, and `drafted` has the lines that the entry adds.
+// `draft` is the face as the entry would leave it, and `drafted` has the places that it writes.
 pub data Pencil { draft: List<Panel> = [], drafted: List<Int> = [] }
 
 const narrowest_labeled = 11.0
@@ -47,7 +47,7 @@ pub view Sketch(
       </g>
     }
     for bar in @scale.bars(pencil.draft) key bar.panel.place {
-      if pencil.drafted.has(bar.panel.line) {
+      if pencil.drafted.has(bar.panel.place) {
         <rect class="penciled" x={bar.x} y={bar.y} width={bar.width} height={bar.height}/>
       }
     }
