@@ -10,22 +10,27 @@ It's written in Stet, whose pages are experimental. It has only been tried in Ch
     stet prove --thorough
     stet test --thorough --scripts
 
-## Questions for the owner
+## What the owner has settled
 
-The spec doesn't settle these, and each can cost panels or work.
+1. **A mark corrects its own panel.** A mark, or a click on a sketched panel, opens that panel's
+   line. On a line of several panels:
+   - Lengths with no count take the place of just that panel. The others keep their lengths, and a
+     valley stays a valley.
+   - But one length for the first or last panel of a stepped run becomes that end of the run, and
+     the steps are filled in afresh.
+   - An entry with a count anywhere, even `x1`, replaces the whole line. An empty one strikes it out.
+   - If no panel was named, as with the arrow keys, lengths with no count are refused.
 
-1. **Should a mark correct one panel, or its whole line?** It opens the line. So after `16 4 x5`,
-   typing `A3` and `16 6` leaves one panel where there were five. The prompt says "Correcting
-   A1-A5", but nothing warns of the drop. It could split the run, or ask for the count.
-2. **Should a cleared job outlast a reload?** Only Undo brings it back after `new`, so a reload then
-   loses it for good. The page could keep the last job too.
-3. **Does a panel at a hip or a valley need an allowance?** Nothing is added for the angled cut, so
-   one that isn't measured on its long side comes up short, and the page itself doesn't say so. One
-   that ends in a valley gets the eave overhang, like any other.
-4. **Should `12, 6` and `12-3 x7` be refused?** They're read as two panels, and as seven of 12' 3",
-   though they could be meant as 12' 6" and as a stepped run. The read-back shows which.
-5. **Should a face of over 62 panels be drawn in several rows?** It's squeezed into one, with no
-   lengths on its panels, in the sketch and the laying plan. The cut list still has every mark.
+   The read-back names the marks that will change, and how many panels the face will gain or lose.
+2. **The last job that was cleared is kept,** with its heading, settings and "ok"s, through reloads.
+   Clearing a pad with no panels leaves it as it is. `last job` swaps it with the job on the pad,
+   and is refused if nothing is kept. One undo takes back a clearing or a swap, for both jobs.
+3. **Nothing is added for an angled cut,** so a panel at a hip or valley is measured on its long
+   side. The help and the read-back of a stepped run say so. Valley panels get the overhang too.
+4. **`12, 6` is refused,** as is any comma between whole feet alone and a bare number under 12.
+   `12-3 x7` is seven panels of 12' 3".
+5. **The laying plan of a face of over 62 panels is drawn in rows,** at one scale, with every
+   panel's number and cut length. No row is cut by a page break. The sketch stays in one row.
 
 ## Using it
 
@@ -39,9 +44,11 @@ and `new` to start your own. Give lengths in laying order, as measured, **withou
 | `12 6 to 3 x7` or `12-6..3*7` | Seven in even steps, counting both ends. Add `v` to draw a valley |
 | `9 2, 9 4` | Several lines at once, which is also how a correction slips in a missed panel |
 | `#Garage` | A new face. Its letter, such as `B`, goes back to it |
-| `A16`, or ↑ and ↓ | Correct a line. Empty it to strike it out |
+| `A16` | Correct that panel, or with a count its whole line. Empty the line to strike it out |
+| ↑ and ↓ | Correct a whole line, or a face's name |
 | `A16 ok` | It sticks out, but it's right |
 | `eave 1 1/2` | The overhang, in inches |
+| `last job` | Swap the job on the pad with the last one that was cleared |
 
 Ctrl+Z undoes an entry, Ctrl+Enter flips to the order, Ctrl+Shift+Enter copies it, and Ctrl+P prints
 it with a laying plan. On a Mac, use ⌘. `?` lists everything.
@@ -93,8 +100,10 @@ and the overhang are checked at run time, as an entry or a saved job is read.
 
 ## What was decided
 
-- Every panel gets the overhang, including one that ends in a valley. Nothing is added for the
-  angled cut at a hip or valley, so measure each panel on its long side.
+- Correcting the middle of a stepped run puts each of its panels on a line of its own, so that no
+  later correction can move the others. A length that's the same as before leaves the line whole.
+- A panel that's corrected with no count stays in its valley, even on a line of its own. `x1` takes
+  it out. A `v` on a run's new end makes the whole run a valley.
 - An unclear length is refused, such as `12.5`, `12 1/2`, `12,6` or `12', 6"`. So is a number that
   isn't a whole sixteenth, so reading never rounds.
 - Typing goes to the entry from anywhere but a text box or the help, so the width and the rounding
@@ -103,12 +112,14 @@ and the overhang are checked at run time, as an entry or a saved job is read.
 - A panel is queried when it breaks the face's outline by over 2 inches. That's a hint, which never
   blocks an order, and it can miss a wrong number that happens to fit the outline.
 - The sketches show measured lengths, and the laying plan shows cut lengths. Both are stretched to
-  fit, and leave the lengths off a face of over 62 panels. Faces skip the letters I and O.
+  fit, and a sketch of over 62 panels has no lengths on it. Faces skip the letters I and O.
 - The order warns of anything that's typed but isn't on it. The browser asks before a reload would
   lose that, or lines that couldn't be saved. A phone that discards the tab doesn't ask.
-- There's one job at a time. Undo goes back 1,000 steps, and is forgotten at a reload. A change in
-  another tab clears it too. If that tab changes the face that's being corrected, other than by
-  adding lines at its end, the correction closes and a notice quotes it.
+- All tabs share the kept job, which comes back at the face that was being called. The sample is
+  kept like any other job, and a swap keeps even a pad with no panels.
+- Undo goes back 1,000 steps, and is forgotten at a reload. A change in another tab clears it too.
+  If that tab changes the face that's being corrected, other than by adding lines at its end, the
+  correction closes and a notice quotes it.
 - A tab catches up with the saved job before it changes or sends it. If Enter, Undo or a move is
   what finds it behind, that step is refused once. Two tabs that save within a few milliseconds of
   each other can still lose one change.
