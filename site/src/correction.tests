@@ -79,3 +79,37 @@ test "a click in the sketch or the laying plan names its panel, and only that on
 test "a panel that measures the same again leaves its line whole" {
   expect lines_on(open_with(["12 to 3 x4 v", "A2", "9"])) == [`12' 0" → 3' 0"`]
 }
+
+test "the read-back names the marks that will change, and the panels gained or lost" {
+  tab = open_with(["16 4 x5", "#Back", "9, 12 to 3 x4, 8 x2", "a"])
+  cases: List<(Text, Text, Text)> = [
+    ("A3", "16 6", "A3 will change."),
+    ("A3", "16 4, 16 6", "A3 will change. The face gains 1 panel, so A4-A5 will be A5-A6."),
+    ("A2", "16 6 x5", "A1-A5 will change."),
+    ("A2", "16 4 x1", "A1-A5 will change. The face loses 4 panels."),
+    ("A2", "", "A1-A5 will go. The face loses 5 panels."),
+    ("A2", "16 4 x5", ""),
+    ("B1", "", "B1 will go. The face loses 1 panel, so B2-B7 will be B1-B6."),
+    ("B2", "15", "B2-B4 will change."),
+    ("B3", "15", "B3 will change."),
+    ("B5", "15", "B3-B5 will change."),
+    ("B5", "15, 15, 15", "B5 will change. The face gains 2 panels, so B6-B7 will be B8-B9."),
+    ("B", "15 x2", ""),
+  ]
+
+  for (mark, text, note) in cases {
+    call(tab, [mark])
+    tab.type("Entry", text)
+    expect tab.texts(css("#readback b")).filter(it => it.contains(" will ")).join("") == note
+    tab.press("escape")
+  }
+
+  call(tab, ["A2", "16 4 x1"])
+  expect order_on(tab)[0] == `1 @ 16' 5 1/2": A1`
+}
+
+test "a new end is read back as the run that it makes" {
+  tab = open_with(["12 to 3 x7 v", "A7"])
+  tab.type("Entry", "3 6")
+  expect tab.is_visible(`7 panels, 12' 0" to 3' 6", down 17" each`)
+}

@@ -21,8 +21,9 @@ input {
 
 button { height: 3rem; margin: 0; background: var(--carbon) }
 
-/* It has room for two lines, so that the field doesn't move as someone types. */
-#readback { min-height: 2.2rem; color: var(--carbon); font-size: 0.9rem; line-height: 1.1rem; overflow-wrap: anywhere }
+/* It has room for three lines, so that the field doesn't move as someone types. */
+#readback { min-height: 3.3rem; color: var(--carbon); font-size: 0.9rem; line-height: 1.1rem; overflow-wrap: anywhere }
+#readback span { display: block }
 
 .refused input { border-color: var(--alarm); outline-color: var(--alarm); background: #ffe9e4 }
 .refused #readback { color: var(--alarm); font-weight: 700 }

@@ -29,7 +29,10 @@ pub view EntryLine() {
     if desk.mistake is some(mistake) {
       <p id="readback" role="alert">{mistake.message()}</p>
     } else {
-      <p id="readback">{read_back(desk.pad)}</p>
+      <p id="readback">
+        <span>{read_back(desk.pad)}</span>
+        for i, note in notes(desk.pad) key i { " " <b>{note}</b> }
+      </p>
     }
     <dl>
       <div><dt>"one panel"</dt><dd>"12 6 1/2"</dd></div>
@@ -57,4 +60,8 @@ fn prompt(pad: Pad) -> Text {
 // Until Enter is pressed, a mistake may just be an unfinished entry, so it's given as a quiet hint.
 fn read_back(pad: Pad) -> Text {
   readback.describe(pad.reading(), pad.sheet, pad.correcting) catch mistake { mistake.message() }
+}
+
+fn notes(pad: Pad) -> List<Text> {
+  readback.notes(pad.reading(), pad.sheet, pad.correcting) catch _ { [] }
 }

@@ -100,6 +100,7 @@ test "the arrows start from the face that's being called, and the read-back name
   expect tab.is_visible("Correcting face B")
   tab.type("Entry", "")
   expect tab.is_visible("Enter strikes out face B and all its panels.")
+  expect tab.is_visible("B1 will go. The face loses 1 panel.")
   tab.press("enter")
   expect lines_on(tab) == [`9' 0"`]
 }

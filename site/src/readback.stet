@@ -1,14 +1,16 @@
 // Says back what an entry will do, so that the foreman sees it before he presses Enter.
+import ./correction
 import ./entry { Entry, Row }
 import ./length { feet_and_inches, inches }
 import ./marks
 import ./run { Run }
 import ./sheet { Sheet }
+import ./splice
 
 // `row` is the one that's being corrected, if any.
 pub fn describe(asked: Entry, sheet: Sheet, row: Row?) -> Text {
   match (asked, row) {
-    (:runs(runs) | :panel(_, runs), _) => runs.map(describe_run).join("; ")
+    (:runs(_) | :panel(_, _), _) => runs_meant(asked, sheet, row).map(describe_run).join("; ")
     (:blank, none) =>
       "Type feet, a space and inches, then Enter. Leave out the overhang: the order adds it."
     (:blank, some(Row { line: some(_), .. })) => "Enter strikes out this line."
@@ -22,6 +24,45 @@ pub fn describe(asked: Entry, sheet: Sheet, row: Row?) -> Text {
     (:confirm(_, _), _) => "Enter accepts that length as right."
     (:new_job, _) => "Enter clears the whole pad for a new job."
   }
+}
+
+// Gives whatever else he should know before he presses it.
+pub fn notes(asked: Entry, sheet: Sheet, row: Row?) -> List<Text> {
+  var found = List<Text>()
+  if changes(asked, sheet, row) is some(note) { found.push(note) }
+  found
+}
+
+// A length for one end of a stepped run stands for the whole run.
+fn runs_meant(asked: Entry, sheet: Sheet, row: Row?) -> List<Run> {
+  match (asked, row) {
+    (:runs(runs), _) => runs
+    (:panel(index, given), some(Row { face, line: some(line), .. })) => {
+      run = sheet.job.faces[face].runs[line]
+      if correction.moves_an_end(run, index, given) { correction.lines(run, index, given) } else { given }
+    }
+    else => []
+  }
+}
+
+// Says what a correction will do to the panels that are there already, if anything.
+fn changes(asked: Entry, sheet: Sheet, row: Row?) -> Text? {
+  change = try splice.of(asked, sheet, row)
+  if change.removed == 0 or sheet.after(asked, row) == sheet { return none }
+
+  fate = if change.added == 0 { "go" } else { "change" }
+  named = "{marks.span(change.face, change.start, change.removed)} will {fate}."
+  gain = change.added - change.removed
+  if gain == 0 { return named }
+
+  verb = if gain > 0 { "gains" } else { "loses" }
+  counted = "{named} The face {verb} {gain.abs().with_noun("panel", "panels")}"
+  next = change.start + change.removed
+  later = sheet.job.faces[change.face].panel_count() - next
+  if later == 0 { return "{counted}." }
+
+  renamed = marks.span(change.face, next + gain, later)
+  "{counted}, so {marks.span(change.face, next, later)} will be {renamed}."
 }
 
 fn describe_run(run: Run) -> Text {
