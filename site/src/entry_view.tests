@@ -23,6 +23,21 @@ test "an entry is read back before it's entered, and Enter twice writes it once"
   expect lines_on(tab).size == 1
 }
 
+test "a stepped run's read-back says to measure on the long side, and a level one's doesn't" {
+  tab = open_with(["12 to 3 x7 v"])
+  advice = "At a hip or valley, measure on the long side."
+  for (text, is_stepped) in [
+    ("2 11 to 16 4 x10", true), ("9 x2, 9 to 3 x4 v", true), ("9 x2", false),
+  ] {
+    tab.type("Entry", text)
+    expect tab.is_visible(advice) == is_stepped
+  }
+
+  call(tab, ["A7"])
+  tab.type("Entry", "3 6")
+  expect tab.is_visible(advice)
+}
+
 test "an unreadable entry stays put with a reason, until it's corrected" {
   tab = open_with(["9", "8, 12 14"])
   expect tab.value("Entry") == "8, 12 14" and tab.is_focused("Entry")

@@ -26,7 +26,9 @@ pub view Help() {
     <p>
       "Type the lengths in laying order, just as they're measured on the roof. "
       <strong>"Leave the overhang out."</strong>
-      " The order adds it once to every panel, and then rounds up."
+      " The order adds it once to every panel, and then rounds up. "
+      "Nothing is added for an angled cut, so "
+      <strong>"measure a panel at a hip or valley on its long side."</strong>
     </p>
     <div class="both">
       <dl class="examples">

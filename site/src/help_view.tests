@@ -26,3 +26,9 @@ test "printing with the help open gives the order" {
   tab.set_printing(true)
   expect tab.is_visible(css(".sheet")) and not tab.is_visible(role(:dialog))
 }
+
+test "the help says which side to measure" {
+  tab = open_tab("/")
+  tab.press("?")
+  expect tab.is_visible("measure a panel at a hip or valley on its long side.")
+}

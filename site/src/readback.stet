@@ -30,6 +30,10 @@ pub fn describe(asked: Entry, sheet: Sheet, row: Row?) -> Text {
 pub fn notes(asked: Entry, sheet: Sheet, row: Row?) -> List<Text> {
   var found = List<Text>()
   if changes(asked, sheet, row) is some(note) { found.push(note) }
+  if runs_meant(asked, sheet, row).any(run => run.first != run.last) {
+    found.push("At a hip or valley, measure on the long side.")
+  }
+
   found
 }
 
