@@ -127,7 +127,7 @@ test "copying warns of a bad tooth until it's settled" {
 }
 
 test "so it does of one on a later face" {
-  tab = open_with(["9", "#Back", "9 x2, 6, 9 x2", "a"])
+  tab = open_with(["9", "#Back", "9 x2, 6 0, 9 x2", "a"])
   tab.click("Copy")
   expect tab.is_visible("Copied, but see the warning on the order before you send it.")
 }

@@ -48,6 +48,14 @@ test "an unreadable entry stays put with a reason, until it's corrected" {
   expect lines_on(tab) == [`9' 0"`, `8' 0"`, `12' 4"`]
 }
 
+test "12, 6 stays put, and the message says how to type each meaning" {
+  text = each("12, 6", "12', 6", "12, 6 x8")
+  tab = open_with([text])
+  expect tab.value("Entry") == text and lines_on(tab) == []
+  expect tab.texts(css("form [role=alert]"))
+    == ["Is that one panel or two? Type 12 6 for one, or 12 0, 6 0 for two."]
+}
+
 test "the arrows open a line, and typing replaces it" {
   tab = open_with(["9 x2", "8"])
   tab.press("up")

@@ -75,7 +75,7 @@ test "a wide face draws every panel, and numbers those that there's room for" {
 }
 
 test "each face has its own queries, and an ok settles just the one that it names" {
-  teeth = "9 x3, 6, 9 x3, 5, 9 x3"
+  teeth = "9 x3, 6 0, 9 x3, 5 0, 9 x3"
   tab = open_with([teeth, "#Back", teeth, "a"])
   expect tab.texts(css("article .doubted .place")) == ["4", "8", "4", "8"]
   call(tab, ["b8 ok"])
@@ -91,7 +91,7 @@ test "each face has its own queries, and an ok settles just the one that it name
 }
 
 test "a click on another face corrects that face, from the sketch, the plan or the pad" {
-  tab = open_with(["1, 1, 1", "#Back", "9 x2, 6, 9 x2", "#Shed", "2, 2, 2"])
+  tab = open_with(["1 0, 1 0, 1", "#Back", "9 x2, 6 0, 9 x2", "#Shed", "2 0, 2 0, 2"])
   match each("sketch", "plan", "pad") {
     "sketch" => tab.click(css("article .doubted"))
     "plan" => {

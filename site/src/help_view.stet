@@ -5,10 +5,12 @@ import ./commands
 table Example | typed: Str       | meaning: Str {
   single      | "12 6 1/2"       | `One panel. 12-6-1/2, 12'6.5" and 150.5" work too.`
   several     | "12 6 x8"        | "Eight the same. So is 8 @ 12 6."
+  dash        | "12-3 x7"        | `Seven of 12' 3". A dash never means steps.`
   hip         | "12 6 to 3 x7"   | "Seven in even steps, counting both ends."
   number_pad  | "12-6..3*7"      | "The same, from the number pad."
   valley      | "12 6 to 3 x7 v" | "The same along a valley, drawn hanging from the ridge."
   list        | "9 2, 9 4"       | "Two lines at once. Use it in a correction to slip in a missed panel."
+  whole_feet  | "12 0, 6 0"      | "Two panels in whole feet. 12, 6 is refused, since it could be one."
   face        | "#Garage"        | "Start another face."
   turn        | "B"              | "Go back to face B."
   correct     | "A16"            | "Open that panel's line to correct it. Empty the line to strike it out."

@@ -7,6 +7,7 @@ pub type Mistake =
   | no_length
   | feet_or_inches
   | one_or_two
+  | feet_then_number(feet: Int, number: Int)
   | too_many_inches
   | too_long
   | zero
@@ -28,6 +29,8 @@ pub fn Mistake.message(self) -> Text {
     :no_length => "Give feet, inches and any fraction, like 12 6 1/2."
     :feet_or_inches => "Is that part of a foot or of an inch? Give the inches too, like 12 0 1/2."
     :one_or_two => "Is that one panel or two? Drop the comma, or give each its feet, like 12, 0 6."
+    :feet_then_number(feet, number) =>
+      "Is that one panel or two? Type {feet} {number} for one, or {feet} 0, {number} 0 for two."
     :too_many_inches => "The inches after the feet have to be under 12."
     :too_long => "That's 100 feet or more. Is a space missing after the feet?"
     :zero => "A panel has to be longer than nothing."

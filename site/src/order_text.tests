@@ -6,7 +6,7 @@ fn job_of(faces: [Str]) -> Job {
 }
 
 test "a quantity can run into the thousands, over several faces" {
-  job = job_of(["10 x200, 10 x200, 9, 10 x200", "10 x200, 10 x200, 10"])
+  job = job_of(["10 x200, 10 x200, 9 0, 10 x200", "10 x200, 10 x200, 10"])
   expect message(job, Order(job)) == """
     Roof panel order
     16" cover

@@ -30,7 +30,7 @@ test "the first heading names the first face, and the next starts another" {
 }
 
 test "a correction replaces its line, and new lengths go on where they left off" {
-  pad = pad_with(["1", "2", "3", "#B", "a2", "4, 5", "6"])
+  pad = pad_with(["1", "2", "3", "#B", "a2", "4 0, 5", "6"])
   expect pad.rows() == ["#", "1 0", "4 0", "5 0", "3 0", "#B", "6 0"]
 }
 
@@ -149,7 +149,7 @@ test "a change at the top of the pad keeps every face, and a correction that's o
 test "each undo takes back one entry, and passes over those that changed nothing" {
   var pad = pad_with([])
   var written = List<Job>()
-  for text in ["1 to 5 x9", "#B", "2, 3 x4", "eave 3", "new", "7"] {
+  for text in ["1 to 5 x9", "#B", "2 0, 3 x4", "eave 3", "new", "7"] {
     written.push(pad.sheet.job)
     pad.call(text)
     expect pad.call("9 to") fails Mistake.no_length

@@ -43,7 +43,11 @@ fn runs_meant(asked: Entry, sheet: Sheet, row: Row?) -> List<Run> {
     (:runs(runs), _) => runs
     (:panel(index, given), some(Row { face, line: some(line), .. })) => {
       run = sheet.job.faces[face].runs[line]
-      if correction.moves_an_end(run, index, given) { correction.lines(run, index, given) } else { given }
+      if correction.moves_an_end(run, index, given) {
+        correction.lines(run, index, given)
+      } else {
+        given
+      }
     }
     else => []
   }

@@ -8,14 +8,39 @@ import ./tokens { Token }
 // Reads one run, or several with commas between them. A comma needs a space after it, since "12,6"
 // may have been meant as one length.
 pub fn read_runs(text: Str) -> List<Run> {
-  var runs = List<Run>()
-  for part in text.split_text(", ") {
+  var runs = List<Run>(), before = List<Token>()
+  for part in text.split(',') {
     words = tokens.read(part)
-    if not runs.is_empty() and starts_with_loose_inches(words) { fail Mistake.one_or_two }
+    if not runs.is_empty() {
+      if ending_feet(before) is some(feet)
+          and starting_number(words) is some(number)
+          and 0 < number < 12 {
+        fail Mistake.feet_then_number(feet, number)
+      }
+
+      if not part.starts_with(" ") { fail Mistake.unknown(",") }
+      if starts_with_loose_inches(words) { fail Mistake.one_or_two }
+    }
+
     runs.push(run_of(words))
+    before = words
   }
 
   runs
+}
+
+// Gives the feet if these end with a length in whole feet alone, as 12' and 8 @ 12 do.
+fn ending_feet(words: [Token]) -> Int? {
+  start = (words.find_last_where(word => word is :at | :to) else -1) + 1
+  [:whole(feet)] = without_last(words[start..], :feet) else return none
+  feet
+}
+
+// Gives the number if these start with a length that's a bare number, as 6 and 6 x8 do.
+fn starting_number(words: [Token]) -> Int? {
+  end = words.find_where(word => word is :times | :to | :valley) else words.size
+  [:whole(number)] = words[..end] else return none
+  number
 }
 
 // Whether these could be the rest of the length before them, as in 12', 6".

@@ -79,7 +79,7 @@ test "the limits are just where they're said to be" {
 expect read_runs("12") == one(2304)
 expect read_runs("12' 1/16") == one(2305)
 expect read_runs("99 11 15/16") == one(19199)
-expect read_runs("1, 2") == one(192) + one(384)
+expect read_runs("1 0, 2") == one(192) + one(384)
 
 test "a count can come last or first" {
   text = each("12 6 x8", "12 6X8", "12-6*8", "12 6 × 8", "8 @ 12 6", "8 at 12 6")
@@ -96,7 +96,8 @@ expect read_runs("2 to 1 x2 v") == [Run { first: 384, last: 192, count: 2, is_va
 test "what could mean two things is refused" {
   expect read_runs(each("12.5", "12 1/2")) fails Mistake.feet_or_inches
   expect read_runs("12 - 6 x4") fails Mistake.unknown("-")
-  expect read_runs("12,6") fails Mistake.unknown(",")
+  expect read_runs("12,6") fails Mistake.feet_then_number(12, 6)
+  expect read_runs(each("12,14", "12,6 4", "12 0,6", "12,")) fails Mistake.unknown(",")
   expect read_runs("8 x 12 6") fails Mistake.bad_count
 }
 
@@ -106,6 +107,28 @@ test "feet, a comma and inches aren't two panels, and 12 .5 isn't half an inch o
 }
 
 expect read_runs(`6", 12", 0' 6", 0 6"`) == one(96) + one(192) + one(96) + one(96)
+
+test "a comma is refused just when it's between whole feet alone and a bare number under 12" {
+  feet_alone = ["12", "12'", "12 ft", "12 ", "8 @ 12", "3 @ 9 to 12'", "9 4, 12"]
+  bare = ["6", " 6", "6 x8", "6 v", "6 to 3 x4", "6, 14"]
+  others_before = ["12 0", `144"`, "12.5'", "9 x12", "12 v", "9 to 12 x3"]
+  others_after = ["6'", "6 0", "6 4", "6-4 x2", "12", "14", "6 @ 9", "6' to 3 x4"]
+  for left in feet_alone[..] + others_before {
+    for right in bare[..] + others_after {
+      text = "{left}, {right}"
+      if feet_alone.has(left) and bare.has(right) {
+        expect read_runs(text) fails Mistake.feet_then_number(12, 6)
+      } else {
+        expect read_runs(text) == read_runs(left) + read_runs(right)
+      }
+    }
+  }
+}
+
+expect read_runs(each("3, 1", "30, 11")) fails Mistake.feet_then_number(_, _)
+expect read_runs("12, 0") fails Mistake.zero
+expect read_runs(each("12 0, 6 0", "12', 6'")) == one(2304) + one(1152)
+expect read_runs("12-3 x7") == [Run { first: 2352, last: 2352, count: 7 }]
 
 test "a stray comma or space never changes a length that has its units" (sixteenths: Length) {
   (feet, inches, part) = (sixteenths / 192, sixteenths / 16, sixteenths % 16)
