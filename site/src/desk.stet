@@ -23,7 +23,7 @@ live saved = storage.slot(
 )
 
 pub var paper = Paper.sketches
-pub var pad = Pad(@saved.value.job, face: @saved.value.face)
+pub var pad = Pad(@saved.value.job, face: @saved.value.face, kept: @saved.value.kept)
 
 // Why the last thing that was asked for was refused. It shows until the next change.
 pub var mistake: Mistake? = none
@@ -77,11 +77,11 @@ task report_unreadable_job {
 }
 
 fn follow_other_tab() {
-  newest = @saved.found?.job else return
-  if newest == @job { return }
+  newest = @saved.found else return
+  if newest.has_jobs_of(@pad.sheet) { return }
 
   correction = if @pad.is_mid_correction() { @pad.text } else { "" }
-  @pad.adopt(newest)
+  @pad.adopt(newest.job, newest.kept)
   if @pad.correcting is none and not correction.is_blank() {
     toasts.show(
       "Another tab changed that face, so your correction “{correction}” wasn't entered.",
@@ -94,9 +94,9 @@ fn follow_other_tab() {
 // A tab that's frozen in the background misses other tabs' saves, so this comes before anything
 // that saves or sends the job. It returns whether there was one.
 pub fn catch_up() -> ignorable Bool {
-  before = @job
+  before = @pad.sheet
   @saved.read_again()
-  @job != before
+  not @pad.sheet.has_jobs_of(before)
 }
 
 task catch_up_on_return {

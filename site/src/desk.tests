@@ -67,6 +67,17 @@ test "a tab that was frozen doesn't erase the lengths that were called meanwhile
   expect lines_on(tab) == [`10' 0"`, `9' 0"`, `8' 0"`, `7' 0"`]
 }
 
+test "a job that another tab cleared is kept, even if the pad looks the same afterward" {
+  tab = open_with([])
+  entries = ["9", "new"]
+  if each(false, true) { call(open_tab("/"), entries) } else { call_unheard(tab, entries) }
+  tab.press("ctrl+z")
+  call(tab, ["7"])
+  tab.reload()
+  call(tab, ["last job"])
+  expect lines_on(tab) == [`9' 0"`]
+}
+
 test "whatever is done first in a tab that has missed a save, it has that work and keeps it" {
   set_time_limit(2m)
   tab = open_with(["10", "#Back", "5", "4"])

@@ -35,6 +35,7 @@ pub type Entry =
   | correct(Row)
   | confirm(face: Int, Doubt)
   | new_job
+  | last_job
 
 // The job is needed to look up a mark, such as A7.
 pub fn read(typed: Str, job: Job) -> Entry {
@@ -43,6 +44,7 @@ pub fn read(typed: Str, job: Job) -> Entry {
   text = typed.trim().upper_ascii()
   if text.is_empty() { return :blank }
   if text == "NEW" { return :new_job }
+  if text.words().list() is ["LAST", "JOB"] { return :last_job }
   if text.strip_prefix("EAVE") is some(inches) { return :overhang(shorthand.read_overhang(inches)) }
 
   for face in 0..job.faces.size {

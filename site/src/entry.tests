@@ -3,6 +3,7 @@ import ./sample { roof }
 expect read("  ", roof) == :blank
 expect read(" # Back Porch ", roof) == :heading("Back Porch")
 expect read("New", roof) == :new_job
+expect read(" Last  job ", roof) == :last_job
 expect read("eave 2", roof) == :overhang(32)
 expect read("eave 20", roof) fails Mistake.bad_overhang
 expect read("b", roof) == :turn_to(1)

@@ -16,7 +16,8 @@ table Example | typed: Str       | meaning: Str {
   correct     | "A16"            | "Open that panel's line to correct it. Empty the line to strike it out."
   confirm     | "A16 ok"         | "It sticks out, but it's right."
   eave        | "eave 1 1/2"     | "Set the overhang, in inches."
-  new         | "new"            | "Clear the pad. Undo brings it back."
+  new         | "new"            | "Clear the pad. The last job with panels is kept, even after a reload."
+  last_job    | "last job"       | "Swap the kept job with the one on the pad. Type it again to swap back."
 }
 
 pub view Help() {

@@ -16,6 +16,9 @@ test "a question mark opens the help, except in a face's name" {
 
 test "every example in the help works on the sample roof" {
   tab = open_tab("/")
+
+  // This leaves a job for "last job" to swap with.
+  call(tab, ["new", "last job"])
   call(tab, [Example.all[each(0..Example.all.size)].typed])
   expect tab.attribute("Entry", "aria-invalid") == "false"
 }

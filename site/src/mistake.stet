@@ -19,6 +19,7 @@ pub type Mistake =
   | no_such_panel(mark: Text)
   | no_doubt(mark: Text)
   | not_a_heading
+  | nothing_kept
   | unfinished
   | out_of_date
 
@@ -42,6 +43,7 @@ pub fn Mistake.message(self) -> Text {
     :no_such_panel(mark) => "There's no panel {mark} on this pad."
     :no_doubt(mark) => "Nothing is queried about {mark}."
     :not_a_heading => "This line is the face's name, like #Garage. Esc goes back to lengths."
+    :nothing_kept => "No job has been cleared, so there's none to bring back."
     :unfinished => "Finish this correction first. Enter keeps it, and Esc drops it."
     :out_of_date => "Another tab had changed this job. Look it over, and then try again."
   }

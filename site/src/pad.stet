@@ -4,7 +4,7 @@ import ./entry { Entry, Row }
 import ./job { Face, Job }
 import ./marks
 import ./mistake { Mistake }
-import ./sheet { Sheet }
+import ./sheet { Kept, Sheet }
 import ./shorthand
 
 // While a row is being corrected, the entry that was half typed before waits in `set_aside`.
@@ -19,7 +19,9 @@ pub type Pad {
   // A correction never outlives its row.
   claim if @correcting is some(row) { row.is_in(@sheet.job) } else { @set_aside == "" }
 
-pub fn Pad.new(job: Job, face: Int = 0) -> Pad { Pad { sheet: Sheet { job, face } } }
+pub fn Pad.new(job: Job, face: Int = 0, kept: Kept? = none) -> Pad {
+  Pad { sheet: Sheet { job, face, kept } }
+}
 
 // The face that the entry is about.
 pub fn Pad.current_face(self) -> Int { @correcting?.face else @sheet.face }
@@ -35,6 +37,7 @@ pub fn Pad.reading(self) -> Entry {
   claim if succeeds { entry.read(@text, @sheet.job) succeeds }
   claim if entry.read(@text, @sheet.job) returns asked {
     match (asked, @correcting) {
+      (:last_job, _) if @sheet.kept is none => fails
       (:runs(_), some(Row { line: none, .. })) => fails
       (:runs(given), some(Row { face, line: some(line), panel }))
         if not shorthand.has_count(@text) => if panel is none
@@ -48,6 +51,7 @@ pub fn Pad.reading(self) -> Entry {
   }
 
   found = entry.read(@text, @sheet.job)
+  if found is :last_job and @sheet.kept is none { fail Mistake.nothing_kept }
   :runs(given) = found else return found
   row = @correcting else return found
   line = row.line else fail Mistake.not_a_heading
@@ -69,8 +73,8 @@ pub fn Pad.enter(edit self) {
   claim succeeds == (old self).reading() succeeds
   claim if succeeds { @has_carried_out((old self).reading(), old self) }
 
-  // One undo takes back all that an entry did to the job, however many panels that was.
-  claim if @sheet.job != old @sheet.job { @undone() == old @sheet }
+  // One undo takes back all that an entry did to both jobs, however many panels that was.
+  claim if not @sheet.has_jobs_of(old @sheet) { @undone() == old @sheet }
 
   @apply(@reading())
 }
@@ -88,9 +92,9 @@ spec fn Pad.has_carried_out(self, asked: Entry, before: Pad) -> Bool {
   }
 }
 
-// Whether the job is the same, and so is all that Undo and Redo would bring back.
+// Whether both jobs are the same, and so is all that Undo and Redo would bring back.
 spec fn Pad.has_work_of(self, before: Pad) -> Bool {
-  @sheet.job == before.sheet.job and identical(@history, before.history)
+  @sheet.has_jobs_of(before.sheet) and identical(@history, before.history)
 }
 
 fn Pad.apply(edit self, asked: Entry) {
@@ -119,7 +123,7 @@ fn Pad.write(edit self, take next: Sheet) {
 pub fn Pad.set_details(edit self, details: Job) {
   claim @sheet.job.has_details_of(details)
   claim @sheet.job.faces == old @sheet.job.faces and @sheet.face == old @sheet.face
-  claim @text == old @text and @correcting == old @correcting
+  claim @text == old @text and @correcting == old @correcting and @sheet.kept == old @sheet.kept
   claim if @sheet != old @sheet and @correcting is none { @undone() == old @sheet }
 
   @write(Sheet { ..@sheet, job: Job { ..details, faces: @sheet.job.faces } })
@@ -226,7 +230,7 @@ pub fn Pad.start_new_job(edit self) {
   claim fails == (old self).is_mid_correction()
   claim if succeeds { (old @sheet).is_carried_out(:new_job, none, @sheet) }
   claim if fails { identical(self, old self) } else { @sheet.job.faces == [Face {}] }
-  claim if @sheet.job != old @sheet.job { @undone() == old @sheet }
+  claim if not @sheet.has_jobs_of(old @sheet) { @undone() == old @sheet }
 
   @leave_row()
   @apply(:new_job)
@@ -250,9 +254,9 @@ pub fn Pad.redo(edit self) {
   @history.redo(edit @sheet)
 }
 
-// Takes over a job that another tab has saved. Undo starts afresh, or it would erase that work.
-pub fn Pad.adopt(edit self, job: Job) {
-  claim @sheet.job == job and @waiting() == (old self).waiting()
+// Takes over the jobs that another tab has saved. Undo starts afresh, or it would erase that work.
+pub fn Pad.adopt(edit self, job: Job, kept: Kept?) {
+  claim @sheet.job == job and @sheet.kept == kept and @waiting() == (old self).waiting()
   claim not @history.can_undo() and not @history.can_redo()
   claim if @correcting is none { @undone() == @sheet and @redone() == @sheet }
 
@@ -273,7 +277,7 @@ pub fn Pad.adopt(edit self, job: Job) {
   }
 
   if @correcting is some(row) and not @sheet.is_kept_by(job, row.face) { @clear_entry() }
-  @sheet = Sheet { job, face: @sheet.face_in(job) }
+  @sheet = Sheet { job, face: @sheet.face_in(job), kept }
   @history = History.new()
 }
 

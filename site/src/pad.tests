@@ -113,6 +113,14 @@ test "striking out an earlier face doesn't change which face is being called" {
   expect pad.rows() == ["#Two", "5 0", "#Three"]
 }
 
+test "the kept job outlasts all other work on the pad" {
+  var pad = pad_with(["9", "new", "#One", "1 x3", "a2", "5", "a2 ok", "eave 2", "#Two"])
+  pad.set_details(Job { name: "Mill barn" })
+  pad.correct(Row { face: 0 })
+  for text in ["", "new", "last job"] { pad.call(text) }
+  expect pad.rows() == ["#", "9 0"]
+}
+
 test "a heading can be renamed, but can't become a length" {
   var pad = pad_with(["#Frnot"])
   pad.move_by(-1)
@@ -191,7 +199,10 @@ type Press = enter(u8) | up | down | undo | redo | escape | next_face | other_ta
 test "whatever is pressed, one undo takes back the last change, and redo restores it" (
   presses: List<Press>,
 ) {
-  entries = ["9", "3 to 9 x4", "", "", "#Shed", "a1", "b2", "a", "a16 ok", "eave 2", "new", "9 to"]
+  entries = [
+    "9", "3 to 9 x4", "", "", "#Shed", "a1", "b2", "a", "a16 ok", "eave 2", "new", "last job",
+    "9 to",
+  ]
   var pad = Pad(sample.roof)
   for press in presses {
     before = pad.sheet
@@ -204,13 +215,13 @@ test "whatever is pressed, one undo takes back the last change, and redo restore
         :redo => pad.redo()
         :escape => pad.clear_entry()
         :next_face => pad.turn_to(pad.sheet.face + 1)
-        :other_tab => pad.adopt(Job {})
+        :other_tab => pad.adopt(Job {}, none)
       }
     } catch _ {
       expect pad.sheet == before
     }
 
-    if press is :enter(_) and pad.sheet.job != before.job {
+    if press is :enter(_) and not pad.sheet.has_jobs_of(before) {
       changed = pad.sheet
       pad.undo()
       expect pad.sheet == before

@@ -23,6 +23,7 @@ pub fn describe(asked: Entry, sheet: Sheet, row: Row?) -> Text {
     (:correct(_), _) => "Enter opens that panel's line for correction."
     (:confirm(_, _), _) => "Enter accepts that length as right."
     (:new_job, _) => "Enter clears the whole pad for a new job."
+    (:last_job, _) => "Enter swaps this job with the one that was kept."
   }
 }
 

@@ -5,14 +5,26 @@ import ./entry { Entry, Row }
 import ./job { Face, Job }
 import ./run { Run }
 
-// New lengths go at the end of `face`.
-pub data Sheet { job: Job, face: Int } where 0 <= face < job.faces.size
+// New lengths go at the end of `face`. The kept job is here so that one save or undo covers both.
+pub data Sheet { job: Job, face: Int, kept: Kept? = none } where 0 <= face < job.faces.size
 Sheet is Json
+
+// A job that was cleared or swapped off the pad, and the face that was being called.
+pub data Kept { job: Job, face: Int } where 0 <= face < job.faces.size
+Kept is Json
+
+pub fn Sheet.has_jobs_of(self, other: Sheet) -> Bool { @job == other.job and @kept == other.kept }
 
 pub spec fn Sheet.runs(self) -> [Run] { @job.faces[@face].runs }
 
 // Whether `next` has all that an entry asks for, and no other change.
 pub spec fn Sheet.is_carried_out(self, asked: Entry, row: Row?, next: Sheet) -> Bool {
+  is_put_away =
+    (asked is :new_job and @job.has_panels()) or (asked is :last_job and @kept is not none)
+  if next.kept != (if is_put_away { some(Kept { job: @job, face: @face }) } else { @kept }) {
+    return false
+  }
+
   match (asked, row) {
     (:runs(runs), none) => @has_new_runs(@face, @job.faces[@face].runs + runs, next)
     (:runs(runs), some(Row { face, line: some(line), .. })) => @has_new_line(face, line, runs, next)
@@ -32,6 +44,7 @@ pub spec fn Sheet.is_carried_out(self, asked: Entry, row: Row?, next: Sheet) -> 
     }
     (:new_job, _) => next.job
       == Job { width: @job.width, overhang: @job.overhang, rounding: @job.rounding }
+    (:last_job, _) if @kept is some(kept) => next.job == kept.job and next.face == kept.face
     else => next == self
   }
 }
@@ -77,8 +90,8 @@ spec fn Sheet.lacks_face(self, face: Int, next: Sheet) -> Bool {
 pub fn Sheet.after(self, asked: Entry, row: Row?) -> Sheet {
   claim @is_carried_out(asked, row, result)
 
-  // Nothing that was called down is lost or moved, except by a correction or a new job.
-  claim if row is none and asked is not :new_job {
+  // Nothing that was called down is lost or moved, except by a correction or a change of job.
+  claim if row is none and asked is not (:new_job | :last_job) {
     every face, before in @job.faces {
       face < result.job.faces.size and before.runs.is_prefix_of(result.job.faces[face].runs)
     }
@@ -99,6 +112,12 @@ pub fn Sheet.after(self, asked: Entry, row: Row?) -> Sheet {
     (:new_job, _) => next = Sheet {
       job: Job { ..@job, name: "", material: "", faces: [Face {}] },
       face: 0,
+      kept: if @job.has_panels() { some(Kept { job: @job, face: @face }) } else { @kept },
+    }
+    (:last_job, _) if @kept is some(Kept { job, face }) => next = Sheet {
+      job,
+      face,
+      kept: Kept { job: @job, face: @face },
     }
     else => {}
   }
@@ -119,14 +138,14 @@ pub fn Sheet.next_face(self) -> Int {
 
 fn Sheet.start_face(edit self, name: Str) {
   face = @next_face()
-  self = Sheet { job: Job { ..@job, faces: @job.faces[..face] + [Face { name }] }, face }
+  self = Sheet { ..self, job: Job { ..@job, faces: @job.faces[..face] + [Face { name }] }, face }
 }
 
 fn Sheet.remove_face(edit self, removed: Int) {
   var faces = @job.faces[..removed] + @job.faces[removed + 1..]
   if faces.is_empty() { faces.push(Face {}) }
   face = min(if removed < @face { @face - 1 } else { @face }, faces.size - 1)
-  self = Sheet { job: Job { ..@job, faces }, face }
+  self = Sheet { ..self, job: Job { ..@job, faces }, face }
 }
 
 // Whether a later job has this face as it is here, apart from lines that were added at its end.
