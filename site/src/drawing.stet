@@ -9,9 +9,14 @@ pub const eave = 172.0
 pub const margin = 16.0
 const tallest_bar = 160.0
 const widest_bar = 32.0
+const digit_width = 6.0
+const number_gap = 4.0
+
+// With any more in one row, the panels are too narrow to have their lengths written on them.
+const most_labeled = 62
 
 // `pitch` is one panel's width, and `tallest` is the length that fills the height.
-pub data Scale { pitch: F64, tallest: Int }
+pub data Scale { pitch: F64, tallest: Int, row_size: Int }
 
 // A panel's part on the roof, which leaves out its overhang.
 pub data Bar { panel: Panel, x: F64, y: F64, width: F64, height: F64 }
@@ -20,9 +25,27 @@ pub fn Bar.middle(self) -> F64 { @x + @width / 2.0 }
 
 pub fn Bar.bottom(self) -> F64 { @y + @height }
 
-pub fn Scale.new(panels: [Panel]) -> Scale {
-  count = panels.map(panel => panel.place + 1).max() else 1
-  Scale { pitch: min(widest_bar, (width - 2.0 * margin) / F64(count)), tallest: longest(panels) }
+pub fn Scale.new(panels: [Panel], row_count: Int = 1) -> Scale {
+  row_size = (panels.map(panel => panel.place + 1).max() else 1).ceil_div(row_count)
+  pitch = min(widest_bar, (width - 2.0 * margin) / F64(row_size))
+  Scale { pitch, tallest: longest(panels), row_size }
+}
+
+// A face that's too long for one row gets the fewest that leave room for every panel's number.
+pub fn Scale.for_plan(panels: [Panel]) -> Scale {
+  if panels.size <= most_labeled { return Scale(panels) }
+
+  number_width = F64("{panels.size}".size) * digit_width + number_gap
+  most_in_row = ((width - 2.0 * margin) / number_width).floor().to_int() else panic("it's a small number")
+  Scale(panels, row_count: panels.size.ceil_div(most_in_row))
+}
+
+// The bars are placed as one face, so a valley hangs from one ridge even if it runs over two rows.
+pub fn Scale.rows(self, panels: [Panel]) -> List<List<Bar>> {
+  bars = @bars(panels)
+  var rows = List<List<Bar>>()
+  for row in bars.chunks(@row_size) { rows.push(row) }
+  rows
 }
 
 // `panels` are those of one face, in laying order.
@@ -43,7 +66,7 @@ pub fn Scale.bars(self, panels: [Panel]) -> List<Bar> {
 
       bars.push(Bar {
         panel,
-        x: margin + @pitch * F64(panel.place),
+        x: margin + @pitch * F64(panel.place % @row_size),
         y: eave - @height_of(if panel.is_valley { ridge } else { panel.measured }),
         width: @pitch,
         height: @height_of(panel.measured),
@@ -53,6 +76,8 @@ pub fn Scale.bars(self, panels: [Panel]) -> List<Bar> {
 
   bars
 }
+
+pub fn Scale.is_labeled(self) -> Bool { @row_size <= most_labeled }
 
 // When the panels are narrow, only every fifth, tenth or so has room for its number.
 pub fn Scale.is_numbered(self, place: Int) -> Bool {

@@ -37,7 +37,6 @@ view FaceCard(index: Int, face: Face, panels: List<Panel>) {
       <Sketch
         label="Sketch of face {marks.letter(index)}"
         panels={panels}
-        figures={:measured}
         has_overhang={desk.job.overhang > 0}
         doubts={open_doubts}
         chosen_line={if is_current { desk.pad.correcting?.line } else { none }}

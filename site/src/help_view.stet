@@ -29,7 +29,7 @@ pub view Help() {
     <p>
       "Type the lengths in laying order, just as they're measured on the roof. "
       <strong>"Leave the overhang out."</strong>
-      " The order adds it once to every panel, and then rounds up. "
+      " The order adds it once to every panel, even in a valley, and then rounds up. "
       "Nothing is added for an angled cut, so "
       <strong>"measure a panel at a hip or valley on its long side."</strong>
     </p>
@@ -54,6 +54,9 @@ pub view Help() {
         <p>
           <strong>"A count, even x1, replaces the whole line."</strong>
           " A line of several panels needs one if you haven't named a panel."
+        </p>
+        <p>
+          "A face of over 62 panels is sketched without lengths. Its laying plan has them, in rows."
         </p>
       </div>
     </div>

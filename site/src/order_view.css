@@ -28,8 +28,8 @@ dd { margin: 0; font: 700 1rem var(--typed); overflow-wrap: anywhere }
 b { font-size: 1.1rem }
 
 .plan { margin-top: 1.5rem }
-figure { margin: 0.75rem 0 0; break-inside: avoid }
-figcaption { color: var(--red); font: 700 1rem var(--typed) }
+figure { margin: 0.75rem 0 0 }
+figcaption { color: var(--red); font: 700 1rem var(--typed); break-inside: avoid; break-after: avoid }
 figcaption span { color: var(--carbon) }
 
 @media screen and (width < 34rem) {

@@ -6,7 +6,7 @@ import ./faces_view { Query }
 import ./marks
 import ./measure { Measure }
 import ./order_text
-import ./sketch_view { Sketch }
+import ./sketch_view { Plan }
 
 pub view OrderSheet() {
   <section class="sheet" aria-label="Supplier's copy">
@@ -82,10 +82,9 @@ view LayingPlan() {
         <figcaption>
           "Face {marks.letter(index)} " <span>{desk.job.faces[index].name}</span>
         </figcaption>
-        <Sketch
+        <Plan
           label="Laying plan of face {marks.letter(index)}"
           panels={panels}
-          figures={:cut}
           has_overhang={desk.job.overhang > 0}
           doubts={desk.job.doubts(index)}
           on.pick={desk.correct(Row.at_panel(desk.job, value))}

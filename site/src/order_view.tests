@@ -19,6 +19,45 @@ test "the laying plan has each panel's cut length in its place" {
   expect tab.texts(css(".plan .place")) == ["1", "2", "3", "1"]
 }
 
+test "a long face's laying plan is in rows at one scale, on the screen and on paper" {
+  tab = open_with(["2 11 to 16 4 x10", "16 4 x45", "16 4 to 2 11 x10"])
+  expect tab.count(css("article .picture svg")) == 1
+  if each(false, true) { tab.set_printing(true) } else { tab.press("ctrl+enter") }
+  expect tab.texts(css(".plan .place")) == List.filled_by(65, place => "{place + 1}")
+  cuts = tab.texts(css(".plan .figure"))
+  expect cuts.size == 65
+  expect [cuts[0], cuts[32], cuts[62], cuts[64]]
+    == [`3' 0 1/2"`, `16' 5 1/2"`, `6' 0 1/2"`, `3' 0 1/2"`]
+
+  [top, bottom] = tab.bounding_boxes(css(".plan svg")) else panic("there are two rows")
+  bars = tab.bounding_boxes(css(".plan .metal"))
+  expect bars[..33].all(bar => bar.overlaps(top)) and bars[33..].all(bar => bar.overlaps(bottom))
+  expect bars[33].x == bars[0].x and bars[33].y > top.y + top.height
+  expect (bars[64].width - bars[0].width).abs() + (bars[64].height - bars[0].height).abs() < 0.01
+}
+
+test "the rows begin at 63 panels, and no number runs into the next" {
+  set_time_limit(2m)
+  (entry, count, rows) =
+    each(("9 x62", 62, 1), ("9 x63", 63, 2), ("9 x86", 86, 2), ("9 x124", 124, 4))
+  tab = open_with([entry])
+  tab.press("ctrl+enter")
+  expect tab.count(css(".plan svg")) == rows and tab.count(css(".plan .figure")) == count
+  numbers = tab.bounding_boxes(css(".plan .place"))
+  if rows > 1 { expect numbers.size == count }
+  for i in 1..numbers.size { expect not numbers[i].overlaps(numbers[i - 1]) }
+}
+
+test "a later row keeps the face's scale and its valley's ridge, and its panels can be clicked" {
+  tab = open_with(["16 x30, 8 x34 v"])
+  tab.press("ctrl+enter")
+  last = css(".plan svg:nth-of-type(2) .panel:nth-of-type(32) .metal")
+  expect tab.attribute(last, "y")?.to_float() == 12.0
+  expect tab.attribute(last, "height")?.to_float() == 80.0
+  tab.click(last)
+  expect tab.is_visible("Correcting A31-A64, at A64")
+}
+
 test "the overhang is added once, however often it's changed or a line is entered again" {
   tab = open_with(["10", "eave 3", "a1"])
   tab.press("enter")

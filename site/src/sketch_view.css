@@ -1,4 +1,4 @@
-svg { display: block; width: 100%; height: auto }
+svg { display: block; width: 100%; height: auto; break-inside: avoid }
 
 line { stroke: #33403f; stroke-width: 1; pointer-events: none }
 text { fill: #17302d; font: 11px var(--typed) }
