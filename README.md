@@ -63,8 +63,8 @@ These are proved, in the files named, which are in site/src.
   (run.stet, job.stet).
 - **The sketches are drawn from the lengths on the pad.** A face has as many panels as its lines
   call for, numbered in laying order. Each has its length along its run, taken up to the next
-  sixteenth, and gets one bar in the sketch (job.stet, drawing.stet). A bar's size, place and label
-  are only tested.
+  sixteenth, and gets one bar in the sketch and one in the laying plan's rows (job.stet,
+  drawing.stet). A bar's size, place and label are only tested.
 - **The grouped order has precisely those panels.** No length is listed twice, each quantity is the
   number of sketched panels with that cut, and the totals are theirs too (order.stet,
   order_text.stet). The area is only tested.
@@ -79,21 +79,29 @@ These are proved, in the files named, which are in site/src.
 - **An entry that's read is carried out, and changes nothing else in the job.** New lengths go at
   the end of the face that's being called. A correction replaces or strikes out its own line,
   whichever face that's on (pad.stet, sheet.stet).
+- **A correction that gives lengths and no count never loses a panel.** It changes no other panel's
+  length, except the steps of a run whose end it moves, and takes none out of a valley. On a line of
+  several, it's refused unless a panel was named (correction.stet, pad.stet, entry.stet). Telling
+  whether an entry has a count is only tested.
+- **The last job with panels that was cleared can be brought back.** Only a swap, or clearing
+  another with panels, changes the kept job, and two swaps put both jobs back. A tab that takes over
+  another's job takes its kept job too (sheet.stet, pad.stet). That it outlasts a reload is only
+  tested.
 - **Typing, moving about the pad and changing the boxes at its top leave every face as it was**
   (pad.stet).
 - **A half-typed entry outlasts moving about, Undo and Redo,** which are refused only in the middle
   of a correction (pad.stet).
 - **Taking over another tab's job keeps a half-typed entry,** and a correction on a face that hasn't
   changed. A correction never stays open over a line that now reads differently (pad.stet).
-- **One undo takes back all that an entry did to the job,** so it removes a whole stepped run, and
-  Redo puts it back. Neither can go back past a job that came from another tab (pad.stet). Several
-  undos in a row are only tested.
+- **One undo takes back all that an entry did to the job and the kept job,** such as a whole stepped
+  run, a correction, a clearing or a swap, and Redo puts it back. Neither can go back past a job
+  that came from another tab (pad.stet). Several undos in a row are only tested.
 
 The proofs stop at the page. It's only tested that a key or a click calls the right rule, that the
 order is made from the job on the pad, and that the screen and the printout show what the rules
 gave. So are reading the shorthand, the read-back, finding bad teeth, the warnings, saving, and
 hearing from another tab. Tests press Print and read the page in its print styles, but none sees the
-browser's print dialog open.
+browser's print dialog open. Where the pages break was only checked by eye, in a PDF.
 
 The proofs are about calls that return, and don't rule out a panic. The limits on a length, a count
 and the overhang are checked at run time, as an entry or a saved job is read.

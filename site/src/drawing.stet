@@ -36,12 +36,15 @@ pub fn Scale.for_plan(panels: [Panel]) -> Scale {
   if panels.size <= most_labeled { return Scale(panels) }
 
   number_width = F64("{panels.size}".size) * digit_width + number_gap
-  most_in_row = ((width - 2.0 * margin) / number_width).floor().to_int() else panic("it's a small number")
+  most_in_row =
+    ((width - 2.0 * margin) / number_width).floor().to_int() else panic("it's a small number")
   Scale(panels, row_count: panels.size.ceil_div(most_in_row))
 }
 
 // The bars are placed as one face, so a valley hangs from one ridge even if it runs over two rows.
 pub fn Scale.rows(self, panels: [Panel]) -> List<List<Bar>> {
+  claim result.flat_map(row => row).map(bar => bar.panel) == panels
+
   bars = @bars(panels)
   var rows = List<List<Bar>>()
   for row in bars.chunks(@row_size) { rows.push(row) }

@@ -39,6 +39,8 @@ pub type Entry =
 
 // The job is needed to look up a mark, such as A7.
 pub fn read(typed: Str, job: Job) -> Entry {
+  claim if succeeds and result is :runs(runs) { runs.size > 0 }
+
   if typed.trim().strip_prefix("#") is some(name) { return :heading(name.trim()) }
 
   text = typed.trim().upper_ascii()

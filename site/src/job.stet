@@ -23,7 +23,11 @@ Job is Json
 // Whether two jobs are the same but for their faces.
 pub spec fn Job.has_details_of(self, other: Job) -> Bool { self == Job { ..other, faces: @faces } }
 
-pub fn Job.has_panels(self) -> Bool { @faces.any(face => not face.runs.is_empty()) }
+pub fn Job.has_panels(self) -> Bool {
+  claim result == any face in @faces { face.panel_count() > 0 }
+
+  @faces.any(face => not face.runs.is_empty())
+}
 
 // How much of the roof one panel covers.
 pub table Width | inches: Int {

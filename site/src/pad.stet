@@ -76,6 +76,12 @@ pub fn Pad.enter(edit self) {
   // One undo takes back all that an entry did to both jobs, however many panels that was.
   claim if not @sheet.has_jobs_of(old @sheet) { @undone() == old @sheet }
 
+  // Lengths with no count never cost a panel, whichever row is open.
+  claim if entry.read(old @text, old @sheet.job) returns :runs(_)
+      and not shorthand.has_count(old @text) {
+    (old @sheet).loses_no_panel(@sheet)
+  }
+
   @apply(@reading())
 }
 
@@ -99,6 +105,10 @@ spec fn Pad.has_work_of(self, before: Pad) -> Bool {
 
 fn Pad.apply(edit self, asked: Entry) {
   claim @has_carried_out(asked, old self)
+  claim if asked is :panel(_, [_, ..]) or (asked is :runs(_) and old @correcting is none) {
+    (old @sheet).loses_no_panel(@sheet)
+  }
+
   claim if asked is :runs(runs) and old @correcting is none {
     @sheet.runs() == old @sheet.runs() + runs
   }

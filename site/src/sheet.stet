@@ -86,6 +86,12 @@ spec fn Sheet.lacks_face(self, face: Int, next: Sheet) -> Bool {
     and next.job.has_details_of(@job)
 }
 
+pub spec fn Sheet.loses_no_panel(self, next: Sheet) -> Bool {
+  next.job.faces.size == @job.faces.size and every face, before in @job.faces {
+    next.job.faces[face].panel_count() >= before.panel_count()
+  }
+}
+
 // Gives the sheet as an entry would leave it. `row` is the one that the entry takes the place of.
 pub fn Sheet.after(self, asked: Entry, row: Row?) -> Sheet {
   claim @is_carried_out(asked, row, result)
@@ -95,6 +101,10 @@ pub fn Sheet.after(self, asked: Entry, row: Row?) -> Sheet {
     every face, before in @job.faces {
       face < result.job.faces.size and before.runs.is_prefix_of(result.job.faces[face].runs)
     }
+  }
+
+  claim if asked is :panel(_, [_, ..]) or (asked is :runs(_) and row is none) {
+    @loses_no_panel(result)
   }
 
   var next = self
@@ -123,6 +133,18 @@ pub fn Sheet.after(self, asked: Entry, row: Row?) -> Sheet {
   }
 
   next
+}
+
+// A roof that's cleared can be had back, even after a second clearing, and a swap loses neither
+// job.
+pub proof fn cleared_job_comes_back(sheet: Sheet) {
+  spec cleared = sheet.after(:new_job, none)
+  claim if sheet.job.has_panels() {
+    cleared.after(:last_job, none).job == sheet.job
+      and cleared.after(:new_job, none).after(:last_job, none).job == sheet.job
+  }
+
+  claim sheet.after(:last_job, none).after(:last_job, none) == sheet
 }
 
 fn Sheet.replace_line(edit self, face: Int, line: Int, runs: [Run]) {

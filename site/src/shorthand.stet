@@ -8,6 +8,8 @@ import ./tokens { Token }
 // Reads one run, or several with commas between them. A comma needs a space after it, since "12,6"
 // may have been meant as one length.
 pub fn read_runs(text: Str) -> List<Run> {
+  claim if succeeds { result.size > 0 }
+
   var runs = List<Run>(), before = List<Token>()
   for part in text.split(',') {
     words = tokens.read(part)
@@ -50,9 +52,11 @@ fn starts_with_loose_inches(words: [Token]) -> Bool {
   sixteenths < foot
 }
 
-// Whether lengths have a count anywhere in them, even x1.
+// Whether lengths have a count anywhere in them, even x1. What can't be read as lengths has none.
 pub fn has_count(text: Str) -> Bool {
-  text.split(',').list().any(part => tokens.read(part).any(word => word is :times | :at))
+  text.split(',').list().any(part => tokens.read(part).any(word => word is :times | :at)) catch _ {
+    false
+  }
 }
 
 pub fn read_overhang(text: Str) -> Overhang {

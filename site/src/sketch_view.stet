@@ -49,7 +49,13 @@ pub view Sketch(
 }
 
 // Each row of a laying plan is a picture of its own, so a page can only break between rows.
-pub view Plan(label: Str, panels: List<Panel>, has_overhang: Bool, doubts: List<Doubt>, on.pick: Panel) {
+pub view Plan(
+  label: Str,
+  panels: List<Panel>,
+  has_overhang: Bool,
+  doubts: List<Doubt>,
+  on.pick: Panel,
+) {
   live scale = Scale.for_plan(panels)
   live rows = @scale.rows(panels)
 
