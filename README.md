@@ -18,7 +18,7 @@ It's written in Stet, whose pages are experimental. It has only been tried in Ch
      valley stays a valley.
    - But one length for the first or last panel of a stepped run becomes that end of the run, and
      the steps are filled in afresh.
-   - An entry with a count anywhere, even `x1`, replaces the whole line. An empty one strikes it out.
+   - An entry with a count anywhere, even `x1`, replaces the whole line. A blank strikes it out.
    - If no panel was named, as with the arrow keys, lengths with no count are refused.
 
    The read-back names the marks that will change, and how many panels the face will gain or lose.
@@ -83,10 +83,10 @@ These are proved, in the files named, which are in site/src.
   length, except the steps of a run whose end it moves, and takes none out of a valley. On a line of
   several, it's refused unless a panel was named (correction.stet, pad.stet, entry.stet). Telling
   whether an entry has a count is only tested.
-- **The last job with panels that was cleared can be brought back.** Only a swap, or clearing
-  another with panels, changes the kept job, and two swaps put both jobs back. A tab that takes over
-  another's job takes its kept job too (sheet.stet, pad.stet). That it outlasts a reload is only
-  tested.
+- **The last job with panels that was cleared can be brought back.** No entry changes the kept job
+  but a swap, or clearing another with panels, and two swaps put both jobs back. A tab that takes
+  over another's job takes its kept job too (sheet.stet, pad.stet). That it outlasts a reload is
+  only tested.
 - **Typing, moving about the pad and changing the boxes at its top leave every face as it was**
   (pad.stet).
 - **A half-typed entry outlasts moving about, Undo and Redo,** which are refused only in the middle

@@ -36,7 +36,8 @@ pub fn Mistake.message(self) -> Text {
     :too_long => "That's 100 feet or more. Is a space missing after the feet?"
     :zero => "A panel has to be longer than nothing."
     :no_count => "How many panels? End with the count, like x8."
-    :no_panel_named(count, mark) => "How many panels? End with the count, like x{count}. For just one, give its mark, like {mark}."
+    :no_panel_named(count, mark) => "How many panels? End with the count, like x{count}. "
+      + "For just one, give its mark, like {mark}."
     :bad_count => "The count is a whole number from 1 to {max_count}, like x8."
     :one_step => "A stepped run needs at least 2 panels, its first and its last."
     :bad_overhang => "Give the overhang in inches, from 0 to 12, like 1 1/2."

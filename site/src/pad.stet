@@ -39,13 +39,13 @@ pub fn Pad.reading(self) -> Entry {
     match (asked, @correcting) {
       (:last_job, _) if @sheet.kept is none => fails
       (:runs(_), some(Row { line: none, .. })) => fails
-      (:runs(given), some(Row { face, line: some(line), panel }))
-        if not shorthand.has_count(@text) => if panel is none
-            and @sheet.job.faces[face].runs[line].count > 1 {
-              fails
-            } else {
-              succeeds and result == :panel(panel else 0, given)
-            }
+      (:runs(_), _) if shorthand.has_count(@text) => succeeds and result == asked
+      (:runs(given), some(Row { panel: some(index), .. })) =>
+        succeeds and result == :panel(index, given)
+      (:runs(given), some(Row { face, line: some(line), .. })) => {
+        is_alone = @sheet.job.faces[face].runs[line].count == 1
+        if is_alone { succeeds and result == :panel(0, given) } else { fails }
+      }
       else => succeeds and result == asked
     }
   }
