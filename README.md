@@ -20,17 +20,37 @@ It's written in Stet, whose pages are experimental. It has only been tried in Ch
      the steps are filled in afresh.
    - An entry with a count anywhere, even `x1`, replaces the whole line. A blank strikes it out.
    - If no panel was named, as with the arrow keys, lengths with no count are refused.
+   - They're also refused if they would break a run into several lines while its pitch query is open.
 
    The read-back names the marks that will change, and how many panels the face will gain or lose.
 2. **The last job that was cleared is kept,** with its heading, settings and "ok"s, through reloads.
    Clearing a pad with no panels leaves it as it is. `last job` swaps it with the job on the pad,
    and is refused if nothing is kept. One undo takes back a clearing or a swap, for both jobs.
+   Just one job is kept, so the read-back of `new` says when it will drop one that has panels.
 3. **Nothing is added for an angled cut,** so a panel at a hip or valley is measured on its long
    side. The help and the read-back of a stepped run say so. Valley panels get the overhang too.
 4. **`12, 6` is refused,** as is any comma between whole feet alone and a bare number under 12.
    `12-3 x7` is seven panels of 12' 3".
-5. **The laying plan of a face of over 62 panels is drawn in rows,** at one scale, with every
-   panel's number and cut length. No row is cut by a page break. The sketch stays in one row.
+5. **Every laying plan has every panel's number and cut length.** A face of over 43 panels is drawn
+   in rows, at one scale. No row is cut by a page break. The sketch stays in one row.
+6. **A face can have a pitch and a width.** A pitch is from 1 to 24 in halves, and a width is under
+   1,000 feet. A new face takes the pitch of the one that's being called, without any `meets`, and
+   a blank face that's given its name keeps its own pitch and width.
+7. **The step** is the panel's cover times √(144 + pitch²) ÷ 12. With `meets`, that's multiplied by
+   the other pitch over this one. It's only rounded to be shown.
+8. **A run or a count that doesn't fit is queried,** which never blocks an order.
+   - A stepped run is queried when the difference between its ends is over 2" away from its count,
+     less one, times the step. **Level lines and single panels aren't checked against the pitch.**
+   - A face needs its width divided by the cover, rounded up, in panels, and any other count is
+     queried. While the face that's being called is short, its sketch just says how many are to go,
+     but the order still queries it.
+   - A note beside the entry says how many queries the sketches have open.
+9. **An "ok" is for those very numbers,** including the cover. Any mark of a run with `ok` settles
+   that line alone, even if its marks later shift. If that panel also breaks the outline, the first
+   `ok` settles only that. `A ok` settles face A's count.
+10. **`up` and `down` work out a run's far end** from the step of the face that it lands on, taken up
+    to a sixteenth. It's then an ordinary stepped line. It's refused with no pitch, a count under
+    two, or a far end that's not above zero and under 100 feet.
 
 ## Using it
 
@@ -42,11 +62,16 @@ and `new` to start your own. Give lengths in laying order, as measured, **withou
 | `12 6 1/2` | One panel. `12-6-1/2`, `12'6.5"` and `150.5"` work too |
 | `12 6 x8` or `8 @ 12 6` | Eight the same |
 | `12 6 to 3 x7` or `12-6..3*7` | Seven in even steps, counting both ends. Add `v` to draw a valley |
+| `16 4 down x10` or `2 11 up x10` | Ten from one end, in the pitch's steps. `v` works here too |
 | `9 2, 9 4` | Several lines at once, which is also how a correction slips in a missed panel |
 | `#Garage` | A new face. Its letter, such as `B`, goes back to it |
+| `pitch 6` or `pitch 6/12` | The pitch of the face that's being called. `pitch off` removes it |
+| `pitch 6 meets 8` | The same, where its hips and valleys meet 8/12 faces |
+| `across 40 6` | That face's whole width. `across off` removes it |
 | `A16` | Correct that panel, or with a count its whole line. Empty the line to strike it out |
 | ↑ and ↓ | Correct a whole line, or a face's name |
-| `A16 ok` | It sticks out, but it's right |
+| `A16 ok` | It sticks out, or its run doesn't fit the pitch, but it's right |
+| `A ok` | Face A's count doesn't fit its width, but it's right |
 | `eave 1 1/2` | The overhang, in inches |
 | `last job` | Swap the job on the pad with the last one that was cleared |
 
