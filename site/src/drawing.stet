@@ -33,7 +33,7 @@ pub fn Scale.new(panels: [Panel], row_count: Int = 1) -> Scale {
 
 // A face that's too long for one row gets the fewest that leave room for every panel's number.
 pub fn Scale.for_plan(panels: [Panel]) -> Scale {
-  if panels.size <= most_labeled { return Scale(panels) }
+  require panels.size > 0
 
   number_width = F64("{panels.size}".size) * digit_width + number_gap
   most_in_row =
@@ -91,3 +91,12 @@ pub fn Scale.is_numbered(self, place: Int) -> Bool {
 fn Scale.height_of(self, length: Int) -> F64 { tallest_bar * F64(length) / F64(@tallest) }
 
 fn longest(panels: [Panel]) -> Int { panels.map(panel => Int(panel.measured)).max() else 1 }
+
+test "a laying plan of any size has room for every panel's number and length" {
+  var panels = List<Panel>()
+  for place in 0..1100 {
+    panels.push(Panel { face: 0, line: 0, place, measured: 1, cut: 1, is_valley: false })
+    scale = Scale.for_plan(panels)
+    expect scale.is_labeled() and panels.all(panel => scale.is_numbered(panel.place))
+  }
+}

@@ -36,15 +36,22 @@ test "a long face's laying plan is in rows at one scale, on the screen and on pa
   expect (bars[64].width - bars[0].width).abs() + (bars[64].height - bars[0].height).abs() < 0.01
 }
 
-test "the rows begin at 63 panels, and no number runs into the next" {
+test "every panel is numbered, in rows from 44 panels on, and no number runs into the next" {
   set_time_limit(2m)
-  (entry, count, rows) =
-    each(("9 x62", 62, 1), ("9 x63", 63, 2), ("9 x86", 86, 2), ("9 x124", 124, 4))
+  (entry, count, rows) = each(
+    ("9 x43", 43, 1),
+    ("9 x44", 44, 2),
+    ("9 x50", 50, 2),
+    ("9 x62", 62, 2),
+    ("9 x63", 63, 2),
+    ("9 x86", 86, 2),
+    ("9 x124", 124, 4),
+  )
   tab = open_with([entry])
   tab.press("ctrl+enter")
   expect tab.count(css(".plan svg")) == rows and tab.count(css(".plan .figure")) == count
   numbers = tab.bounding_boxes(css(".plan .place"))
-  if rows > 1 { expect numbers.size == count }
+  expect numbers.size == count
   for i in 1..numbers.size { expect not numbers[i].overlaps(numbers[i - 1]) }
 }
 
