@@ -35,6 +35,11 @@ pub fn notes(asked: Entry, sheet: Sheet, row: Row?) -> List<Text> {
     found.push("At a hip or valley, measure on the long side.")
   }
 
+  if asked is :new_job and sheet.job.has_panels() and sheet.kept is some(kept) and kept.job.has_panels() {
+    named = if kept.job.name.is_empty() { "" } else { ", “{kept.job.name}”," }
+    found.push("The kept job{named} will be dropped, and this one kept instead.")
+  }
+
   found
 }
 

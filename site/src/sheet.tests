@@ -35,6 +35,23 @@ test "a second swap undoes the first, even if the pad had no panels" {
   expect lines_on(tab) == [`9' 0"`]
 }
 
+test "new says so just when it will drop a kept job with panels" {
+  tab = open_tab("/")
+  cases: List<(List<Text>, List<Text>)> = [
+    ([], []),
+    (["new"], []),
+    (["9"], ["The kept job, “Sample roof”, will be dropped, and this one kept instead."]),
+    (["new", "last job"], []),
+    (["last job", "8"], ["The kept job will be dropped, and this one kept instead."]),
+  ]
+
+  for (entries, notes) in cases {
+    for text in entries { call(tab, [text]) }
+    tab.type("Entry", "new")
+    expect tab.texts(css("#readback b")) == notes
+  }
+}
+
 test "last job is refused if nothing is kept" {
   tab = open_tab("/")
   if each(false, true) {
