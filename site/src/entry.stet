@@ -1,9 +1,10 @@
 // Works out what a whole entry asks for. Nothing here changes the job.
 import ./doubts { Doubt }
 import ./job { Job, Panel }
-import ./length { Overhang }
+import ./length { Across, Overhang }
 import ./marks
 import ./mistake { Mistake }
+import ./pitch { Pitch }
 import ./run { Run }
 import ./shorthand
 
@@ -31,6 +32,8 @@ pub type Entry =
   | panel(index: Int, given: List<Run>)
   | heading(name: Text)
   | overhang(Overhang)
+  | pitch(Pitch?)
+  | across(Across?)
   | turn_to(face: Int)
   | correct(Row)
   | confirm(face: Int, Doubt)
@@ -48,6 +51,8 @@ pub fn read(typed: Str, job: Job) -> Entry {
   if text == "NEW" { return :new_job }
   if text.words().list() is ["LAST", "JOB"] { return :last_job }
   if text.strip_prefix("EAVE") is some(inches) { return :overhang(shorthand.read_overhang(inches)) }
+  if text.strip_prefix("PITCH") is some(rise) { return :pitch(shorthand.read_pitch(rise)) }
+  if text.strip_prefix("ACROSS") is some(width) { return :across(shorthand.read_across(width)) }
 
   for face in 0..job.faces.size {
     rest = text.strip_prefix(marks.letter(face)) else continue

@@ -10,15 +10,17 @@ article {
 
 header {
   display: flex;
+  flex-wrap: wrap;
   align-items: baseline;
   justify-content: space-between;
-  gap: 1rem;
+  gap: 0.2rem 1rem;
   padding: 0.55rem 1rem 0.4rem;
 }
 
 h2 { margin: 0; color: var(--carbon); font: 700 1.05rem var(--typed); overflow-wrap: anywhere }
 h2 b { padding: 0.1rem 0.45rem; border-radius: 3px; background: var(--carbon); color: #fff }
 header p { flex: none; margin: 0; color: #55625f; font-size: 0.85rem }
+header .shape { flex: auto; color: var(--carbon); font-family: var(--typed) }
 
 .picture {
   background:

@@ -7,6 +7,7 @@ import ./job { Face, Panel }
 import ./length { feet_and_inches, inch }
 import ./marks
 import ./pad { Pad }
+import ./readback
 import ./sketch_view { Pencil, Sketch }
 import ./splice
 
@@ -31,6 +32,7 @@ view FaceCard(index: Int, face: Face, panels: List<Panel>) {
   <article id={if is_current { some("current-face") } else { none }}>
     <header>
       <h2><b>{marks.letter(index)}</b>" {face.name}"</h2>
+      if readback.shape(face) is some(shape) { <p class="shape">{shape}</p> }
       <p>"{panels.size.with_noun("panel", "panels")}, {across} across"</p>
     </header>
     <div class="picture">

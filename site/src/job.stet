@@ -2,11 +2,12 @@
 // so the overhang can't pile up in a length that's stored.
 import json { Json }
 import ./doubts { Doubt }
-import ./length { Length, Overhang, inch }
+import ./length { Across, Length, Overhang, inch }
+import ./pitch { Pitch }
 import ./run { Rounding, Run, is_right_cut, is_right_measure }
 
 // The runs are in laying order. `confirmed` has the doubts that were called again and found right.
-pub data Face { name: Text = "", runs: List<Run> = [], confirmed: List<Doubt> = [] }
+pub data Face { name: Text = "", runs: List<Run> = [], confirmed: List<Doubt> = [], pitch: Pitch? = none, across: Across? = none }
 Face is Json
 
 pub data Job {

@@ -6,6 +6,9 @@ pub const foot = 12 * inch
 // No truck carries a 100-foot panel, so a number such as 126 is "12 6" with its space missing.
 pub type Length = Int where 0 < it < 100 * foot
 
+// The whole width of a face.
+pub type Across = Int where 0 < it < 1000 * foot
+
 pub type Overhang = Int where 0 <= it <= foot
 
 // The marks on a tape, from one inch up to the next.

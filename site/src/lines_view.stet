@@ -27,7 +27,10 @@ pub view Lines() {
 view FaceLines(index: Int, face: Face) {
   <WrittenRow row={Row { face: index }}>
     <span class="letter">"Face {marks.letter(index)}"</span>
-    <span class="name">{face.name}</span>
+    <span>
+      <span class="name">{face.name}</span>
+      if readback.shape(face) is some(shape) { <small class="shape">{shape}</small> }
+    </span>
     <span></span>
   </WrittenRow>
   for line, run in face.runs key line {

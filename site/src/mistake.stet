@@ -16,6 +16,8 @@ pub type Mistake =
   | bad_count
   | one_step
   | bad_overhang
+  | bad_pitch
+  | bad_across
   | no_such_panel(mark: Text)
   | no_doubt(mark: Text)
   | not_a_heading
@@ -41,6 +43,8 @@ pub fn Mistake.message(self) -> Text {
     :bad_count => "The count is a whole number from 1 to {max_count}, like x8."
     :one_step => "A stepped run needs at least 2 panels, its first and its last."
     :bad_overhang => "Give the overhang in inches, from 0 to 12, like 1 1/2."
+    :bad_pitch => "A pitch is from 1 to 24 in halves, like pitch 4.5 or pitch 6 meets 8."
+    :bad_across => "A width is feet and inches, above zero and under 1,000 feet, like across 40 6."
     :no_such_panel(mark) => "There's no panel {mark} on this pad."
     :no_doubt(mark) => "Nothing is queried about {mark}."
     :not_a_heading => "This line is the face's name, like #Garage. Esc goes back to lengths."

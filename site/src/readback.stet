@@ -1,6 +1,7 @@
 // Says back what an entry will do, so that the foreman sees it before he presses Enter.
 import ./correction
 import ./entry { Entry, Row }
+import ./job { Face }
 import ./length { feet_and_inches, inches }
 import ./marks
 import ./run { Run }
@@ -9,6 +10,7 @@ import ./splice
 
 // `row` is the one that's being corrected, if any.
 pub fn describe(asked: Entry, sheet: Sheet, row: Row?) -> Text {
+  called = marks.letter(sheet.face)
   match (asked, row) {
     (:runs(_) | :panel(_, _), _) => runs_meant(asked, sheet, row).map(describe_run).join("; ")
     (:blank, none) =>
@@ -19,6 +21,10 @@ pub fn describe(asked: Entry, sheet: Sheet, row: Row?) -> Text {
     (:heading(_), some(Row { face, line: none, .. })) => "Enter renames face {marks.letter(face)}."
     (:heading(_), _) => "Enter starts face {marks.letter(sheet.next_face())}."
     (:overhang(overhang), _) => "Enter makes the overhang {inches(overhang)} on every panel."
+    (:pitch(some(pitch)), _) => "Enter makes face {called}'s pitch {pitch.label()}."
+    (:pitch(none), _) => "Enter leaves face {called} with no pitch."
+    (:across(some(across)), _) => "Enter makes face {called}'s width {feet_and_inches(across)}."
+    (:across(none), _) => "Enter leaves face {called} with no width."
     (:turn_to(face), _) => "Enter turns to face {marks.letter(face)}."
     (:correct(_), _) => "Enter opens that panel's line for correction."
     (:confirm(_, _), _) => "Enter accepts that length as right."
@@ -83,6 +89,14 @@ fn describe_run(run: Run) -> Text {
   panels = Int(run.count).with_noun("panel", "panels")
   if run.first == run.last { return "{panels} of {feet_and_inches(run.first)}" }
   "{panels}, {feet_and_inches(run.first)} to {feet_and_inches(run.last)}, {step(run)}"
+}
+
+// Says a face's pitch and width, if it has either.
+pub fn shape(face: Face) -> Text? {
+  var parts = List<Text>()
+  if face.pitch is some(pitch) { parts.push("pitch {pitch.label()}") }
+  if face.across is some(across) { parts.push("width {feet_and_inches(across)}") }
+  if parts.is_empty() { none } else { parts.join(", ") }
 }
 
 // Says how far a stepped run goes from one panel to the next.

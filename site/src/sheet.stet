@@ -3,6 +3,7 @@ import json { Json }
 import ./correction
 import ./entry { Entry, Row }
 import ./job { Face, Job }
+import ./pitch { Pitch }
 import ./run { Run }
 
 // New lengths go at the end of `face`. The kept job is here so that one save or undo covers both.
@@ -36,6 +37,10 @@ pub spec fn Sheet.is_carried_out(self, asked: Entry, row: Row?, next: Sheet) -> 
       and next.job.faces[face] == Face { ..@job.faces[face], name }
     (:heading(name), _) => @has_new_face(name, next)
     (:overhang(overhang), _) => next.face == @face and next.job == Job { ..@job, overhang }
+    (:pitch(pitch), _) => @differs_only_on(@face, next)
+      and next.job.faces[@face] == Face { ..@job.faces[@face], pitch }
+    (:across(across), _) => @differs_only_on(@face, next)
+      and next.job.faces[@face] == Face { ..@job.faces[@face], across }
     (:confirm(face, doubt), _) => {
       if not @differs_only_on(face, next) { return false }
       (before, after) = (@job.faces[face], next.job.faces[face])
@@ -73,9 +78,15 @@ spec fn Sheet.has_new_face(self, name: Text, next: Sheet) -> Bool {
   last = @job.faces.size - 1
   is_blank = @job.faces[last].name == "" and @job.faces[last].runs.size == 0
   kept = if is_blank { @job.faces[..last] } else { @job.faces }
-  next.job.faces == kept + [Face { name }]
-    and next.face == kept.size
-    and next.job.has_details_of(@job)
+  added = if is_blank {
+    Face { ..@job.faces[last], name, confirmed: [] }
+  } else if @job.faces[@face].pitch is some(called) {
+    Face { name, pitch: Pitch { rise: called.rise } }
+  } else {
+    Face { name }
+  }
+
+  next.job.faces == kept + [added] and next.face == kept.size and next.job.has_details_of(@job)
 }
 
 // A pad always has a face, and goes on with the one that was being called if that's still there.
@@ -118,6 +129,8 @@ pub fn Sheet.after(self, asked: Entry, row: Row?) -> Sheet {
     (:heading(name), some(Row { face, line: none, .. })) => next.job.faces[face].name = name
     (:heading(name), _) => next.start_face(name)
     (:overhang(overhang), _) => next.job.overhang = overhang
+    (:pitch(pitch), _) => next.job.faces[@face].pitch = pitch
+    (:across(across), _) => next.job.faces[@face].across = across
     (:confirm(face, doubt), _) => next.job.faces[face].confirmed.push(doubt)
     (:new_job, _) => next = Sheet {
       job: Job { ..@job, name: "", material: "", faces: [Face {}] },
@@ -160,7 +173,12 @@ pub fn Sheet.next_face(self) -> Int {
 
 fn Sheet.start_face(edit self, name: Str) {
   face = @next_face()
-  self = Sheet { ..self, job: Job { ..@job, faces: @job.faces[..face] + [Face { name }] }, face }
+  started = match @job.faces.get(face) {
+    some(blank) => Face { ..blank, name, confirmed: [] }
+    none => Face { name, pitch: @job.faces[@face].pitch.map(it => Pitch { ..it, meets: none }) }
+  }
+
+  self = Sheet { ..self, job: Job { ..@job, faces: @job.faces[..face] + [started] }, face }
 }
 
 fn Sheet.remove_face(edit self, removed: Int) {

@@ -1,4 +1,4 @@
-import test_tabs { css, open_tab }
+import test_tabs { BrowserTab, css, open_tab }
 import ./helpers { call, lines_on, open_with, order_on }
 
 with test_tabs
@@ -92,4 +92,78 @@ test "a job that was saved before jobs were kept still opens" {
   expect lines_on(tab) == [`9' 0"`, `6' 0"`, `9' 0"`, `12' 0" → 3' 0"`]
   expect tab.value("Eave overhang") == `2"` and tab.is_visible("Next panel: B5")
   expect tab.count(css(".query")) == 0
+}
+
+test "so do both jobs of a save from before there were pitches, with their oks" {
+  tab = open_tab("/")
+  details = `"name":"","material":"","width":"sixteen","overhang":24,"rounding":"half"`
+  tab.store(
+    :unsent,
+    "sheet",
+    [
+      `{"job":{`,
+      details,
+      `,"faces":[{"name":"","runs":[`,
+      `{"first":1728,"last":1728,"count":3,"is_valley":false},`,
+      `{"first":2400,"last":2400,"count":3,"is_valley":false}],`,
+      `"confirmed":[{"jump":[2,1728,2400]}]}]},"face":0,`,
+      `"kept":{"job":{`,
+      details,
+      `,"faces":[{"name":"","runs":[`,
+      `{"first":1728,"last":1728,"count":2,"is_valley":false},`,
+      `{"first":1152,"last":1152,"count":1,"is_valley":false},`,
+      `{"first":1728,"last":1728,"count":2,"is_valley":false}],`,
+      `"confirmed":[{"tooth":[2,1152]}]}]},"face":0}}`,
+    ].join(""),
+  )
+  tab.reload()
+  expect lines_on(tab) == [`9' 0"`, `12' 6"`] and tab.count(css(".query, .shape")) == 0
+  call(tab, ["last job"])
+  expect lines_on(tab) == [`9' 0"`, `6' 0"`, `9' 0"`] and tab.count(css(".query, .shape")) == 0
+}
+
+// Gives the pitch and width of each face that has either, as both the pad and the sketches show
+// them.
+fn shapes_on(tab: BrowserTab) -> List<Text> {
+  shapes = tab.texts(css(".pad .shape"))
+  expect tab.texts(css("article .shape")) == shapes
+  shapes
+}
+
+test "the sample has a pitch and a width on each face" {
+  expect shapes_on(open_tab("/"))
+    == [`pitch 6/12, width 40' 0"`, `pitch 6/12, width 26' 8"`, `pitch 6/12, width 18' 6"`]
+}
+
+test "a pitch and a width go to the face that's being called, and can be removed and undone" {
+  tab = open_with(["9", "#Back", "a1"])
+  tab.type("Entry", "Pitch 4 1/2")
+  expect tab.is_visible("Enter makes face B's pitch 4.5/12.")
+  call(tab, ["pitch 4.5", "across 120", "a", "pitch 6/12"])
+  expect shapes_on(tab) == ["pitch 6/12", `pitch 4.5/12, width 120' 0"`]
+  call(tab, ["b", "pitch off"])
+  expect shapes_on(tab) == ["pitch 6/12", `width 120' 0"`]
+  call(tab, ["across off"])
+  expect shapes_on(tab) == ["pitch 6/12"] and lines_on(tab) == [`9' 0"`]
+  tab.press("ctrl+z")
+  expect shapes_on(tab) == ["pitch 6/12", `width 120' 0"`]
+}
+
+test "a blank face keeps its pitch and width when it's named, and a new one takes just the pitch" {
+  tab = open_with(["across 40", "pitch 9 meets 12", "#Front", "#Back"])
+  expect shapes_on(tab) == [`pitch 9/12 meets 12/12, width 40' 0"`, "pitch 9/12"]
+  call(tab, ["pitch 4", "a", "#Shed", "#", "pitch off", "a", "#Porch"])
+  expect shapes_on(tab)[1..] == ["pitch 4/12", "pitch 9/12"] and tab.count(css("article")) == 4
+}
+
+test "a pitch or a width that can't be read stays put" {
+  tab = open_with(["pitch 9"])
+  for text in [
+    "pitch", "pitch 0", "pitch 25", "pitch 6.3", "pitch 6/10", "pitch 6 meets", "across 0",
+    "across 1000",
+  ] {
+    call(tab, [text])
+    expect tab.value("Entry") == text and tab.count(css("form [role=alert]")) == 1
+    expect shapes_on(tab) == ["pitch 9/12"]
+  }
 }

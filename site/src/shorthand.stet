@@ -1,7 +1,8 @@
 // Reads and writes lengths and runs as the foreman types them. Whatever could mean two things is
 // refused, since a wrong guess becomes a wrong panel.
-import ./length { Length, Overhang, foot, inch }
+import ./length { Across, Length, Overhang, foot, inch }
 import ./mistake { Mistake }
+import ./pitch { Pitch, Rise }
 import ./run { Count, Run }
 import ./tokens { Token }
 
@@ -64,6 +65,32 @@ pub fn read_overhang(text: Str) -> Overhang {
   Overhang.of(sixteenths) else fail Mistake.bad_overhang
 }
 
+// These two give none for "off".
+pub fn read_pitch(typed: Str) -> Pitch? {
+  if is_off(typed) { return none }
+
+  text = typed.lower_ascii()
+  (own, some(other)) = text.cut_text("meets") else return Pitch { rise: read_rise(text) }
+  Pitch { rise: read_rise(own), meets: read_rise(other) }
+}
+
+pub fn read_across(text: Str) -> Across? {
+  if is_off(text) { return none }
+
+  sixteenths = distance_of(tokens.read(text)) catch _ { fail Mistake.bad_across }
+  some(Across.of(sixteenths) else fail Mistake.bad_across)
+}
+
+fn is_off(text: Str) -> Bool { text.trim().equals_no_case_ascii("off") }
+
+fn read_rise(text: Str) -> Rise {
+  number = text.trim().strip_suffix("/12") else text
+  sixteenths = inches_of(tokens.read(number)) catch _ { fail Mistake.bad_pitch }
+  half = inch / 2
+  if sixteenths % half != 0 { fail Mistake.bad_pitch }
+  Rise.of(sixteenths / half) else fail Mistake.bad_pitch
+}
+
 // Writes a run in the way that `read_runs` reads it.
 pub fn write(run: Run) -> Text {
   var text = write_length(run.first)
@@ -107,7 +134,13 @@ fn count_of(words: [Token]) -> Count {
 }
 
 fn length_of(words: [Token]) -> Length {
-  sixteenths = match words {
+  sixteenths = distance_of(words)
+  if sixteenths == 0 { fail Mistake.zero }
+  Length.of(sixteenths) else fail Mistake.too_long
+}
+
+fn distance_of(words: [Token]) -> Int {
+  match words {
     [:whole(feet)] | [:whole(feet), :feet] => feet * foot
     [:decimal(sixteenths_of_a_foot), :feet] => sixteenths_of_a_foot * 12
     [:decimal(_)] | [:whole(_), :fraction(_)] => fail Mistake.feet_or_inches
@@ -116,9 +149,6 @@ fn length_of(words: [Token]) -> Length {
     _ if words.last() == Token.inches => inches_of(words)
     else => fail Mistake.no_length
   }
-
-  if sixteenths == 0 { fail Mistake.zero }
-  Length.of(sixteenths) else fail Mistake.too_long
 }
 
 fn under_a_foot(words: [Token]) -> Int {

@@ -177,6 +177,34 @@ test "any overhang reads back as it's shown" (overhang: Overhang) {
 expect read_overhang("1.5") == 24
 expect read_overhang(each("13", "1'", "", "-1")) fails Mistake.bad_overhang
 
+test "a pitch can have a half, and its twelve" {
+  expect read_pitch(each("6", " 6/12 ", "6.0")) == Pitch { rise: 12 }
+  expect read_pitch(each("4.5", "4 1/2", "4-1/2", "4.5/12", "4 1/2/12")) == Pitch { rise: 9 }
+  expect read_pitch(each("1 meets 24", "1/12 MEETS 24/12")) == Pitch { rise: 2, meets: 48 }
+}
+
+test "any other pitch is refused, on either side of meets" {
+  for bad in ["", "0", "1/2", "24.5", "25", "6.3", "6 1/4", "6/10", "6 12", "4 6/12", "-6", "6'"] {
+    for text in [Text(bad), "6 meets {bad}", "{bad} meets 6"] {
+      expect read_pitch(text) fails Mistake.bad_pitch
+    }
+  }
+
+  expect read_pitch(each("6 meets off", "6 meets 8 meets 9")) fails Mistake.bad_pitch
+}
+
+test "any pitch or width reads back as it's shown" (pitch: Pitch, across: Across) {
+  expect read_pitch(pitch.label()) == pitch
+  expect read_across(length.feet_and_inches(across)) == across
+}
+
+expect read_across(each("40 6", "40-6", `486"`)) == 7776
+expect read_across("999 11 15/16") == 191999
+
+expect read_across(
+  each("", "0", "1000", "40.5", "40 12", "40 x2", "40, 6")
+) fails Mistake.bad_across
+
 test "no jumble of keys makes the reader panic" (presses: List<u8>, rest: Text) {
   keys = ["1", "12", "0", "999999999", " ", " ", ".", "/", "-", "'", `"`, "x", "to", "@", "v", ","]
   text = presses.map(press => keys[press % keys.size]).join("")
