@@ -48,7 +48,7 @@ fn overhang_warning() -> List<Text> {
 // Whether anything ought to be settled before the order is sent.
 pub fn has_loose_ends() -> Bool {
   for face in 0..@job.faces.size {
-    if not @job.doubts(face).is_empty() { return true }
+    if not @job.doubts(face).is_empty() or not @job.misfits(face).is_empty() { return true }
   }
 
   not @unentered.is_empty()

@@ -39,6 +39,8 @@ header .shape { flex: auto; color: var(--carbon); font-family: var(--typed) }
   font-size: 0.9rem;
 }
 
+.to-go { margin: 0; padding: 0.5rem 1rem; color: var(--carbon); font: 700 0.9rem var(--typed) }
+
 kbd { border: 1px solid #d9a298; background: #fff; color: var(--carbon); font: 700 0.85rem var(--typed); white-space: nowrap }
 
 /* On a phone, the face that's being called comes first, to be near the entry. */

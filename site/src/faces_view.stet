@@ -6,6 +6,7 @@ import ./entry { Row }
 import ./job { Face, Panel }
 import ./length { feet_and_inches, inch }
 import ./marks
+import ./misfits { Misfit }
 import ./pad { Pad }
 import ./readback
 import ./sketch_view { Pencil, Sketch }
@@ -27,6 +28,7 @@ pub view Faces() {
 view FaceCard(index: Int, face: Face, panels: List<Panel>) {
   is_current = desk.pad.current_face() == index
   open_doubts = desk.job.doubts(index)
+  open_misfits = desk.pad.sheet.sketched_misfits(index)
   across = feet_and_inches(panels.size * desk.job.width.inches * inch)
 
   <article id={if is_current { some("current-face") } else { none }}>
@@ -41,12 +43,15 @@ view FaceCard(index: Int, face: Face, panels: List<Panel>) {
         panels={panels}
         has_overhang={desk.job.overhang > 0}
         doubts={open_doubts}
+        misfits={open_misfits}
         chosen_line={if is_current { desk.pad.correcting?.line } else { none }}
         pencil={if is_current { pencil_for(desk.pad) } else { Pencil {} }}
         on.pick={desk.correct(Row.at_panel(desk.job, value))}
       />
     </div>
     for doubt in open_doubts key doubt { <Query face={index} doubt={doubt}/> }
+    for misfit in open_misfits key misfit { <MisfitQuery face={index} misfit={misfit}/> }
+    if index == desk.pad.sheet.face { <ToGo face={index}/> }
   </article>
 }
 
@@ -79,6 +84,28 @@ pub view Query(face: Int, doubt: Doubt) {
       }
     </span>
   </p>
+}
+
+pub view MisfitQuery(face: Int, misfit: Misfit) {
+  <p class="query" role="status">
+    <Icon name={icons.ear}/>
+    <span>
+      <strong>{readback.query(desk.job, face, misfit)}</strong>
+      match misfit {
+        :steps(line, _, _) => {
+          mark = marks.mark(face, desk.job.faces[face].start_of(line))
+          <Advice mark={mark}>"either end's mark"</Advice>
+        }
+        :count(_, _, _) => <Advice mark={marks.letter(face)}>"a mark or a new width"</Advice>
+      }
+    </span>
+  </p>
+}
+
+view ToGo(face: Int) {
+  missing = desk.job.misfits(face).filter_map(misfit => misfit.to_go()).first() else return
+
+  <p class="to-go">"{missing.with_noun("panel", "panels")} to go"</p>
 }
 
 view Advice(mark: Str, children: view()) {

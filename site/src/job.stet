@@ -3,6 +3,7 @@
 import json { Json }
 import ./doubts { Doubt }
 import ./length { Across, Length, Overhang, inch }
+import ./misfits { Misfit }
 import ./pitch { Pitch }
 import ./run { Rounding, Run, is_right_cut, is_right_measure }
 
@@ -96,6 +97,8 @@ pub fn Job.doubts(self, face: Int) -> List<Doubt> {
   found = doubts.find(@panels(face).map(panel => Int(panel.measured)))
   found.filter(doubt => not @faces[face].confirmed.has(doubt))
 }
+
+pub fn Job.misfits(self, face: Int) -> List<Misfit> { misfits.find(@faces[face], @width) }
 
 test "a face's panels are numbered on from one run to the next" {
   runs = [Run { first: 160, last: 320, count: 3 }, Run { first: 400, last: 400 }]

@@ -2,7 +2,7 @@
 import extra/data_table
 import ./desk
 import ./entry { Row }
-import ./faces_view { Query }
+import ./faces_view { MisfitQuery, Query }
 import ./marks
 import ./measure { Measure }
 import ./order_text
@@ -36,6 +36,7 @@ view Cautions() {
   for i, warning in desk.unentered key i { <p class="caution">{warning}</p> }
   for face in 0..desk.job.faces.size {
     for doubt in desk.job.doubts(face) key doubt { <Query face={face} doubt={doubt}/> }
+    for misfit in desk.job.misfits(face) key misfit { <MisfitQuery face={face} misfit={misfit}/> }
   }
 }
 
@@ -87,6 +88,7 @@ view LayingPlan() {
           panels={panels}
           has_overhang={desk.job.overhang > 0}
           doubts={desk.job.doubts(index)}
+          misfits={desk.job.misfits(index)}
           on.pick={desk.correct(Row.at_panel(desk.job, value))}
         />
       </figure>

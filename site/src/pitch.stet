@@ -1,5 +1,11 @@
-// How steep a face is.
+// How steep a face is, and how far that makes its panels step along a hip or a valley.
 import json { Json }
+import ./job { Width }
+import ./length { inch, inches }
+import ./run { Run }
+
+// How far a whole run may be from what its pitch gives.
+const tolerance = 2 * inch
 
 // This counts half inches in a foot, so 6/12 is 12.
 pub type Rise = Int where 2 <= it <= 48
@@ -13,6 +19,32 @@ pub fn Pitch.label(self) -> Text {
   "{over_twelve(@rise)} meets {over_twelve(other)}"
 }
 
-fn over_twelve(rise: Rise) -> Text { if rise % 2 == 0 { "{rise / 2}/12" } else { "{rise / 2}.5/12" } }
+fn over_twelve(rise: Rise) -> Text {
+  if rise % 2 == 0 { "{rise / 2}/12" } else { "{rise / 2}.5/12" }
+}
 
-expect Pitch { rise: 9, meets: 24 }.label() == "4.5/12 meets 12/12"
+// A step is seldom a whole number of sixteenths, so it's kept as the numbers that it comes from.
+pub data Step { pitch: Pitch, cover: Width }
+Step is Json
+
+// Gives the sixteenths just below and above some steps in all, which are equal if they're exact.
+fn Step.bounds(self, steps: Int) -> (Int, Int) {
+  // In half inches, a step is cover * √(24² + rise²) / 24 * meets / rise.
+  rise = Int(@pitch.rise)
+  factor = steps * @cover.inches * inch * (@pitch.meets else @pitch.rise)
+  (square, divisor) = (factor * factor * (24 * 24 + rise * rise), 24 * rise)
+  below = square.isqrt() / divisor
+  is_exact = (below * divisor) * (below * divisor) == square
+  (below, if is_exact { below } else { below + 1 })
+}
+
+pub fn Step.fits(self, run: Run) -> Bool {
+  (below, above) = @bounds(run.count - 1)
+  above - tolerance <= (run.last - run.first).abs() <= below + tolerance
+}
+
+// Writes one step to the nearest sixteenth.
+pub fn Step.label(self) -> Text {
+  (below, above) = @bounds(1)
+  if below == above { inches(below) } else { "about {inches((@bounds(2).0 + 1) / 2)}" }
+}

@@ -1,9 +1,10 @@
 // Says back what an entry will do, so that the foreman sees it before he presses Enter.
 import ./correction
 import ./entry { Entry, Row }
-import ./job { Face }
+import ./job { Face, Job }
 import ./length { feet_and_inches, inches }
 import ./marks
+import ./misfits { Misfit }
 import ./run { Run }
 import ./sheet { Sheet }
 import ./splice
@@ -91,6 +92,20 @@ fn describe_run(run: Run) -> Text {
   "{panels}, {feet_and_inches(run.first)} to {feet_and_inches(run.last)}, {step(run)}"
 }
 
+// Says what doesn't fit, with both numbers.
+pub fn query(job: Job, face: Int, misfit: Misfit) -> Text {
+  match misfit {
+    :steps(line, run, wanted) => {
+      span = marks.span(face, job.faces[face].start_of(line), run.count)
+      "{span} steps {step_size(run)}, where the pitch gives {wanted.label()}."
+    }
+    :count(panels, across, cover) => {
+      counted = panels.with_noun("panel", "panels")
+      "Face {marks.letter(face)} has {counted}, where its width needs {misfits.needed(across, cover)}."
+    }
+  }
+}
+
 // Says a face's pitch and width, if it has either.
 pub fn shape(face: Face) -> Text? {
   var parts = List<Text>()
@@ -101,12 +116,16 @@ pub fn shape(face: Face) -> Text? {
 
 // Says how far a stepped run goes from one panel to the next.
 pub fn step(run: Run) -> Text {
+  direction = if run.last > run.first { "up" } else { "down" }
+  "{direction} {step_size(run)} each"
+}
+
+fn step_size(run: Run) -> Text {
   require run.count > 1
 
   (rise, steps) = ((run.last - run.first).abs(), run.count - 1)
-  direction = if run.last > run.first { "up" } else { "down" }
   about = if rise % steps == 0 { "" } else { "about " }
-  "{direction} {about}{inches((rise + steps / 2) / steps)} each"
+  "{about}{inches((rise + steps / 2) / steps)}"
 }
 
 expect step(Run { first: 192, last: 576, count: 3 }) == `up 12" each`

@@ -25,4 +25,5 @@ fn face(name: Str, across: Across, calls: Str) -> Face {
 test "the sample has just one bad tooth" {
   expect each(roof.doubts(1), roof.doubts(2)) == []
   expect roof.doubts(0) == [:tooth(15, 2560)]
+  expect roof.misfits(each(0..3)) == []
 }

@@ -3,6 +3,7 @@ import json { Json }
 import ./correction
 import ./entry { Entry, Row }
 import ./job { Face, Job }
+import ./misfits { Misfit }
 import ./pitch { Pitch }
 import ./run { Run }
 
@@ -15,6 +16,11 @@ pub data Kept { job: Job, face: Int } where 0 <= face < job.faces.size
 Kept is Json
 
 pub fn Sheet.has_jobs_of(self, other: Sheet) -> Bool { @job == other.job and @kept == other.kept }
+
+// Gives the misfits that a face's sketch queries. The one that's being called may just be unfinished.
+pub fn Sheet.sketched_misfits(self, face: Int) -> List<Misfit> {
+  @job.misfits(face).filter(misfit => face != @face or misfit.to_go() is none)
+}
 
 pub spec fn Sheet.runs(self) -> [Run] { @job.faces[@face].runs }
 

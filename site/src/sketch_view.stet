@@ -3,6 +3,7 @@ import ./doubts { Doubt }
 import ./drawing { Bar, Scale }
 import ./job { Panel }
 import ./length { feet_and_inches }
+import ./misfits { Misfit }
 
 // Which length is written on each panel.
 pub type Figures = measured | cut
@@ -18,6 +19,7 @@ pub view Sketch(
   panels: List<Panel>,
   has_overhang: Bool,
   doubts: List<Doubt>,
+  misfits: List<Misfit>,
   chosen_line: Int?,
   pencil: Pencil,
   on.pick: Panel,
@@ -31,6 +33,7 @@ pub view Sketch(
       figures={:measured}
       has_overhang={has_overhang}
       doubts={doubts}
+      misfits={misfits}
       chosen_line={chosen_line}
       on.pick={on.pick(value)}
     />
@@ -54,6 +57,7 @@ pub view Plan(
   panels: List<Panel>,
   has_overhang: Bool,
   doubts: List<Doubt>,
+  misfits: List<Misfit>,
   on.pick: Panel,
 ) {
   live scale = Scale.for_plan(panels)
@@ -71,6 +75,7 @@ pub view Plan(
         figures={:cut}
         has_overhang={has_overhang}
         doubts={doubts}
+        misfits={misfits}
         on.pick={on.pick(value)}
       />
       <Eave/>
@@ -84,6 +89,7 @@ view Bars(
   figures: Figures,
   has_overhang: Bool,
   doubts: List<Doubt>,
+  misfits: List<Misfit>,
   chosen_line: Int? = none,
   on.pick: Panel,
 ) {
@@ -91,7 +97,7 @@ view Bars(
     <g
       class="panel"
       role="presentation"
-      class.doubted={doubts.any(doubt => doubt.covers(bar.panel.place))}
+      class.doubted={doubts.any(doubt => doubt.covers(bar.panel.place)) or misfits.any(misfit => misfit.is_on(bar.panel.line))}
       class.chosen={chosen_line == bar.panel.line}
       on.click={on.pick(bar.panel)}
     >

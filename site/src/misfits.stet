@@ -1,0 +1,39 @@
+// Checks a face against its pitch and its width, which show a misheard number that the outline
+// hides.
+import ./job { Face, Width }
+import ./length { Across, inch }
+import ./pitch { Step }
+import ./run { Run }
+
+// A line that doesn't step as the pitch does, or a count that isn't what the width needs. Each has
+// all the numbers behind it.
+pub type Misfit =
+  | steps(line: Int, run: Run, step: Step)
+  | count(panels: Int, across: Across, cover: Width)
+
+pub fn Misfit.is_on(self, line: Int) -> Bool { self is :steps(its_line, _, _) and its_line == line }
+
+// Gives how many more panels the face needs, if that's what's wrong.
+pub fn Misfit.to_go(self) -> Int? {
+  :count(panels, across, cover) = self else return none
+  missing = needed(across, cover) - panels
+  if missing > 0 { missing } else { none }
+}
+
+pub fn needed(across: Across, cover: Width) -> Int { Int(across).ceil_div(cover.inches * inch) }
+
+pub fn find(face: Face, cover: Width) -> List<Misfit> {
+  var found = List<Misfit>()
+  if face.pitch is some(pitch) {
+    step = Step { pitch, cover }
+    for line, run in face.runs {
+      if run.first != run.last and not step.fits(run) { found.push(:steps(line, run, step)) }
+    }
+  }
+
+  if face.across is some(across) and face.panel_count() != needed(across, cover) {
+    found.push(:count(face.panel_count(), across, cover))
+  }
+
+  found
+}
