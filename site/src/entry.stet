@@ -3,6 +3,7 @@ import ./doubts { Doubt }
 import ./job { Job, Panel }
 import ./length { Across, Overhang }
 import ./marks
+import ./misfits { Misfit }
 import ./mistake { Mistake }
 import ./pitch { Pitch }
 import ./run { Run }
@@ -37,6 +38,7 @@ pub type Entry =
   | turn_to(face: Int)
   | correct(Row)
   | confirm(face: Int, Doubt)
+  | accept(face: Int, Misfit)
   | new_job
   | last_job
 
@@ -57,11 +59,20 @@ pub fn read(typed: Str, job: Job) -> Entry {
   for face in 0..job.faces.size {
     rest = text.strip_prefix(marks.letter(face)) else continue
     if rest.is_empty() { return :turn_to(face) }
+    if rest.trim() == "OK" { return about_count(job, face) }
     number = (rest.strip_suffix("OK") else rest).trim().parse_digits(10) else continue
     return about_panel(job, face, number - 1, rest.ends_with("OK"))
   }
 
   :runs(shorthand.read_runs(typed))
+}
+
+fn about_count(job: Job, face: Int) -> Entry {
+  open = job.misfits(face)
+  count = open.first_where(it => it is :count(_, _, _))
+    else fail Mistake.no_doubt("face {marks.letter(face)}'s count")
+
+  :accept(face, count)
 }
 
 fn about_panel(job: Job, face: Int, place: Int, is_ok: Bool) -> Entry {
@@ -73,9 +84,15 @@ fn about_panel(job: Job, face: Int, place: Int, is_ok: Bool) -> Entry {
       and job.faces[face].start_of(line) + index == place
   }
 
-  // An "ok" never settles a doubt about some other panel.
+  // An "ok" never settles a query about some other panel, and the outline comes first.
   claim if succeeds and is_ok {
-    result is :confirm(its_face, settled) and its_face == face and settled.covers(place)
+    if job.doubts(face).any(doubt => doubt.covers(place)) {
+      result is :confirm(its_face, settled) and its_face == face and settled.covers(place)
+    } else {
+      result is :accept(its_face, :steps(line, _, _))
+        and its_face == face
+        and line == job.panels(face)[place].line
+    }
   }
 
   mark = marks.mark(face, place)
@@ -83,9 +100,10 @@ fn about_panel(job: Job, face: Int, place: Int, is_ok: Bool) -> Entry {
   panel = panels.get(place) else fail Mistake.no_such_panel(mark)
   if not is_ok { return :correct(Row.at_panel(job, panel)) }
 
-  open = job.doubts(face)
-  doubt = open.first_where(it => it.covers(place)) else fail Mistake.no_doubt(mark)
-  :confirm(face, doubt)
+  (doubts, misfits) = (job.doubts(face), job.misfits(face))
+  if doubts.first_where(it => it.covers(place)) is some(doubt) { return :confirm(face, doubt) }
+  misfit = misfits.first_where(it => it.is_on(panel.line)) else fail Mistake.no_doubt(mark)
+  :accept(face, misfit)
 }
 
 // Gives what someone would type to write this row.

@@ -7,8 +7,17 @@ import ./misfits { Misfit }
 import ./pitch { Pitch }
 import ./run { Rounding, Run, is_right_cut, is_right_measure }
 
-// The runs are in laying order. `confirmed` has the doubts that were called again and found right.
-pub data Face { name: Text = "", runs: List<Run> = [], confirmed: List<Doubt> = [], pitch: Pitch? = none, across: Across? = none }
+// The runs are in laying order. `confirmed` has the doubts that were called again and found right,
+// and `accepted` has the misfits that were.
+pub data Face {
+  name: Text = "",
+  runs: List<Run> = [],
+  confirmed: List<Doubt> = [],
+  pitch: Pitch? = none,
+  across: Across? = none,
+  accepted: List<Misfit> = [],
+}
+
 Face is Json
 
 pub data Job {
@@ -98,7 +107,10 @@ pub fn Job.doubts(self, face: Int) -> List<Doubt> {
   found.filter(doubt => not @faces[face].confirmed.has(doubt))
 }
 
-pub fn Job.misfits(self, face: Int) -> List<Misfit> { misfits.find(@faces[face], @width) }
+// Gives the misfits on one face that nobody has settled.
+pub fn Job.misfits(self, face: Int) -> List<Misfit> {
+  misfits.find(@faces[face], @width).filter(misfit => not @faces[face].accepted.has(misfit))
+}
 
 test "a face's panels are numbered on from one run to the next" {
   runs = [Run { first: 160, last: 320, count: 3 }, Run { first: 400, last: 400 }]

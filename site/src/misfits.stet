@@ -1,15 +1,18 @@
 // Checks a face against its pitch and its width, which show a misheard number that the outline
 // hides.
+import json { Json }
 import ./job { Face, Width }
 import ./length { Across, inch }
 import ./pitch { Step }
 import ./run { Run }
 
 // A line that doesn't step as the pitch does, or a count that isn't what the width needs. Each has
-// all the numbers behind it.
+// all the numbers behind it, so an "ok" for it settles no others.
 pub type Misfit =
   | steps(line: Int, run: Run, step: Step)
   | count(panels: Int, across: Across, cover: Width)
+
+Misfit is Json
 
 pub fn Misfit.is_on(self, line: Int) -> Bool { self is :steps(its_line, _, _) and its_line == line }
 
@@ -27,7 +30,9 @@ pub fn find(face: Face, cover: Width) -> List<Misfit> {
   if face.pitch is some(pitch) {
     step = Step { pitch, cover }
     for line, run in face.runs {
-      if run.first != run.last and not step.fits(run) { found.push(:steps(line, run, step)) }
+      if run.first != run.last and not step.fits(run) {
+        found.push(:steps(line, numbers_of(run), step))
+      }
     }
   }
 
@@ -36,4 +41,18 @@ pub fn find(face: Face, cover: Width) -> List<Misfit> {
   }
 
   found
+}
+
+// Whether a run is drawn as a valley has nothing to do with its fit.
+fn numbers_of(run: Run) -> Run { Run { ..run, is_valley: false } }
+
+// Gives an "ok" as it stands once `runs` have taken the place of a line. If that was its own line,
+// it goes to the first of them with the same numbers, or lapses.
+pub fn Misfit.moved(self, replaced: Int, runs: [Run]) -> Misfit? {
+  :steps(line, run, step) = self else return self
+  if line < replaced { return self }
+  if line > replaced { return :steps(line + runs.size - 1, run, step) }
+
+  same = try runs.find_where(it => numbers_of(it) == run)
+  :steps(line + same, run, step)
 }

@@ -98,3 +98,97 @@ test "the copied message is the same with a pitch, a width and their queries" {
   tab.click("Copy")
   expect tab.copied() == before and order_queries(tab).size == 2
 }
+
+fn refusals(tab: BrowserTab) -> List<Text> { tab.texts(css("form [role=alert]")) }
+
+fn queried_marks(tab: BrowserTab) -> List<Text> { queries(tab).map(text => Text(text.cut(' ').0)) }
+
+test "a run's ok follows it as its marks shift, and lapses when an end changes" {
+  tab = open_with(["pitch 6", "2 11 to 16 4 x10", "16 4 x10", "16 4 to 1 11 x10"])
+  expect queried_marks(tab) == ["A21-A30"]
+  call(tab, ["A25 ok"])
+  expect queries(tab) == [] and tab.count(css(".doubted")) == 0
+  call(tab, ["A11", each("16 4 x12", "16 4 x5, 16 4 x6, 16 4")])
+  tab.reload()
+  expect queries(tab) == [] and tab.texts(css(".pad .marks")).last() == "A23-A32"
+  call(tab, ["A32", "1 10"])
+  expect queried_marks(tab) == ["A23-A32"]
+  tab.click("Undo")
+  expect queries(tab) == []
+}
+
+test "an ok settles one of two lines that are alike, and is struck out with it" {
+  tab = open_with(["pitch 9", "3 to 9 x4, 9 to 3 x4, 3 to 9 x4", "A2 ok", "A6 ok"])
+  expect queried_marks(tab) == ["A9-A12"]
+  call(tab, ["A1", ""])
+  expect queried_marks(tab) == ["A5-A8"]
+  call(tab, ["A1", ""])
+  expect queried_marks(tab) == ["A1-A4"]
+}
+
+test "a line that's entered again with the same numbers keeps its ok, but a copy doesn't get it" {
+  tab = open_with(["pitch 9", "3 to 9 x4", "A2 ok", "A2", "3 to 9 x4", "A4", "9 v"])
+  expect queries(tab) == []
+  call(tab, ["A2", "3 x2, 3 to 9 x4, 9 to 3 x4, 3 to 9 x4"])
+  expect queried_marks(tab) == ["A7-A10", "A11-A14"]
+}
+
+test "the first ok settles the outline, the second the run, and a third is refused" {
+  tab = open_with(["pitch 6", "2 11 to 13 4 x10", "16 4 x5"])
+  expect queried_marks(tab) == ["A10", "A1-A10"]
+  tab.type("Entry", "A10 ok")
+  expect tab.is_visible("Enter accepts the jump from A10 to A11 as right.")
+  tab.press("enter")
+  expect queried_marks(tab) == ["A1-A10"]
+  tab.type("Entry", "A10 ok")
+  expect tab.is_visible("Enter accepts the steps of the run A1-A10 as right.")
+  tab.press("enter")
+  expect queries(tab) == []
+  call(tab, ["A10 ok"])
+  expect refusals(tab) == ["Nothing is queried about A10."]
+}
+
+test "a face's letter with ok settles its count, and nothing else" {
+  tab = open_with(["across 40 0 1/16", "16 4 x30", "#Back", "pitch 9", "3 to 9 x4", "A1 ok"])
+  expect refusals(tab) == ["Nothing is queried about A1."]
+  tab.type("Entry", "a ok")
+  expect tab.is_visible("Enter accepts face A's count of 30 as right.")
+  tab.press("enter")
+  call(tab, ["B ok"])
+  expect refusals(tab) == ["Nothing is queried about face B's count."]
+  expect queried_marks(tab) == ["B1-B4"]
+  tab.type("Panel covers", `24"`)
+  expect queries(tab)[0] == "Face A has 30 panels, where its width needs 21."
+}
+
+test "an ok holds just while the numbers behind it are unchanged" {
+  tab = open_with(["pitch 9", "across 2", "3 to 9 x4", "A1 ok", "A ok"])
+  cases: List<(List<Text>, List<Text>)> = [
+    (["pitch 8"], ["A1-A4"]),
+    (["pitch 9 meets 8"], ["A1-A4"]),
+    (["across 2 1"], ["Face"]),
+    (["9"], ["Face"]),
+    (["A1", "3 to 9 x6"], ["A1-A6", "Face"]),
+    (["A1", "4 to 10 x4"], ["A1-A4"]),
+    (["eave 3"], []),
+    (["#Back"], []),
+  ]
+
+  for (entries, opened) in cases {
+    for text in entries { call(tab, [text]) }
+    expect queried_marks(tab) == opened
+    tab.click("Undo")
+  }
+
+  call(tab, ["new", "last job"])
+  expect queries(tab) == []
+  tab.type("Panel covers", `12"`)
+  expect queried_marks(tab) == ["A1-A4", "Face"]
+  tab.type("Panel covers", `16"`)
+  expect queries(tab) == []
+}
+
+test "a short count can be settled while its face is being called" {
+  tab = open_with(["across 40", "16 4 x28", "A ok"])
+  expect queries(tab) == [] and tab.count(css(".to-go")) == 0
+}

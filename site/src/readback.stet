@@ -28,7 +28,16 @@ pub fn describe(asked: Entry, sheet: Sheet, row: Row?) -> Text {
     (:across(none), _) => "Enter leaves face {called} with no width."
     (:turn_to(face), _) => "Enter turns to face {marks.letter(face)}."
     (:correct(_), _) => "Enter opens that panel's line for correction."
-    (:confirm(_, _), _) => "Enter accepts that length as right."
+    (:confirm(face, :tooth(place, _)), _) =>
+      "Enter accepts {marks.mark(face, place)}'s length as right."
+    (:confirm(face, :jump(place, _, _)), _) => {
+      (mark, next) = (marks.mark(face, place), marks.mark(face, place + 1))
+      "Enter accepts the jump from {mark} to {next} as right."
+    }
+    (:accept(face, :steps(line, _, _)), _) =>
+      "Enter accepts the steps of the run {marks_of(sheet.job, face, line)} as right."
+    (:accept(face, :count(panels, _, _)), _) =>
+      "Enter accepts face {marks.letter(face)}'s count of {panels} as right."
     (:new_job, _) => "Enter clears the whole pad for a new job."
     (:last_job, _) => "Enter swaps this job with the one that was kept."
   }
@@ -42,7 +51,10 @@ pub fn notes(asked: Entry, sheet: Sheet, row: Row?) -> List<Text> {
     found.push("At a hip or valley, measure on the long side.")
   }
 
-  if asked is :new_job and sheet.job.has_panels() and sheet.kept is some(kept) and kept.job.has_panels() {
+  if asked is :new_job
+      and sheet.job.has_panels()
+      and sheet.kept is some(kept)
+      and kept.job.has_panels() {
     named = if kept.job.name.is_empty() { "" } else { ", “{kept.job.name}”," }
     found.push("The kept job{named} will be dropped, and this one kept instead.")
   }
@@ -96,7 +108,7 @@ fn describe_run(run: Run) -> Text {
 pub fn query(job: Job, face: Int, misfit: Misfit) -> Text {
   match misfit {
     :steps(line, run, wanted) => {
-      span = marks.span(face, job.faces[face].start_of(line), run.count)
+      span = marks_of(job, face, line)
       "{span} steps {step_size(run)}, where the pitch gives {wanted.label()}."
     }
     :count(panels, across, cover) => {
@@ -104,6 +116,11 @@ pub fn query(job: Job, face: Int, misfit: Misfit) -> Text {
       "Face {marks.letter(face)} has {counted}, where its width needs {misfits.needed(across, cover)}."
     }
   }
+}
+
+fn marks_of(job: Job, face: Int, line: Int) -> Text {
+  written = job.faces[face]
+  marks.span(face, written.start_of(line), written.runs[line].count)
 }
 
 // Says a face's pitch and width, if it has either.

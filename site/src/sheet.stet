@@ -17,7 +17,8 @@ Kept is Json
 
 pub fn Sheet.has_jobs_of(self, other: Sheet) -> Bool { @job == other.job and @kept == other.kept }
 
-// Gives the misfits that a face's sketch queries. The one that's being called may just be unfinished.
+// Gives the misfits that a face's sketch queries. The one that's being called may just be
+// unfinished.
 pub fn Sheet.sketched_misfits(self, face: Int) -> List<Misfit> {
   @job.misfits(face).filter(misfit => face != @face or misfit.to_go() is none)
 }
@@ -33,7 +34,7 @@ pub spec fn Sheet.is_carried_out(self, asked: Entry, row: Row?, next: Sheet) -> 
   }
 
   match (asked, row) {
-    (:runs(runs), none) => @has_new_runs(@face, @job.faces[@face].runs + runs, next)
+    (:runs(runs), none) => @has_new_runs(@face, @runs() + runs, @job.faces[@face].accepted, next)
     (:runs(runs), some(Row { face, line: some(line), .. })) => @has_new_line(face, line, runs, next)
     (:panel(index, given), some(Row { face, line: some(line), .. })) =>
       @has_new_line(face, line, correction.lines(@job.faces[face].runs[line], index, given), next)
@@ -53,6 +54,8 @@ pub spec fn Sheet.is_carried_out(self, asked: Entry, row: Row?, next: Sheet) -> 
       after.confirmed == before.confirmed + [doubt]
         and after == Face { ..before, confirmed: after.confirmed }
     }
+    (:accept(face, misfit), _) if @job.faces.get(face) is some(before) =>
+      @has_new_runs(face, before.runs, before.accepted + [misfit], next)
     (:new_job, _) => next.job
       == Job { width: @job.width, overhang: @job.overhang, rounding: @job.rounding }
     (:last_job, _) if @kept is some(kept) => next.job == kept.job and next.face == kept.face
@@ -68,15 +71,19 @@ spec fn Sheet.differs_only_on(self, face: Int, next: Sheet) -> Bool {
     and next.face == @face
 }
 
-spec fn Sheet.has_new_runs(self, face: Int, runs: [Run], next: Sheet) -> Bool {
+spec fn Sheet.has_new_runs(self, face: Int, runs: [Run], accepted: [Misfit], next: Sheet) -> Bool {
   if not @differs_only_on(face, next) { return false }
   after = next.job.faces[face]
-  after.runs == runs and after == Face { ..@job.faces[face], runs: after.runs }
+  after.runs == runs
+    and after.accepted == accepted
+    and after == Face { ..@job.faces[face], runs: after.runs, accepted: after.accepted }
 }
 
 spec fn Sheet.has_new_line(self, face: Int, line: Int, runs: [Run], next: Sheet) -> Bool {
   before = @job.faces.get(face)?.runs else return false
-  0 <= line < before.size and @has_new_runs(face, before[..line] + runs + before[line + 1..], next)
+  accepted = @job.faces[face].accepted.filter_map(misfit => misfit.moved(line, runs))
+  0 <= line < before.size
+    and @has_new_runs(face, before[..line] + runs + before[line + 1..], accepted, next)
 }
 
 // The new face comes last, and is the one that's being called. Only a blank face makes way for it.
@@ -138,6 +145,7 @@ pub fn Sheet.after(self, asked: Entry, row: Row?) -> Sheet {
     (:pitch(pitch), _) => next.job.faces[@face].pitch = pitch
     (:across(across), _) => next.job.faces[@face].across = across
     (:confirm(face, doubt), _) => next.job.faces[face].confirmed.push(doubt)
+    (:accept(face, misfit), _) => next.job.faces[face].accepted.push(misfit)
     (:new_job, _) => next = Sheet {
       job: Job { ..@job, name: "", material: "", faces: [Face {}] },
       face: 0,
@@ -169,6 +177,7 @@ pub proof fn cleared_job_comes_back(sheet: Sheet) {
 fn Sheet.replace_line(edit self, face: Int, line: Int, runs: [Run]) {
   before = @job.faces[face].runs
   @job.faces[face].runs = before[..line] + runs + before[line + 1..]
+  @job.faces[face].accepted = @job.faces[face].accepted.filter_map(it => it.moved(line, runs))
 }
 
 // A face that has neither a name nor a line yet is used, in place of adding another.
@@ -179,9 +188,10 @@ pub fn Sheet.next_face(self) -> Int {
 
 fn Sheet.start_face(edit self, name: Str) {
   face = @next_face()
+  pitch = @job.faces[@face].pitch.map(it => Pitch { ..it, meets: none })
   started = match @job.faces.get(face) {
     some(blank) => Face { ..blank, name, confirmed: [] }
-    none => Face { name, pitch: @job.faces[@face].pitch.map(it => Pitch { ..it, meets: none }) }
+    none => Face { name, pitch, across: none, accepted: [] }
   }
 
   self = Sheet { ..self, job: Job { ..@job, faces: @job.faces[..face] + [started] }, face }

@@ -97,7 +97,10 @@ view Bars(
     <g
       class="panel"
       role="presentation"
-      class.doubted={doubts.any(doubt => doubt.covers(bar.panel.place)) or misfits.any(misfit => misfit.is_on(bar.panel.line))}
+      class.doubted={
+        doubts.any(doubt => doubt.covers(bar.panel.place))
+          or misfits.any(misfit => misfit.is_on(bar.panel.line))
+      }
       class.chosen={chosen_line == bar.panel.line}
       on.click={on.pick(bar.panel)}
     >
