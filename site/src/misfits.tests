@@ -1,5 +1,5 @@
 import test_tabs { BrowserTab, css }
-import ./helpers { call, open_with, order_on }
+import ./helpers { call, lines_on, open_with, order_on }
 
 with test_tabs
 
@@ -191,4 +191,44 @@ test "an ok holds just while the numbers behind it are unchanged" {
 test "a short count can be settled while its face is being called" {
   tab = open_with(["across 40", "16 4 x28", "A ok"])
   expect queries(tab) == [] and tab.count(css(".to-go")) == 0
+}
+
+test "a queried run can't be broken up until it's settled" {
+  (mark, text) = each(("A5", "8 11"), ("A1", "2 11, 3 5"))
+  tab = open_with(["1 11 to 16 4 x10", "pitch 6", mark, text])
+  expect refusals(tab) == [
+    "This run doesn't fit the pitch. Correct an end, A1 or A10, or the count. "
+      + "If it's right, type A1 ok first.",
+  ]
+  expect tab.value("Entry") == text and lines_on(tab) == [`1' 11" → 16' 4"`]
+  tab.press("escape")
+  if each(false, true) { call(tab, ["A1 ok"]) } else { call(tab, ["A1", "2 11"]) }
+  call(tab, [mark, text])
+  expect refusals(tab) == [] and lines_on(tab).size >= 10
+}
+
+test "a correction that leaves a queried run whole goes in, and so does one on another line" {
+  (mark, text) = each(("A2", "5"), ("A4", "10"), ("A2", "5 x1, 7"), ("A2", ""), ("A6", "9 1"))
+  tab = open_with(["pitch 9", "across 2", "3 to 9 x4, 9 x3", mark, text])
+  expect refusals(tab) == [] and tab.value("Entry") == ""
+}
+
+test "the read-back warns of just the lines that it would leave queried" {
+  tab = open_with(["pitch 9", "3 to 9 x4, 9 to 3 x4", "A6 ok", "#Back", "pitch 6"])
+  cases: List<(Text, Text, Text)> = [
+    ("B", "1 11 to 16 4 x10", `B1-B10 steps about 19 1/4", where the pitch gives about 17 7/8".`),
+    ("B", "2 11 to 16 4 x10", ""),
+    ("A", "3 to 8 x4", ""),
+    ("A", "3 to 8 x4, 8 to 7 x2", `A13-A14 steps 12", where the pitch gives 20".`),
+    ("A1", "6", `A1-A4 steps 12", where the pitch gives 20".`),
+    ("A1", "4", ""),
+    ("A6", "9 to 3 x4", ""),
+  ]
+
+  for (mark, text, warning) in cases {
+    call(tab, [mark])
+    tab.type("Entry", text)
+    expect tab.texts(css("#readback b")).filter(it => it.contains("pitch")).join("") == warning
+    tab.press("escape")
+  }
 }

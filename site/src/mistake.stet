@@ -13,6 +13,7 @@ pub type Mistake =
   | zero
   | no_count
   | no_panel_named(count: Int, first_mark: Text)
+  | queried_run(first_mark: Text, last_mark: Text)
   | bad_count
   | one_step
   | bad_overhang
@@ -40,6 +41,8 @@ pub fn Mistake.message(self) -> Text {
     :no_count => "How many panels? End with the count, like x8."
     :no_panel_named(count, mark) => "How many panels? End with the count, like x{count}. "
       + "For just one, give its mark, like {mark}."
+    :queried_run(first, last) => "This run doesn't fit the pitch. "
+      + "Correct an end, {first} or {last}, or the count. If it's right, type {first} ok first."
     :bad_count => "The count is a whole number from 1 to {max_count}, like x8."
     :one_step => "A stepped run needs at least 2 panels, its first and its last."
     :bad_overhang => "Give the overhang in inches, from 0 to 12, like 1 1/2."

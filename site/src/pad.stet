@@ -1,5 +1,6 @@
 // The order pad: the job, what's being typed, and the steps that Undo can take back.
 import extra/undo { History }
+import ./correction
 import ./entry { Entry, Row }
 import ./job { Face, Job }
 import ./marks
@@ -40,8 +41,15 @@ pub fn Pad.reading(self) -> Entry {
       (:last_job, _) if @sheet.kept is none => fails
       (:runs(_), some(Row { line: none, .. })) => fails
       (:runs(_), _) if shorthand.has_count(@text) => succeeds and result == asked
-      (:runs(given), some(Row { panel: some(index), .. })) =>
-        succeeds and result == :panel(index, given)
+      (:runs(given), some(Row { face, line: some(line), panel: some(index) })) => {
+        is_queried = any misfit in @sheet.job.misfits(face) { misfit.is_on(line) }
+        is_broken_up = correction.lines(@sheet.job.faces[face].runs[line], index, given).size > 1
+        if is_queried and is_broken_up {
+          fails
+        } else {
+          succeeds and result == :panel(index, given)
+        }
+      }
       (:runs(given), some(Row { face, line: some(line), .. })) => {
         is_alone = @sheet.job.faces[face].runs[line].count == 1
         if is_alone { succeeds and result == :panel(0, given) } else { fails }
@@ -58,8 +66,15 @@ pub fn Pad.reading(self) -> Entry {
   if shorthand.has_count(@text) { return found }
 
   face = @sheet.job.faces[row.face]
-  if row.panel is none and face.runs[line].count > 1 {
-    fail Mistake.no_panel_named(face.runs[line].count, marks.mark(row.face, face.start_of(line)))
+  (run, start) = (face.runs[line], face.start_of(line))
+  first_mark = marks.mark(row.face, start)
+  if row.panel is none and run.count > 1 { fail Mistake.no_panel_named(run.count, first_mark) }
+
+  // Single panels aren't checked against the pitch, so the wrong steps would stay unnoticed.
+  if row.panel is some(index)
+      and @sheet.job.misfits(row.face).any(misfit => misfit.is_on(line))
+      and correction.lines(run, index, given).size > 1 {
+    fail Mistake.queried_run(first_mark, marks.mark(row.face, start + run.count - 1))
   }
 
   :panel(row.panel else 0, given)

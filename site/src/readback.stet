@@ -48,6 +48,7 @@ pub fn notes(asked: Entry, sheet: Sheet, row: Row?) -> List<Text> {
   var found = List<Text>()
   if changes(asked, sheet, row) is some(note) { found.push(note) }
   if runs_meant(asked, sheet, row).any(run => run.first != run.last) {
+    found += warnings(asked, sheet, row)
     found.push("At a hip or valley, measure on the long side.")
   }
 
@@ -60,6 +61,16 @@ pub fn notes(asked: Entry, sheet: Sheet, row: Row?) -> List<Text> {
   }
 
   found
+}
+
+// Gives the queries that Enter would leave on the lines that it writes.
+fn warnings(asked: Entry, sheet: Sheet, row: Row?) -> List<Text> {
+  face = row?.face else sheet.face
+  start = row?.line else sheet.job.faces[face].runs.size
+  end = start + runs_meant(asked, sheet, row).size
+  job = sheet.after(asked, row).job
+  raised = job.misfits(face).filter(misfit => misfit is :steps(line, _, _) and start <= line < end)
+  raised.map(misfit => query(job, face, misfit))
 }
 
 // A length for one end of a stepped run stands for the whole run.
