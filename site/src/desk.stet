@@ -37,6 +37,10 @@ var is_box_open = false
 pub live job = @pad.sheet.job
 pub live order = Order(@job)
 
+// This stands between the pad and the count, so that typing doesn't count the queries again.
+live sheet = @pad.sheet
+pub live sketched_query_count = @sheet.sketched_query_count()
+
 // A warning for each thing that's typed but isn't in the job.
 pub live unentered = @pad.unentered() + overhang_warning()
 

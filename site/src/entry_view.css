@@ -9,7 +9,9 @@ form {
 
 form > p, dl { grid-column: 1 / -1; margin: 0 }
 
-.prompt { color: var(--red); font: var(--printed); letter-spacing: 0.06em; text-transform: uppercase }
+.above { grid-column: 1 / -1; display: flex; align-items: start; justify-content: space-between; gap: 0.5rem }
+.prompt, .open-queries { margin: 0; color: var(--red); font: var(--printed); letter-spacing: 0.06em; text-transform: uppercase }
+.open-queries { flex: none; padding-inline: 0.5rem; border-radius: 3px; background: var(--alarm); color: #fff }
 
 input {
   height: 3rem;

@@ -8,7 +8,14 @@ import ./readback
 
 pub view EntryLine() {
   <form class.refused={desk.mistake is not none} on.submit={desk.enter()}>
-    <p class="prompt">{prompt(desk.pad)}</p>
+    <div class="above">
+      <p class="prompt">{prompt(desk.pad)}</p>
+      if desk.sketched_query_count > 0 {
+        <p class="open-queries">
+          {desk.sketched_query_count.with_noun("open query", "open queries")}
+        </p>
+      }
+    </div>
     <input
       id="entry"
       aria-label="Entry"

@@ -23,6 +23,15 @@ pub fn Sheet.sketched_misfits(self, face: Int) -> List<Misfit> {
   @job.misfits(face).filter(misfit => face != @face or misfit.to_go() is none)
 }
 
+pub fn Sheet.sketched_query_count(self) -> Int {
+  var count = 0
+  for face in 0..@job.faces.size {
+    count += @job.doubts(face).size + @sketched_misfits(face).size
+  }
+
+  count
+}
+
 pub spec fn Sheet.runs(self) -> [Run] { @job.faces[@face].runs }
 
 // Whether `next` has all that an entry asks for, and no other change.
