@@ -5,7 +5,7 @@ import ./length { Across, Overhang }
 import ./marks
 import ./misfits { Misfit }
 import ./mistake { Mistake }
-import ./pitch { Pitch }
+import ./pitch { Pitch, Step }
 import ./run { Run }
 import ./shorthand
 
@@ -42,8 +42,9 @@ pub type Entry =
   | new_job
   | last_job
 
-// The job is needed to look up a mark, such as A7.
-pub fn read(typed: Str, job: Job) -> Entry {
+// The job is needed to look up a mark, such as A7. `step` is that of the face where lengths would
+// land.
+pub fn read(typed: Str, job: Job, step: Step? = none) -> Entry {
   claim if succeeds and result is :runs(runs) { runs.size > 0 }
 
   if typed.trim().strip_prefix("#") is some(name) { return :heading(name.trim()) }
@@ -64,7 +65,7 @@ pub fn read(typed: Str, job: Job) -> Entry {
     return about_panel(job, face, number - 1, rest.ends_with("OK"))
   }
 
-  :runs(shorthand.read_runs(typed))
+  :runs(shorthand.read_runs(typed, step: step))
 }
 
 fn about_count(job: Job, face: Int) -> Entry {

@@ -4,7 +4,7 @@ import json { Json }
 import ./doubts { Doubt }
 import ./length { Across, Length, Overhang, inch }
 import ./misfits { Misfit }
-import ./pitch { Pitch }
+import ./pitch { Pitch, Step }
 import ./run { Rounding, Run, is_right_cut, is_right_measure }
 
 // The runs are in laying order. `confirmed` has the doubts that were called again and found right,
@@ -106,6 +106,8 @@ pub fn Job.doubts(self, face: Int) -> List<Doubt> {
   found = doubts.find(@panels(face).map(panel => Int(panel.measured)))
   found.filter(doubt => not @faces[face].confirmed.has(doubt))
 }
+
+pub fn Job.step(self, face: Int) -> Step? { Step { pitch: try @faces[face].pitch, cover: @width } }
 
 // Gives the misfits on one face that nobody has settled.
 pub fn Job.misfits(self, face: Int) -> List<Misfit> {

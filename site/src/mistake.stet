@@ -16,6 +16,8 @@ pub type Mistake =
   | queried_run(first_mark: Text, last_mark: Text)
   | bad_count
   | one_step
+  | no_pitch
+  | bad_far_end
   | bad_overhang
   | bad_pitch
   | bad_across
@@ -45,6 +47,9 @@ pub fn Mistake.message(self) -> Text {
       + "Correct an end, {first} or {last}, or the count. If it's right, type {first} ok first."
     :bad_count => "The count is a whole number from 1 to {max_count}, like x8."
     :one_step => "A stepped run needs at least 2 panels, its first and its last."
+    :no_pitch => "That face has no pitch to step by. Give it one, like pitch 6, or give both ends."
+    :bad_far_end =>
+      "The far end has to be above zero and under 100 feet. Check the length and the count."
     :bad_overhang => "Give the overhang in inches, from 0 to 12, like 1 1/2."
     :bad_pitch => "A pitch is from 1 to 24 in halves, like pitch 4.5 or pitch 6 meets 8."
     :bad_across => "A width is feet and inches, above zero and under 1,000 feet, like across 40 6."

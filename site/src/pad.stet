@@ -33,10 +33,14 @@ pub fn Pad.set_text(edit self, text: Str) {
   @text = text
 }
 
+fn Pad.typed_entry(self) -> Entry {
+  entry.read(@text, @sheet.job, step: @sheet.job.step(@current_face()))
+}
+
 // Says what Enter would do.
 pub fn Pad.reading(self) -> Entry {
-  claim if succeeds { entry.read(@text, @sheet.job) succeeds }
-  claim if entry.read(@text, @sheet.job) returns asked {
+  claim if succeeds { @typed_entry() succeeds }
+  claim if @typed_entry() returns asked {
     match (asked, @correcting) {
       (:last_job, _) if @sheet.kept is none => fails
       (:runs(_), some(Row { line: none, .. })) => fails
@@ -58,7 +62,7 @@ pub fn Pad.reading(self) -> Entry {
     }
   }
 
-  found = entry.read(@text, @sheet.job)
+  found = @typed_entry()
   if found is :last_job and @sheet.kept is none { fail Mistake.nothing_kept }
   :runs(given) = found else return found
   row = @correcting else return found
@@ -92,8 +96,7 @@ pub fn Pad.enter(edit self) {
   claim if not @sheet.has_jobs_of(old @sheet) { @undone() == old @sheet }
 
   // Lengths with no count never cost a panel, whichever row is open.
-  claim if entry.read(old @text, old @sheet.job) returns :runs(_)
-      and not shorthand.has_count(old @text) {
+  claim if (old self).typed_entry() returns :runs(_) and not shorthand.has_count(old @text) {
     (old @sheet).loses_no_panel(@sheet)
   }
 

@@ -1,8 +1,8 @@
 // How steep a face is, and how far that makes its panels step along a hip or a valley.
 import json { Json }
 import ./job { Width }
-import ./length { inch, inches }
-import ./run { Run }
+import ./length { Length, inch, inches }
+import ./run { Count, Run }
 
 // How far a whole run may be from what its pitch gives.
 const tolerance = 2 * inch
@@ -41,6 +41,17 @@ fn Step.bounds(self, steps: Int) -> (Int, Int) {
 pub fn Step.fits(self, run: Run) -> Bool {
   (below, above) = @bounds(run.count - 1)
   above - tolerance <= (run.last - run.first).abs() <= below + tolerance
+}
+
+pub type Direction = up | down
+
+// Works out a run from its first panel. Gives none if its far end isn't a length.
+pub fn Step.run_from(self, first: Length, direction: Direction, count: Count) -> Run? {
+  require count > 1
+
+  (below, above) = @bounds(count - 1)
+  last = try Length.of(if direction is :up { first + above } else { first - below })
+  Run { first, last, count }
 }
 
 // Writes one step to the nearest sixteenth.

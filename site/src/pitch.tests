@@ -1,6 +1,3 @@
-import ./length { Length }
-import ./run { Count }
-
 expect Pitch { rise: 9, meets: 24 }.label() == "4.5/12 meets 12/12"
 
 test "a step is shown to the nearest sixteenth" {
@@ -39,4 +36,22 @@ test "a run fits just when it's within two inches of its steps" (step: Step, pic
 test "the longest run doesn't overflow at any pitch" {
   step = Step { pitch: Pitch { rise: each(2, 48), meets: 48 }, cover: :thirty_six }
   expect not step.fits(Run { first: 1, last: 19199, count: 200 })
+}
+
+test "a run from one end reaches every exact step, and ends within a sixteenth of the last" (
+  step: Step,
+  first: Length,
+  direction: Direction,
+  pick: Count,
+) {
+  count = each(2, 2 + pick % 12, max(2, Int(pick)))
+  rise = if direction is :up { slow_step(step) } else { -slow_step(step) }
+  far_end = (F64(first) + rise * F64(count - 1) - slack).ceil()
+  found = step.run_from(first, direction, count)
+  expect (found is not none) == (0.0 < far_end < 19200.0)
+  run = found else return
+  expect run.first == first and F64(run.last) == far_end and run.count == count
+  for index in 0..count {
+    expect F64(run.measured(index)) + slack >= F64(first) + rise * F64(index)
+  }
 }

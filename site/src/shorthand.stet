@@ -2,13 +2,14 @@
 // refused, since a wrong guess becomes a wrong panel.
 import ./length { Across, Length, Overhang, foot, inch }
 import ./mistake { Mistake }
-import ./pitch { Pitch, Rise }
+import ./pitch { Pitch, Rise, Step }
 import ./run { Count, Run }
 import ./tokens { Token }
 
 // Reads one run, or several with commas between them. A comma needs a space after it, since "12,6"
-// may have been meant as one length.
-pub fn read_runs(text: Str) -> List<Run> {
+// may have been meant as one length. `step` is that of the face that they're for, if it has a
+// pitch.
+pub fn read_runs(text: Str, step: Step? = none) -> List<Run> {
   claim if succeeds { result.size > 0 }
 
   var runs = List<Run>(), before = List<Token>()
@@ -25,7 +26,7 @@ pub fn read_runs(text: Str) -> List<Run> {
       if starts_with_loose_inches(words) { fail Mistake.one_or_two }
     }
 
-    runs.push(run_of(words))
+    runs.push(run_of(words, step))
     before = words
   }
 
@@ -41,7 +42,7 @@ fn ending_feet(words: [Token]) -> Int? {
 
 // Gives the number if these start with a length that's a bare number, as 6 and 6 x8 do.
 fn starting_number(words: [Token]) -> Int? {
-  end = words.find_where(word => word is :times | :to | :valley) else words.size
+  end = words.find_where(word => word is :times | :to | :going(_) | :valley) else words.size
   [:whole(number)] = words[..end] else return none
   number
 }
@@ -104,18 +105,29 @@ fn write_length(sixteenths: Length) -> Text {
   "{sixteenths / foot} {sixteenths % foot / inch} {length.fraction(sixteenths)}".trim()
 }
 
-fn run_of(words: [Token]) -> Run {
+fn run_of(words: [Token], step: Step?) -> Run {
   is_valley = words.last() == Token.valley
   (lengths, given_count) = split_count(without_last(words, :valley))
+  if lengths.last() is some(:going(direction)) {
+    (start, count) = (length_of(lengths[..lengths.size - 1]), stepped_count(given_count))
+    known = step else fail Mistake.no_pitch
+    run = known.run_from(start, direction, count) else fail Mistake.bad_far_end
+    return Run { ..run, is_valley }
+  }
+
   middle = lengths.find(:to) else {
     only = length_of(lengths)
     return Run { first: only, last: only, count: given_count else 1, is_valley }
   }
 
   (first, last) = (length_of(lengths[..middle]), length_of(lengths[middle + 1..]))
-  count = given_count else fail Mistake.no_count
+  Run { first, last, count: stepped_count(given_count), is_valley }
+}
+
+fn stepped_count(given: Count?) -> Count {
+  count = given else fail Mistake.no_count
   if count == 1 { fail Mistake.one_step }
-  Run { first, last, count, is_valley }
+  count
 }
 
 // The count comes last as in "12 6 x8", or first as in "8 @ 12 6".

@@ -164,6 +164,25 @@ test "a run needs a count that makes sense" {
   expect read_runs("12 to 3 x1") fails Mistake.one_step
 }
 
+const twenty_inches = Step { pitch: Pitch { rise: 18 }, cover: :sixteen }
+
+test "a run from one end can be typed wherever a stepped run can" {
+  (text, meant) = each(
+    ("3 up x4", "3 to 8 x4"),
+    ("8-6 DOWN*4 v", "8 6 to 3 6 x4 v"),
+    ("4 @ 8 down v", "8 to 3 x4 v"),
+    ("2 @ 3 up, 5 0, 5 down x3", "3 to 4 8 x2, 5 0, 5 to 1 8 x3"),
+  )
+  expect read_runs(text, step: twenty_inches) == read_runs(meant)
+}
+
+expect read_runs("12, 6 up x4", step: twenty_inches) fails Mistake.feet_then_number(12, 6)
+
+expect read_runs(
+  each("up x4", "5 up down x4", "5 up 9 x4", "5 to 9 up x4"),
+  step: twenty_inches,
+) fails Mistake.no_length
+
 test "any run reads back as it was written" (run: Run) { expect read_runs(write(run)) == [run] }
 
 test "any length reads back as it's printed on the order" (sixteenths: Length) {
@@ -206,7 +225,28 @@ expect read_across(
 ) fails Mistake.bad_across
 
 test "no jumble of keys makes the reader panic" (presses: List<u8>, rest: Text) {
-  keys = ["1", "12", "0", "999999999", " ", " ", ".", "/", "-", "'", `"`, "x", "to", "@", "v", ","]
+  keys = [
+    "1",
+    "12",
+    "0",
+    "999999999",
+    " ",
+    " ",
+    ".",
+    "/",
+    "-",
+    "'",
+    `"`,
+    "x",
+    "to",
+    "@",
+    "v",
+    ",",
+    "up",
+    "down",
+  ]
   text = presses.map(press => keys[press % keys.size]).join("")
-  _ = read_runs(text + each("", rest)) catch mistake { expect not mistake.message().is_empty() }
+  _ = read_runs(text + each("", rest), step: twenty_inches) catch mistake {
+    expect not mistake.message().is_empty()
+  }
 }

@@ -1,6 +1,7 @@
 // Splits what was typed into numbers and signs.
 import ./length { inch }
 import ./mistake { Mistake }
+import ./pitch { Direction }
 
 // A decimal or a fraction is held in sixteenths.
 pub type Token =
@@ -10,6 +11,7 @@ pub type Token =
   | feet
   | inches
   | to
+  | going(Direction)
   | times
   | at
   | valley
@@ -65,6 +67,8 @@ fn sign(word: Str) -> Token {
     "'" | "ft" | "feet" => :feet
     `"` | "in" | "inches" => :inches
     "to" | "t" | ">" => :to
+    "up" => :going(:up)
+    "down" => :going(:down)
     "x" | "*" => :times
     "@" | "at" => :at
     "v" | "valley" => :valley
