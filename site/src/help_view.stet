@@ -2,22 +2,29 @@ import widgets/dialog
 import widgets/shortcuts
 import ./commands
 
-table Example | typed: Str       | meaning: Str {
-  single      | "12 6 1/2"       | `One panel. 12-6-1/2, 12'6.5" and 150.5" work too.`
-  several     | "12 6 x8"        | "Eight the same. So is 8 @ 12 6."
-  dash        | "12-3 x7"        | `Seven of 12' 3". A dash never means steps.`
-  hip         | "12 6 to 3 x7"   | "Seven in even steps, counting both ends."
-  number_pad  | "12-6..3*7"      | "The same, from the number pad."
-  valley      | "12 6 to 3 x7 v" | "The same along a valley, drawn hanging from the ridge."
-  list        | "9 2, 9 4"       | "Two lines at once. Use it in a correction to slip in a missed panel."
-  whole_feet  | "12 0, 6 0"      | "Two panels in whole feet. 12, 6 is refused, since it could be one."
-  face        | "#Garage"        | "Start another face."
-  turn        | "B"              | "Go back to face B."
-  correct     | "A16"            | "Open that panel's line to correct it. Empty the line to strike it out."
-  confirm     | "A16 ok"         | "It sticks out, but it's right."
-  eave        | "eave 1 1/2"     | "Set the overhang, in inches."
-  new         | "new"            | "Clear the pad. The last job with panels is kept, even after a reload."
-  last_job    | "last job"       | "Swap the kept job with the one on the pad. Type it again to swap back."
+table Example | typed: Str        | meaning: Str {
+  single      | "12 6 1/2"        | `One panel. 12-6-1/2, 12'6.5" and 150.5" work too.`
+  several     | "12 6 x8"         | "Eight the same. So is 8 @ 12 6."
+  dash        | "12-3 x7"         | `Seven of 12' 3". A dash never means steps.`
+  hip         | "12 6 to 3 x7"    | "Seven in even steps, counting both ends."
+  number_pad  | "12-6..3*7"       | "The same, from the number pad."
+  valley      | "12 6 to 3 x7 v"  | "The same along a valley, drawn hanging from the ridge."
+  down        | "16 4 down x10"   | "Ten from one end, in the pitch's steps. Add v for a valley."
+  up          | "2 11 up x10"     | "The same, from the short end."
+  list        | "9 2, 9 4"        | "Two lines at once. Use it in a correction to slip in a missed panel."
+  whole_feet  | "12 0, 6 0"       | "Two panels in whole feet. 12, 6 is refused, since it could be one."
+  face        | "#Garage"         | "Start another face."
+  pitch       | "pitch 6"         | "This face's pitch, from 1 to 24 in halves, which a new face takes. pitch 6/12 works too."
+  meets       | "pitch 6 meets 8" | "Its hips and valleys meet 8/12 faces. A new face takes just the 6."
+  across      | "across 40 6"     | "This face's whole width."
+  off         | "pitch off"       | "Remove the pitch. across off removes the width."
+  turn        | "B"               | "Go back to face B."
+  correct     | "A16"             | "Open that panel's line to correct it. Empty the line to strike it out."
+  confirm     | "A16 ok"          | "It sticks out, or its run is queried, but it's right. If both, type it twice."
+  count_ok    | "A ok"            | "Face A's count is queried, but it's right."
+  eave        | "eave 1 1/2"      | "Set the overhang, in inches."
+  new         | "new"             | "Clear the pad. Just the last job with panels is kept, even after a reload. The read-back says when that drops another."
+  last_job    | "last job"        | "Swap the kept job with the one on the pad. Type it again to swap back."
 }
 
 pub view Help() {
@@ -56,7 +63,25 @@ pub view Help() {
           " A line of several panels needs one if you haven't named a panel."
         </p>
         <p>
-          "A face of over 62 panels is sketched without lengths. Its laying plan has them, in rows."
+          "The pitch's step is the cover × √(144 + pitch²) ÷ 12. "
+          "With meets, that's multiplied by the other pitch over this one."
+        </p>
+        <p>
+          <strong>"A stepped run is queried if it's over 2\" from what the pitch gives,"</strong>
+          " from end to end. Level lines and single panels aren't checked, so correct an end or the "
+          "count, or ok the run, before you correct a panel in its middle."
+        </p>
+        <p>
+          <strong>"A count is queried if it isn't what the width needs."</strong>
+          " While the face you're calling is short, only the order queries it. "
+          "An ok for a run or a count holds while its numbers and the cover are unchanged."
+        </p>
+        <p>
+          "The sketches' open queries are counted beside the entry. None of them blocks an order."
+        </p>
+        <p>
+          "A face of over 62 panels is sketched without lengths. "
+          "Every laying plan has each panel's length and number, in rows if needed."
         </p>
       </div>
     </div>

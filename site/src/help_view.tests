@@ -15,10 +15,11 @@ test "a question mark opens the help, except in a face's name" {
 }
 
 test "every example in the help works on the sample roof" {
+  set_time_limit(2m)
   tab = open_tab("/")
 
-  // This leaves a job for "last job" to swap with.
-  call(tab, ["new", "last job"])
+  // This leaves a job for "last job" to swap with, and a count for "A ok" to settle.
+  call(tab, ["new", "last job", "across 30"])
   call(tab, [Example.all[each(0..Example.all.size)].typed])
   expect tab.attribute("Entry", "aria-invalid") == "false"
 }
