@@ -26,6 +26,7 @@ button { height: 3rem; margin: 0; background: var(--carbon) }
 /* It has room for three lines, so that the field doesn't move as someone types. */
 #readback { min-height: 3.3rem; color: var(--carbon); font-size: 0.9rem; line-height: 1.1rem; overflow-wrap: anywhere }
 #readback span { display: block }
+.misfit { color: var(--alarm) }
 
 .refused input { border-color: var(--alarm); outline-color: var(--alarm); background: #ffe9e4 }
 .refused #readback { color: var(--alarm); font-weight: 700 }

@@ -38,6 +38,7 @@ pub view EntryLine() {
     } else {
       <p id="readback">
         <span>{read_back(desk.pad)}</span>
+        for i, warning in warnings(desk.pad) key i { " " <b class="misfit">{warning}</b> }
         for i, note in notes(desk.pad) key i { " " <b>{note}</b> }
       </p>
     }
@@ -71,4 +72,8 @@ fn read_back(pad: Pad) -> Text {
 
 fn notes(pad: Pad) -> List<Text> {
   readback.notes(pad.reading(), pad.sheet, pad.correcting) catch _ { [] }
+}
+
+fn warnings(pad: Pad) -> List<Text> {
+  readback.warnings(pad.reading(), pad.sheet, pad.correcting) catch _ { [] }
 }

@@ -228,7 +228,7 @@ test "the read-back warns of just the lines that it would leave queried" {
   for (mark, text, warning) in cases {
     call(tab, [mark])
     tab.type("Entry", text)
-    expect tab.texts(css("#readback b")).filter(it => it.contains("pitch")).join("") == warning
+    expect tab.texts(css("#readback .misfit")).join("") == warning
     tab.press("escape")
   }
 }

@@ -48,7 +48,6 @@ pub fn notes(asked: Entry, sheet: Sheet, row: Row?) -> List<Text> {
   var found = List<Text>()
   if changes(asked, sheet, row) is some(note) { found.push(note) }
   if runs_meant(asked, sheet, row).any(run => run.first != run.last) {
-    found += warnings(asked, sheet, row)
     found.push("At a hip or valley, measure on the long side.")
   }
 
@@ -64,10 +63,13 @@ pub fn notes(asked: Entry, sheet: Sheet, row: Row?) -> List<Text> {
 }
 
 // Gives the queries that Enter would leave on the lines that it writes.
-fn warnings(asked: Entry, sheet: Sheet, row: Row?) -> List<Text> {
+pub fn warnings(asked: Entry, sheet: Sheet, row: Row?) -> List<Text> {
+  written = runs_meant(asked, sheet, row)
+  if written.all(run => run.first == run.last) { return [] }
+
   face = row?.face else sheet.face
   start = row?.line else sheet.job.faces[face].runs.size
-  end = start + runs_meant(asked, sheet, row).size
+  end = start + written.size
   job = sheet.after(asked, row).job
   raised = job.misfits(face).filter(misfit => misfit is :steps(line, _, _) and start <= line < end)
   raised.map(misfit => query(job, face, misfit))
