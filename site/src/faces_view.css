@@ -20,7 +20,6 @@ header {
 h2 { margin: 0; color: var(--carbon); font: 700 1.05rem var(--typed); overflow-wrap: anywhere }
 h2 b { padding: 0.1rem 0.45rem; border-radius: 3px; background: var(--carbon); color: #fff }
 header p { flex: none; margin: 0; color: #55625f; font-size: 0.85rem }
-header .shape { flex: auto; color: var(--carbon); font-family: var(--typed) }
 
 .picture {
   background:

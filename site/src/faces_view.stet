@@ -9,6 +9,7 @@ import ./marks
 import ./misfits { Misfit }
 import ./pad { Pad }
 import ./readback
+import ./shape_view { Shape }
 import ./sketch_view { Pencil, Sketch }
 import ./splice
 
@@ -34,7 +35,7 @@ view FaceCard(index: Int, face: Face, panels: List<Panel>) {
   <article id={if is_current { some("current-face") } else { none }}>
     <header>
       <h2><b>{marks.letter(index)}</b>" {face.name}"</h2>
-      if readback.shape(face) is some(shape) { <p class="shape">{shape}</p> }
+      <Shape face={face}/>
       <p>"{panels.size.with_noun("panel", "panels")}, {across} across"</p>
     </header>
     <div class="picture">

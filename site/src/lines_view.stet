@@ -6,6 +6,7 @@ import ./marks
 import ./measure { Measure }
 import ./readback
 import ./run { Run }
+import ./shape_view { Shape }
 
 pub view Lines() {
   task keep_current_row_in_sight {
@@ -29,7 +30,7 @@ view FaceLines(index: Int, face: Face) {
     <span class="letter">"Face {marks.letter(index)}"</span>
     <span>
       <span class="name">{face.name}</span>
-      if readback.shape(face) is some(shape) { <small class="shape">{shape}</small> }
+      <Shape face={face}/>
     </span>
     <span></span>
   </WrittenRow>

@@ -1,7 +1,7 @@
 // Says back what an entry will do, so that the foreman sees it before he presses Enter.
 import ./correction
 import ./entry { Entry, Row }
-import ./job { Face, Job }
+import ./job { Job }
 import ./length { feet_and_inches, inches }
 import ./marks
 import ./misfits { Misfit }
@@ -134,14 +134,6 @@ pub fn query(job: Job, face: Int, misfit: Misfit) -> Text {
 fn marks_of(job: Job, face: Int, line: Int) -> Text {
   written = job.faces[face]
   marks.span(face, written.start_of(line), written.runs[line].count)
-}
-
-// Says a face's pitch and width, if it has either.
-pub fn shape(face: Face) -> Text? {
-  var parts = List<Text>()
-  if face.pitch is some(pitch) { parts.push("pitch {pitch.label()}") }
-  if face.across is some(across) { parts.push("width {feet_and_inches(across)}") }
-  if parts.is_empty() { none } else { parts.join(", ") }
 }
 
 // Says how far a stepped run goes from one panel to the next.
