@@ -69,6 +69,13 @@ pub fn read(typed: Str, job: Job, step: Step? = none) -> Entry {
 }
 
 fn about_count(job: Job, face: Int) -> Entry {
+  claim if succeeds {
+    result is :accept(its_face, settled)
+      and its_face == face
+      and settled is :count(_, _, _)
+      and job.misfits(face).has(settled)
+  }
+
   open = job.misfits(face)
   count = open.first_where(it => it is :count(_, _, _))
     else fail Mistake.no_doubt("face {marks.letter(face)}'s count")
@@ -90,7 +97,9 @@ fn about_panel(job: Job, face: Int, place: Int, is_ok: Bool) -> Entry {
     if job.doubts(face).any(doubt => doubt.covers(place)) {
       result is :confirm(its_face, settled) and its_face == face and settled.covers(place)
     } else {
-      result is :accept(its_face, :steps(line, _, _))
+      result is :accept(its_face, settled)
+        and job.misfits(face).has(settled)
+        and settled is :steps(line, _, _)
         and its_face == face
         and line == job.panels(face)[place].line
     }

@@ -111,6 +111,12 @@ pub fn Job.step(self, face: Int) -> Step? { Step { pitch: try @faces[face].pitch
 
 // Gives the misfits on one face that nobody has settled.
 pub fn Job.misfits(self, face: Int) -> List<Misfit> {
+  // Whatever doesn't fit is queried, unless those very numbers have an "ok", and nothing else is.
+  claim every misfit: Misfit {
+    result.has(misfit)
+      == (misfit.is_true_of(@faces[face], @width) and not @faces[face].accepted.has(misfit))
+  }
+
   misfits.find(@faces[face], @width).filter(misfit => not @faces[face].accepted.has(misfit))
 }
 

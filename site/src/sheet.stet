@@ -140,6 +140,13 @@ pub fn Sheet.after(self, asked: Entry, row: Row?) -> Sheet {
     @loses_no_panel(result)
   }
 
+  // A pitch, a width or an "ok" never changes a panel.
+  claim if asked is :pitch(_) | :across(_) | :confirm(_, _) | :accept(_, _) {
+    result.job.has_details_of(@job)
+      and result.job.faces.size == @job.faces.size
+      and every face, before in @job.faces { result.job.faces[face].runs == before.runs }
+  }
+
   var next = self
   match (asked, row) {
     (:runs(runs), none) => next.job.faces[@face].runs += runs
