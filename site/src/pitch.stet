@@ -80,6 +80,7 @@ proof fn squares_grow(small: Int, large: Int) {
   claim if 0 <= small < large { small * small < large * large }
 }
 
+// `below` and `above` are √square / divisor, rounded down and up.
 proof fn root_is_between(
   square: Int,
   divisor: Int,
@@ -96,7 +97,6 @@ proof fn root_is_between(
 
   squares_grow(below * divisor, root)
   squares_grow(root + 1, distance * divisor)
-  squares_grow(distance * divisor, below * divisor)
 }
 
 pub fn Step.fits(self, run: Run) -> Bool {
@@ -180,11 +180,6 @@ proof fn in_proportion(a: Int, b: Int, c: Int, d: Int, top: Int, bottom: Int) {
   require a > 0 and b >= 0 and c >= 0 and bottom >= 0 and b * c <= d * a
   require a * a * top <= b * b * bottom
   claim d >= 0 and c * c * top <= d * d * bottom
-
-  squares_grow(b * c, d * a)
-  mul_monotonic(a * a * top, b * b * bottom, c * c)
-  mul_monotonic((b * c) * (b * c), (d * a) * (d * a), bottom)
-  prove (c * c * top) * (a * a) <= (d * d * bottom) * (a * a)
 }
 
 // Writes one step to the nearest sixteenth.
