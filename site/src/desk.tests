@@ -143,6 +143,18 @@ test "half a correction is still there after another tab adds a line" {
   expect lines_on(first) == [`12' 6"`, `9' 0"`]
 }
 
+test "a correction goes by the pitch and the oks that another tab gives meanwhile" {
+  first = open_with(["3 to 9 x4", "a2"])
+  second = open_tab("/")
+  first.type("Entry", "5 1")
+  call(second, ["pitch 9"])
+  first.press("enter")
+  expect first.has_text(css("form [role=alert]"), "This run doesn't fit the pitch.")
+  call(second, ["a3 ok"])
+  first.press("enter")
+  expect lines_on(each(first, second)) == [`3' 0"`, `5' 1"`, `7' 0"`, `9' 0"`]
+}
+
 test "a correction is closed if another tab takes its line away" {
   first = open_with(["10", "a1"])
   call(open_tab("/"), ["new"])

@@ -201,7 +201,7 @@ test "whatever is pressed, one undo takes back the last change, and redo restore
 ) {
   entries = [
     "9", "3 to 9 x4", "", "", "#Shed", "a1", "b2", "a", "a16 ok", "eave 2", "new", "last job",
-    "9 to",
+    "9 to", "pitch 9", "pitch off", "across 20", "a ok", "a2 ok", "3 up x4",
   ]
   var pad = Pad(sample.roof)
   for press in presses {
@@ -227,6 +227,53 @@ test "whatever is pressed, one undo takes back the last change, and redo restore
       expect pad.sheet == before
       pad.redo()
       expect pad.sheet == changed
+    }
+  }
+}
+
+type Slope = fitting | shallow | steep
+type Change = add(Slope) | rewrite(line: u8, List<Slope>) | ok(line: u8)
+
+test "however lines come and go, just those that don't fit and have no ok are queried" (
+  changes: List<Change>,
+) {
+  typed = ["3 to 8 x4", "3 to 7 x4", "3 to 9 x4"]
+  var pad = pad_with(["pitch 9"])
+
+  // In this model each line carries its own ok, so there's nothing to shift.
+  var model = List<(Slope, Bool)>()
+  for change in changes {
+    match change {
+      :add(slope) => {
+        pad.call(typed[Int(slope)])
+        model.push((slope, false))
+      }
+      _ if model.is_empty() => continue
+      :rewrite(pick, slopes) => {
+        line = pick % model.size
+        pad.call("A{4 * line + 2}")
+        pad.call(slopes.map(slope => typed[Int(slope)]).join(", "))
+        var written = slopes.map(slope => (slope, false))
+        if slopes.find(model[line].0) is some(same) { written[same] = model[line] }
+        model = model[..line] + written + model[line + 1..]
+      }
+      :ok(pick) => {
+        line = pick % model.size
+        (slope, is_ok) = model[line]
+        text = "A{4 * line + 2} ok"
+        if is_ok or slope is :fitting {
+          expect pad.call(text) fails Mistake.no_doubt(_)
+        } else {
+          pad.call(text)
+        }
+
+        model[line] = (slope, true)
+      }
+    }
+
+    open = pad.sheet.job.misfits(0)
+    for line, (slope, is_ok) in model {
+      expect open.any(misfit => misfit.is_on(line)) == (slope is not :fitting and not is_ok)
     }
   }
 }
