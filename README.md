@@ -20,7 +20,7 @@ It's written in Stet, whose pages are experimental. It has only been tried in Ch
      the steps are filled in afresh.
    - An entry with a count anywhere, even `x1`, replaces the whole line. A blank strikes it out.
    - If no panel was named, as with the arrow keys, lengths with no count are refused.
-   - They're also refused if they would break a run into several lines while its pitch query is open.
+   - They're also refused if they'd break a run into several lines while its pitch query is open.
 
    The read-back names the marks that will change, and how many panels the face will gain or lose.
 2. **The last job that was cleared is kept,** with its heading, settings and "ok"s, through reloads.
@@ -108,6 +108,16 @@ These are proved, in the files named, which are in site/src.
   length, except the steps of a run whose end it moves, and takes none out of a valley. On a line of
   several, it's refused unless a panel was named (correction.stet, pad.stet, entry.stet). Telling
   whether an entry has a count is only tested.
+- **A run or a count that doesn't fit its face's pitch or width is queried,** by the exact step,
+  unless those very numbers have an "ok". Nothing that fits is (pitch.stet, misfits.stet, job.stet).
+- **An "ok" settles a query that's open on the panel or the face that it names,** the outline's
+  first. As lines come and go, a run's "ok" never passes to other numbers, or to another line that
+  was there already (entry.stet, misfits.stet, sheet.stet). A run whose query is open can't be
+  broken up by a correction with no count (pad.stet).
+- **A pitch, a width or an "ok" never changes a panel** (sheet.stet).
+- **No panel of a run that's worked out from one end is shorter than the exact steps make it,** and
+  its far end is less than a sixteenth over (pitch.stet). That it's given the typed numbers, and
+  the pitch of the face that it lands on, is only tested.
 - **The last job with panels that was cleared can be brought back.** No entry changes the kept job
   but a swap, or clearing another with panels, and two swaps put both jobs back. A tab that takes
   over another's job takes its kept job too (sheet.stet, pad.stet). That it outlasts a reload is
@@ -124,12 +134,13 @@ These are proved, in the files named, which are in site/src.
 
 The proofs stop at the page. It's only tested that a key or a click calls the right rule, that the
 order is made from the job on the pad, and that the screen and the printout show what the rules
-gave. So are reading the shorthand, the read-back, finding bad teeth, the warnings, saving, and
-hearing from another tab. Tests press Print and read the page in its print styles, but none sees the
-browser's print dialog open. Where the pages break was only checked by eye, in a PDF.
+gave. So are reading the shorthand, the read-back, finding bad teeth, showing and counting the
+queries, the warnings, saving, and hearing from another tab. Tests press Print and read the page in
+its print styles, but none sees the browser's print dialog open. Where the pages break was only
+checked by eye, in a PDF.
 
-The proofs are about calls that return, and don't rule out a panic. The limits on a length, a count
-and the overhang are checked at run time, as an entry or a saved job is read.
+The proofs are about calls that return, and don't rule out a panic. The limits on a length, a count,
+a pitch, a width and the overhang are checked at run time, as an entry or a saved job is read.
 
 ## What was decided
 
@@ -139,11 +150,18 @@ and the overhang are checked at run time, as an entry or a saved job is read.
   it out. A `v` on a run's new end makes the whole run a valley.
 - An unclear length is refused, such as `12.5`, `12 1/2`, `12,6` or `12', 6"`. So is a number that
   isn't a whole sixteenth, so reading never rounds.
-- Typing goes to the entry from anywhere but a text box or the help, so the width and the rounding
+- Typing goes to the entry from anywhere but a text box or the help, so the cover and the rounding
   are picked with the arrow keys or the mouse.
 - A length is under 100 feet, a line has up to 200 panels, and the overhang is up to 12 inches.
 - A panel is queried when it breaks the face's outline by over 2 inches. That's a hint, which never
   blocks an order, and it can miss a wrong number that happens to fit the outline.
+- `pitch` and `across` go to the face that's being called, even while a line of another face is open
+  for correction. The read-back names the face, and warns in red of a run that would be queried.
+- An "ok" counts again if the cover, the pitch, the width or the face's count goes back to what it
+  was given for. A line that's entered again with the same ends and count keeps its "ok", and one
+  that's given other numbers loses it, short of Undo.
+- A face with a width and no panels is short. `A ok` works on a short face that's still being
+  called, and its sketch then stops saying how many are to go.
 - The sketches show measured lengths, and the laying plan shows cut lengths. Both are stretched to
   fit, and a sketch of over 62 panels has no lengths on it. Faces skip the letters I and O.
 - The order warns of anything that's typed but isn't on it. The browser asks before a reload would
@@ -151,8 +169,8 @@ and the overhang are checked at run time, as an entry or a saved job is read.
 - All tabs share the kept job, which comes back at the face that was being called. The sample is
   kept like any other job, and a swap keeps even a pad with no panels.
 - Undo goes back 1,000 steps, and is forgotten at a reload. A change in another tab clears it too.
-  If that tab changes the face that's being corrected, other than by adding lines at its end, the
-  correction closes and a notice quotes it.
+  If that tab changes the name or the lines of the face that's being corrected, other than by adding
+  lines at its end, the correction closes and a notice quotes it.
 - A tab catches up with the saved job before it changes or sends it. If Enter, Undo or a move is
   what finds it behind, that step is refused once. Two tabs that save within a few milliseconds of
   each other can still lose one change.
