@@ -95,7 +95,10 @@ fn about_panel(job: Job, face: Int, place: Int, is_ok: Bool) -> Entry {
   // An "ok" never settles a query about some other panel, and the outline comes first.
   claim if succeeds and is_ok {
     if job.doubts(face).any(doubt => doubt.covers(place)) {
-      result is :confirm(its_face, settled) and its_face == face and settled.covers(place)
+      result is :confirm(its_face, settled)
+        and its_face == face
+        and settled.covers(place)
+        and job.doubts(face).has(settled)
     } else {
       result is :accept(its_face, settled)
         and job.misfits(face).has(settled)

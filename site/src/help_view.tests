@@ -1,4 +1,4 @@
-import test_tabs { css, open_tab, role }
+import test_tabs { becomes_true, css, open_tab, role }
 import ./helpers { call }
 
 with test_tabs
@@ -35,4 +35,14 @@ test "the help says which side to measure" {
   tab = open_tab("/")
   tab.press("?")
   expect tab.is_visible("measure a panel at a hip or valley on its long side.")
+}
+
+test "the help can be read to its end from the keyboard" {
+  tab = open_tab("/")
+  tab.resize(1280, 800)
+  tab.press("?")
+  tab.press("pagedown")
+  expect becomes_true(5s, () => tab.bounding_box(css("dt", text: "last job")).y < 780.0)
+  tab.press("escape")
+  expect tab.is_visible("Next panel: A31")
 }
