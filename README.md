@@ -10,6 +10,15 @@ It's written in Stet, whose pages are experimental. It has only been tried in Ch
     stet prove --thorough
     stet test --thorough --scripts
 
+## A question for the owner
+
+**Is it right that near lengths are always cut at the longest of them?** You asked for the length
+that most of them have, where that can be done. But a panel must never be cut short, and each cut is
+already the shortest that covers its panel and the overhang. So any length but a line's longest
+would leave a panel short. With `within 1/2`, one panel at 16' 5 1/2" and eight at 16' 5" are
+ordered as nine at 16' 5 1/2". Letting the majority win would take up to the distance out of a
+panel's overhang, or leave it short of the eave if the overhang is less than that.
+
 ## What the owner has settled
 
 1. **A mark corrects its own panel.** A mark, or a click on a sketched panel, opens that panel's
@@ -51,6 +60,17 @@ It's written in Stet, whose pages are experimental. It has only been tried in Ch
 10. **`up` and `down` work out a run's far end** from the step of the face that it lands on, taken up
     to a sixteenth. It's then an ordinary stepped line. It's refused with no pitch, a count under
     two, or a far end that's not above zero and under 100 feet.
+11. **`within 1/2` puts near lengths on one line of the order.** The distance is from 1/8" to 1".
+    - Working down the order, a line starts at the longest cut that isn't on one yet, and takes in
+      every cut, on any face, that's no more than the distance from that one.
+    - Sharing a line never changes a cut by more than the distance. The order, the copied message
+      and the laying plan give each panel the same length.
+    - The lines are worked out afresh whenever the job changes. The pad's lines, the sketches and
+      the queries go by the measured lengths.
+    - It's for the whole job, is saved and undone, and outlasts `new`. It's off at first, in the
+      sample and in old saves, and then only equal cuts share a line.
+    - Its read-back says how many lines the order has, and will have. While it's on, the pad shows
+      it, and the order's note ends by saying that near lengths are already combined.
 
 ## Using it
 
@@ -73,6 +93,7 @@ and `new` to start your own. Give lengths in laying order, as measured, **withou
 | `A16 ok` | It sticks out, or its run doesn't fit the pitch, but it's right |
 | `A ok` | Face A's count doesn't fit its width, but it's right |
 | `eave 1 1/2` | The overhang, in inches |
+| `within 1/2` | Cut lengths that close together share a line, at the longest. `within off` ends it |
 | `last job` | Swap the job on the pad with the last one that was cleared |
 
 Ctrl+Z undoes an entry, Ctrl+Enter flips to the order, Ctrl+Shift+Enter copies it, and Ctrl+P prints
