@@ -2,7 +2,7 @@
 // so the overhang can't pile up in a length that's stored.
 import json { Json }
 import ./doubts { Doubt }
-import ./length { Across, Length, Overhang, inch }
+import ./length { Across, Length, Overhang, Within, inch }
 import ./misfits { Misfit }
 import ./pitch { Pitch, Step }
 import ./run { Rounding, Run, is_right_cut, is_right_measure }
@@ -26,6 +26,7 @@ pub data Job {
   width: Width = :sixteen,
   overhang: Overhang = 3 * inch / 2,
   rounding: Rounding = :half,
+  within: Within? = none,
   faces: List<Face> = [Face {}],
 } where faces.size > 0
 

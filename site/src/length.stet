@@ -11,6 +11,9 @@ pub type Across = Int where 0 < it < 1000 * foot
 
 pub type Overhang = Int where 0 <= it <= foot
 
+// How far apart cuts can be, and still share a line of the order.
+pub type Within = Int where inch / 8 <= it <= inch
+
 // The marks on a tape, from one inch up to the next.
 spec fn tape_mark(sixteenths: Int) -> [u8] {
   match sixteenths % 16 {

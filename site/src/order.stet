@@ -1,10 +1,11 @@
 // The sketches and the order sheet both draw from one Order, whose claims keep them in step.
 import ./job { Job, Panel }
+import ./near
 
 // All the panels that are cut to one length.
 pub data Group { cut: Int, panels: List<Panel> }
 
-// `sketches` has the panels of each face, in laying order.
+// `sketches` has the panels of each face, in laying order, with the cuts that they're ordered at.
 pub type Order { pub readonly sketches: List<List<Panel>>, pub readonly groups: List<Group> }
   // The groups have precisely the panels that are in the sketches.
   claim is_permutation(@groups.flat_map(group => group.panels), @sketches.flat_map(face => face))
@@ -16,9 +17,12 @@ pub type Order { pub readonly sketches: List<List<Panel>>, pub readonly groups: 
 
 pub fn Order.new(job: Job) -> Order {
   claim result.sketches.size == job.faces.size
-  claim every face, panels in result.sketches { panels == job.panels(face) }
+  claim if job.within is none {
+    every face, panels in result.sketches { panels == job.panels(face) }
+  }
 
-  sketches = List.filled_by(job.faces.size, face => job.panels(face))
+  var sketches = List.filled_by(job.faces.size, face => job.panels(face))
+  if job.within is some(distance) { sketches = near.combined(sketches, distance) }
   longest_first = sketches.flat_map(face => face).sorted_by(panel => -panel.cut)
   Order { sketches, groups: grouped(longest_first) }
 }
