@@ -1,7 +1,7 @@
 // Works out what a whole entry asks for. Nothing here changes the job.
 import ./doubts { Doubt }
 import ./job { Job, Panel }
-import ./length { Across, Overhang }
+import ./length { Across, Overhang, Within }
 import ./marks
 import ./misfits { Misfit }
 import ./mistake { Mistake }
@@ -33,6 +33,7 @@ pub type Entry =
   | panel(index: Int, given: List<Run>)
   | heading(name: Text)
   | overhang(Overhang)
+  | within(Within?)
   | pitch(Pitch?)
   | across(Across?)
   | turn_to(face: Int)
@@ -54,6 +55,7 @@ pub fn read(typed: Str, job: Job, step: Step? = none) -> Entry {
   if text == "NEW" { return :new_job }
   if text.words().list() is ["LAST", "JOB"] { return :last_job }
   if text.strip_prefix("EAVE") is some(inches) { return :overhang(shorthand.read_overhang(inches)) }
+  if text.strip_prefix("WITHIN") is some(inches) { return :within(shorthand.read_within(inches)) }
   if text.strip_prefix("PITCH") is some(rise) { return :pitch(shorthand.read_pitch(rise)) }
   if text.strip_prefix("ACROSS") is some(width) { return :across(shorthand.read_across(width)) }
 

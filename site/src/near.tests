@@ -1,3 +1,5 @@
+import test_tabs { BrowserTab, css, open_tab }
+import ./helpers { call, lines_on, open_with, order_on }
 import ./job { Face, Job }
 import ./length { Overhang, feet_and_inches, foot }
 import ./order { Order }
@@ -70,4 +72,75 @@ test "the order and the laying plan match a slow model, with it on or off" (
   expect order.groups.map(group => group.panels) == lines
   expect order.sketches.flat_map(face => face)
     == lines.flat_map(line => line).sorted_by(panel => (panel.face, panel.place))
+}
+
+const two_hips: List<Text> = ["16 4 x8", "#Back", "16 3 1/2 x3"]
+const together: List<Text> = [`11 @ 16' 5 1/2": A1-A8, B1-B3`]
+const apart: List<Text> = [`8 @ 16' 5 1/2": A1-A8`, `3 @ 16' 5": B1-B3`]
+
+fn total_on(tab: BrowserTab) -> Text { tab.texts(css(".sheet div:not(.long) > dd"))[1] }
+
+test "near lengths share a line and a cut in the plan, and the pad and sketches stay"
+    with test_tabs {
+  tab = open_with(two_hips + ["within 1/2"])
+  expect lines_on(tab) == [`16' 4"`, `16' 3 1/2"`]
+  expect tab.texts(css("article .figure"))[7..9] == [`16' 4"`, `16' 3 1/2"`]
+  expect order_on(tab) == together and total_on(tab) == `181' 0 1/2"`
+  expect tab.texts(css(".total")) == [`181' 0 1/2"`]
+  expect tab.texts(css(".plan .figure")) == List.filled(11, Text(`16' 5 1/2"`))
+}
+
+test "the read-back says how many lines the order has, and will have" with test_tabs {
+  tab = open_with(two_hips)
+  for (text, note) in [
+    ("within 1/4", "The order has 2 lines, and will still have 2."),
+    ("within 1/2", "The order's 2 lines will become 1."),
+    ("within 1", "The order has 1 line, and will still have 1."),
+    ("within off", "The order's 1 line will become 2."),
+  ] {
+    tab.type("Entry", text)
+    expect tab.texts(css("#readback b")) == [note]
+    tab.press("enter")
+  }
+}
+
+test "a smaller distance or off parts them, and one undo joins them again" with test_tabs {
+  tab = open_with(two_hips + ["within 1/2", each("within 1/4", "within off")])
+  expect order_on(tab) == apart and total_on(tab) == `180' 11"`
+  tab.press("ctrl+z")
+  expect order_on(tab) == together
+}
+
+test "the ends of two worked-out hips share a line, and nothing is queried" with test_tabs {
+  tab = open_with(["pitch 6", "2 11 up x10", "16 4 x10", "16 4 down x10"])
+  expect order_on(tab).size == 11
+  call(tab, ["within 1/2"])
+  lines = order_on(tab)
+  expect lines.size == 10 and lines.last() == `2 @ 3' 1": A1, A30`
+  expect total_on(tab) == `360' 0"` and tab.count(css(".query")) == 0
+}
+
+test "the lines are worked out afresh whenever the job changes" with test_tabs {
+  tab = open_with(["12 x4", "11 11 1/2 x3", "11 11 x2", "11 10 1/2", "within 1"])
+  expect order_on(tab) == [`9 @ 12' 1 1/2": A1-A9`, `1 @ 12' 0": A10`]
+  call(tab, ["within 1/2"])
+  expect order_on(tab) == [`7 @ 12' 1 1/2": A1-A7`, `3 @ 12' 0 1/2": A8-A10`]
+  call(tab, ["a1", ""])
+  expect order_on(tab) == [`5 @ 12' 1": A1-A5`, `1 @ 12' 0": A6`]
+  call(tab, ["eave 2"])
+  expect order_on(tab) == [`5 @ 12' 1 1/2": A1-A5`, `1 @ 12' 0 1/2": A6`]
+}
+
+test "a distance that isn't from 1/8 to 1 stays put" with test_tabs {
+  tab = open_with(two_hips + ["within 1/2"])
+  for text in ["within", "within 0", "within 1/16", "within 1 1/8", "within 1/3"] {
+    call(tab, [text])
+    expect tab.value("Entry") == text and tab.count(css("form [role=alert]")) == 1
+    expect order_on(tab) == together
+  }
+
+  for (text, lines) in [("within 1/8", 2), ("within 0.5", 1), (`within 1"`, 1)] {
+    call(tab, [text])
+    expect tab.value("Entry") == "" and order_on(tab).size == lines
+  }
 }

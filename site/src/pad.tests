@@ -201,7 +201,8 @@ test "whatever is pressed, one undo takes back the last change, and redo restore
 ) {
   entries = [
     "9", "3 to 9 x4", "", "", "#Shed", "a1", "b2", "a", "a16 ok", "eave 2", "new", "last job",
-    "9 to", "pitch 9", "pitch off", "across 20", "a ok", "a2 ok", "3 up x4",
+    "9 to", "pitch 9", "pitch off", "across 20", "a ok", "a2 ok", "3 up x4", "within 1",
+    "within off",
   ]
   var pad = Pad(sample.roof)
   for press in presses {

@@ -5,6 +5,7 @@ import ./job { Job }
 import ./length { feet_and_inches, inches }
 import ./marks
 import ./misfits { Misfit }
+import ./order { Order }
 import ./run { Run }
 import ./sheet { Sheet }
 import ./splice
@@ -22,6 +23,9 @@ pub fn describe(asked: Entry, sheet: Sheet, row: Row?) -> Text {
     (:heading(_), some(Row { face, line: none, .. })) => "Enter renames face {marks.letter(face)}."
     (:heading(_), _) => "Enter starts face {marks.letter(sheet.next_face())}."
     (:overhang(overhang), _) => "Enter makes the overhang {inches(overhang)} on every panel."
+    (:within(some(distance)), _) =>
+      "Enter puts lengths up to {inches(distance)} apart on one line, cut at the longest."
+    (:within(none), _) => "Enter gives every length its own line."
     (:pitch(some(pitch)), _) => "Enter makes face {called}'s pitch {pitch.label()}."
     (:pitch(none), _) => "Enter leaves face {called} with no pitch."
     (:across(some(across)), _) => "Enter makes face {called}'s width {feet_and_inches(across)}."
@@ -51,6 +55,8 @@ pub fn notes(asked: Entry, sheet: Sheet, row: Row?) -> List<Text> {
     found.push("At a hip or valley, measure on the long side.")
   }
 
+  if asked is :within(_) { found.push(line_counts(sheet.job, sheet.after(asked, row).job)) }
+
   if asked is :new_job
       and sheet.job.has_panels()
       and sheet.kept is some(kept)
@@ -60,6 +66,13 @@ pub fn notes(asked: Entry, sheet: Sheet, row: Row?) -> List<Text> {
   }
 
   found
+}
+
+fn line_counts(job: Job, next: Job) -> Text {
+  (before, after) = (Order(job).groups.size, Order(next).groups.size)
+  lines = before.with_noun("line", "lines")
+  if after == before { return "The order has {lines}, and will still have {after}." }
+  "The order's {lines} will become {after}."
 }
 
 // Gives the queries that Enter would leave on the lines that it writes.

@@ -53,6 +53,7 @@ pub spec fn Sheet.is_carried_out(self, asked: Entry, row: Row?, next: Sheet) -> 
       and next.job.faces[face] == Face { ..@job.faces[face], name }
     (:heading(name), _) => @has_new_face(name, next)
     (:overhang(overhang), _) => next.face == @face and next.job == Job { ..@job, overhang }
+    (:within(within), _) => next.face == @face and next.job == Job { ..@job, within }
     (:pitch(pitch), _) => @differs_only_on(@face, next)
       and next.job.faces[@face] == Face { ..@job.faces[@face], pitch }
     (:across(across), _) => @differs_only_on(@face, next)
@@ -158,6 +159,7 @@ pub fn Sheet.after(self, asked: Entry, row: Row?) -> Sheet {
     (:heading(name), some(Row { face, line: none, .. })) => next.job.faces[face].name = name
     (:heading(name), _) => next.start_face(name)
     (:overhang(overhang), _) => next.job.overhang = overhang
+    (:within(within), _) => next.job.within = within
     (:pitch(pitch), _) => next.job.faces[@face].pitch = pitch
     (:across(across), _) => next.job.faces[@face].across = across
     (:confirm(face, doubt), _) => next.job.faces[face].confirmed.push(doubt)

@@ -1,6 +1,6 @@
 // Reads and writes lengths and runs as the foreman types them. Whatever could mean two things is
 // refused, since a wrong guess becomes a wrong panel.
-import ./length { Across, Length, Overhang, foot, inch }
+import ./length { Across, Length, Overhang, Within, foot, inch }
 import ./mistake { Mistake }
 import ./pitch { Pitch, Rise, Step }
 import ./run { Count, Run }
@@ -66,7 +66,14 @@ pub fn read_overhang(text: Str) -> Overhang {
   Overhang.of(sixteenths) else fail Mistake.bad_overhang
 }
 
-// These two give none for "off".
+// These three give none for "off".
+pub fn read_within(text: Str) -> Within? {
+  if is_off(text) { return none }
+
+  sixteenths = inches_of(tokens.read(text)) catch _ { fail Mistake.bad_within }
+  some(Within.of(sixteenths) else fail Mistake.bad_within)
+}
+
 pub fn read_pitch(typed: Str) -> Pitch? {
   if is_off(typed) { return none }
 

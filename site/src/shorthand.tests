@@ -193,6 +193,13 @@ test "any overhang reads back as it's shown" (overhang: Overhang) {
   expect read_overhang(length.inches(overhang)) == overhang
 }
 
+test "any distance for near lengths reads back as it's shown" (within: Within) {
+  expect read_within(length.inches(within)) == within
+}
+
+expect read_within(" OFF ") is none
+expect read_within(each("1/16", "1 1/16", "1'", "-1/2", "1/2 x2", "on")) fails Mistake.bad_within
+
 expect read_overhang("1.5") == 24
 expect read_overhang(each("13", "1'", "", "-1")) fails Mistake.bad_overhang
 
