@@ -93,7 +93,7 @@ and `new` to start your own. Give lengths in laying order, as measured, **withou
 | `A16 ok` | It sticks out, or its run doesn't fit the pitch, but it's right |
 | `A ok` | Face A's count doesn't fit its width, but it's right |
 | `eave 1 1/2` | The overhang, in inches |
-| `within 1/2` | Cut lengths that close together share a line, at the longest. `within off` ends it |
+| `within 1/2` | Put cuts up to 1/2" apart on one line, at the longest. `within off` ends it |
 | `last job` | Swap the job on the pad with the last one that was cleared |
 
 Ctrl+Z undoes an entry, Ctrl+Enter flips to the order, Ctrl+Shift+Enter copies it, and Ctrl+P prints

@@ -6,9 +6,12 @@
   padding: 0 1rem 0.65rem;
 }
 
-label { grid-column: span 4; gap: 0; color: var(--red); font: var(--printed); letter-spacing: 0.04em; text-transform: uppercase }
+label, .within { color: var(--red); font: var(--printed); letter-spacing: 0.04em; text-transform: uppercase }
+label { grid-column: span 4; gap: 0 }
 .name { grid-column: span 5 }
 .material { grid-column: span 7 }
+.within { grid-column: 1 / -1 }
+.within b { margin-left: 0.3rem; color: var(--carbon); font: 700 0.92rem/1.1rem var(--typed); letter-spacing: 0; text-transform: none }
 
 input, select {
   width: 100%;

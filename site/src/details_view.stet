@@ -52,6 +52,9 @@ pub view Details() {
       </select>
     </label>
     <OverhangField/>
+    if desk.job.within is some(distance) {
+      <div class="within">"Near lengths share a line " <b>"within {inches(distance)}"</b></div>
+    }
   </div>
 }
 

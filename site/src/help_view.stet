@@ -23,6 +23,8 @@ table Example | typed: Str        | meaning: Str {
   confirm     | "A16 ok"          | "It sticks out, or its run is queried, but it's right. If both, type it twice."
   count_ok    | "A ok"            | "Face A's count is queried, but it's right."
   eave        | "eave 1 1/2"      | "Set the overhang, in inches."
+  within      | "within 1/2"      | `Put cuts up to 1/2" apart on one line of the order. The distance is from 1/8" to 1".`
+  within_off  | "within off"      | "Give every length its own line again."
   new         | "new"             | "Clear the pad. Just the last job with panels is kept, even after a reload. The read-back says when that drops another."
   last_job    | "last job"        | "Swap the kept job with the one on the pad. Type it again to swap back."
 }
@@ -78,6 +80,12 @@ pub view Help() {
         </p>
         <p>
           "The sketches' open queries are counted beside the entry. None of them blocks an order."
+        </p>
+        <p>
+          "When near lengths share a line, it starts at the longest cut that's left, and takes in "
+          "every cut that's within the distance of that one. "
+          <strong>"They're all cut at the longest, so none comes up short."</strong>
+          " The laying plan follows, and the sketches stay as measured."
         </p>
         <p>
           "A face of over 62 panels is sketched without lengths. "

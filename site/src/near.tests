@@ -144,3 +144,72 @@ test "a distance that isn't from 1/8 to 1 stays put" with test_tabs {
     expect tab.value("Entry") == "" and order_on(tab).size == lines
   }
 }
+
+test "the order's note and the copied message say so just while it's on" with test_tabs {
+  tab = open_with(two_hips + ["within 1/2"])
+  plain =
+    `Cut as listed. Lengths already include the 1 1/2" eave overhang, and are rounded up to 1/2".`
+  note = plain + ` Near lengths, up to 1/2" apart, are already combined.`
+  tab.click("Copy")
+  expect tab.texts(css(".sheet .note")) == [note]
+  expect tab.copied() == """
+    Roof panel order
+    16" cover
+    {note}
+
+    11 @ 16' 5 1/2" (A1-A8, B1-B3)
+
+    11 panels, 181' 0 1/2" in all
+    """
+  call(tab, ["within off"])
+  tab.click("Copy")
+  expect tab.texts(css(".sheet .note")) == [plain] and tab.copied()?.lines().get(2) == plain
+}
+
+fn distance_on(tab: BrowserTab) -> List<Text> { tab.texts(css(".pad .within b")) }
+
+test "it shows on the pad, outlasts a reload and new, and comes back with its job" with test_tabs {
+  tab = open_with(two_hips + ["within 1/2"])
+  tab.reload()
+  expect distance_on(tab) == [`within 1/2"`] and order_on(tab) == together
+  if each(false, true) { tab.click("New job") } else { call(tab, ["new"]) }
+  expect distance_on(tab) == [`within 1/2"`] and lines_on(tab) == []
+  call(tab, ["within off"])
+  expect distance_on(tab) == []
+  call(tab, ["last job"])
+  expect distance_on(tab) == [`within 1/2"`] and order_on(tab) == together
+}
+
+test "it's kept by another tab, and by a change at the top of the pad" with test_tabs {
+  first = open_with(two_hips)
+  second = open_tab("/")
+  first.type("Entry", "16 3 1/4")
+  call(second, ["within 3/4"])
+  first.press("enter")
+  second.type("Round up to", `1/4"`)
+  tab = each(first, second)
+  expect distance_on(tab) == [`within 3/4"`] and order_on(tab) == [`12 @ 16' 5 1/2": A1-A8, B1-B4`]
+}
+
+test "it's off in the sample, and in both jobs of an old save" with test_tabs {
+  tab = open_tab("/")
+  expect distance_on(tab) == []
+  job = [
+    `{"name":"","material":"","width":"sixteen","overhang":24,"rounding":"half","faces":[`,
+    `{"name":"","runs":[{"first":3136,"last":3128,"count":2,"is_valley":false}],`,
+    `"confirmed":[],"pitch":null,"across":null,"accepted":[]}]}`,
+  ].join("")
+  tab.store(:unsent, "sheet", "\{\"job\":{job},\"face\":0,\"kept\":\{\"job\":{job},\"face\":0}}")
+  tab.reload()
+  if each(false, true) { call(tab, ["within 1", "last job"]) }
+  expect distance_on(tab) == [] and order_on(tab) == [`1 @ 16' 5 1/2": A1`, `1 @ 16' 5": A2`]
+}
+
+test "a saved distance that couldn't have been typed is never used" with test_tabs {
+  tab = open_with(two_hips + ["within 1/2"])
+  text = tab.stored(:unsent, "sheet") else panic("the job has been saved")
+  expect text.contains(`"within":8`)
+  tab.store(:unsent, "sheet", text.replace(`"within":8`, each(`"within":1`, `"within":17`)))
+  tab.reload()
+  expect tab.is_visible("The saved job couldn't be read, so this is the sample.")
+}

@@ -40,7 +40,10 @@ pub fn cutting_note(job: Job) -> Text {
     "already include the {inches(job.overhang)}"
   }
 
-  "Cut as listed. Lengths {overhang} eave overhang, and are rounded up to {job.rounding.label}."
+  note =
+    "Cut as listed. Lengths {overhang} eave overhang, and are rounded up to {job.rounding.label}."
+  distance = job.within else return note
+  "{note} Near lengths, up to {inches(distance)} apart, are already combined."
 }
 
 pub fn material(job: Job) -> Text {
