@@ -52,7 +52,8 @@ pub fn Mistake.message(self) -> Text {
     :bad_far_end =>
       "The far end has to be above zero and under 100 feet. Check the length and the count."
     :bad_overhang => "Give the overhang in inches, from 0 to 12, like 1 1/2."
-    :bad_within => "Give the distance in inches, from 1/8 to 1, like within 1/2, or type within off."
+    :bad_within =>
+      "Give the distance in inches, from 1/8 to 1, like within 1/2, or type within off."
     :bad_pitch => "A pitch is from 1 to 24 in halves, like pitch 4.5 or pitch 6 meets 8."
     :bad_across => "A width is feet and inches, above zero and under 1,000 feet, like across 40 6."
     :no_such_panel(mark) => "There's no panel {mark} on this pad."

@@ -55,7 +55,9 @@ pub fn notes(asked: Entry, sheet: Sheet, row: Row?) -> List<Text> {
     found.push("At a hip or valley, measure on the long side.")
   }
 
-  if asked is :within(_) { found.push(line_counts(sheet.job, sheet.after(asked, row).job)) }
+  if asked is :within(_) {
+    found.push(line_counts(sheet.job, sheet.after(asked, row).job))
+  }
 
   if asked is :new_job
       and sheet.job.has_panels()

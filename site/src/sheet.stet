@@ -66,8 +66,12 @@ pub spec fn Sheet.is_carried_out(self, asked: Entry, row: Row?, next: Sheet) -> 
     }
     (:accept(face, misfit), _) if @job.faces.get(face) is some(before) =>
       @has_new_runs(face, before.runs, before.accepted + [misfit], next)
-    (:new_job, _) => next.job
-      == Job { width: @job.width, overhang: @job.overhang, rounding: @job.rounding, within: @job.within }
+    (:new_job, _) => next.job == Job {
+      width: @job.width,
+      overhang: @job.overhang,
+      rounding: @job.rounding,
+      within: @job.within,
+    }
     (:last_job, _) if @kept is some(kept) => next.job == kept.job and next.face == kept.face
     else => next == self
   }
