@@ -1,6 +1,6 @@
 import test_tabs { BrowserTab, css, open_tab }
 import ./helpers { call, lines_on, open_with, order_on }
-import ./job { Face, Job }
+import ./job { Face }
 import ./length { Overhang, feet_and_inches, foot }
 import ./order { Order }
 import ./order_text

@@ -21,10 +21,88 @@ pub fn Order.new(job: Job) -> Order {
     every face, panels in result.sketches { panels == job.panels(face) }
   }
 
-  var sketches = List.filled_by(job.faces.size, face => job.panels(face))
-  if job.within is some(distance) { sketches = near.combined(sketches, distance) }
+  // Sharing a line changes nothing but a panel's cut, which it lengthens by at most the distance.
+  claim every face, panels in result.sketches {
+    near.is_lengthened(job.panels(face), panels, job.within else 0)
+  }
+
+  // Each line is cut at a length that one of its own panels had, and no two lines are near. So a
+  // line starts at the longest cut that's left, and takes in all that it can.
+  claim every group in result.groups {
+    any panel in group.panels { job.calls_for(panel) }
+  }
+
+  claim every i in 1..result.groups.size {
+    result.groups[i - 1].cut - result.groups[i].cut > (job.within else 0)
+  }
+
+  // A panel that comes up short is scrap, whichever line it's ordered on.
+  claim every group in result.groups {
+    every panel in group.panels { group.cut >= panel.measured + job.overhang }
+  }
+
+  sketches = as_ordered(job)
   longest_first = sketches.flat_map(face => face).sorted_by(panel => -panel.cut)
-  Order { sketches, groups: grouped(longest_first) }
+  order = Order { sketches, groups: grouped(longest_first) }
+  proof plan_agrees(order)
+  prove every group in order.groups { order.sketched().has(group.panels[0]) }
+  prove every group in order.groups {
+    any kept in order.sketched() { kept.cut == group.cut and job.calls_for(kept) }
+  }
+
+  prove every group in order.groups {
+    any panel in group.panels { job.calls_for(panel) }
+  } by {
+    kept = order.sketched().first_where(it => it.cut == group.cut and job.calls_for(it))
+    prove kept is some(panel) and group.panels.has(panel) and job.calls_for(panel)
+  }
+
+  order
+}
+
+// Gives each face's panels, with the cuts that they're ordered at.
+fn as_ordered(job: Job) -> List<List<Panel>> {
+  spec all = result.flat_map(face => face)
+  claim result.size == job.faces.size
+  claim if job.within is none {
+    every face, panels in result { panels == job.panels(face) }
+  }
+
+  claim every face, panels in result {
+    near.is_lengthened(job.panels(face), panels, job.within else 0)
+  }
+
+  claim every panel in all { panel.cut >= panel.measured + job.overhang }
+  claim every panel in all {
+    any kept in all { kept.cut == panel.cut and job.calls_for(kept) }
+  }
+
+  claim every a in all {
+    every b in all { a.cut <= b.cut or a.cut - b.cut > (job.within else 0) }
+  }
+
+  own = List.filled_by(job.faces.size, face => job.panels(face))
+  prove every panel in own.flat_map(face => face) { job.calls_for(panel) }
+  if job.within is some(distance) { near.combined(own, distance) } else { own }
+}
+
+// A panel is listed under a length just when that's its cut in the laying plan.
+pub proof fn plan_agrees(order: Order) {
+  claim every group in order.groups {
+    every panel in group.panels { order.sketched().has(panel) and panel.cut == group.cut }
+  }
+
+  claim every group in order.groups {
+    every panel in order.sketched() {
+      if panel.cut == group.cut { group.panels.has(panel) }
+    }
+  }
+
+  ordered = order.groups.flat_map(group => group.panels)
+  prove every panel in order.sketched() { ordered.has(panel) }
+  prove every j in 0..order.groups.size {
+    every i in 0..j { order.groups[i].cut > order.groups[j].cut }
+  }
 }
 
 fn grouped(panels: [Panel]) -> List<Group> {
