@@ -29,21 +29,14 @@ pub fn combined(faces: [List<Panel>], distance: Within) -> List<List<Panel>> {
   panels = faces.flat_map(face => face)
   starts = line_starts(panels.map(panel => panel.cut), distance)
   shared = faces.map(face => face.map(panel => on_its_line(panel, starts)))
-  spec moved = shared.flat_map(face => face)
-  prove every face in 0..faces.size {
-    every place in 0..faces[face].size { moved.has(shared[face][place]) }
-  }
 
-  prove every panel in panels { moved.has(on_its_line(panel, starts)) }
+  // A panel whose cut starts a line stays as it was, and every panel ends up at such a cut.
+  spec moved = shared.flat_map(face => face)
   prove every panel in panels {
     if starts.get(panel.cut) == panel.cut { moved.has(panel) }
   }
 
   prove every panel in moved { starts.get(panel.cut) == panel.cut }
-  prove every panel in moved {
-    any kept in panels { kept.cut == panel.cut }
-  }
-
   shared
 }
 

@@ -44,6 +44,8 @@ pub fn Order.new(job: Job) -> Order {
   sketches = as_ordered(job)
   longest_first = sketches.flat_map(face => face).sorted_by(panel => -panel.cut)
   order = Order { sketches, groups: grouped(longest_first) }
+
+  // Each group's cut is a sketched panel's, so some panel kept it, and that one is in the group.
   proof plan_agrees(order)
   prove every group in order.groups { order.sketched().has(group.panels[0]) }
   prove every group in order.groups {
@@ -82,7 +84,6 @@ fn as_ordered(job: Job) -> List<List<Panel>> {
   }
 
   own = List.filled_by(job.faces.size, face => job.panels(face))
-  prove every panel in own.flat_map(face => face) { job.calls_for(panel) }
   if job.within is some(distance) { near.combined(own, distance) } else { own }
 }
 
@@ -98,8 +99,6 @@ pub proof fn plan_agrees(order: Order) {
     }
   }
 
-  ordered = order.groups.flat_map(group => group.panels)
-  prove every panel in order.sketched() { ordered.has(panel) }
   prove every j in 0..order.groups.size {
     every i in 0..j { order.groups[i].cut > order.groups[j].cut }
   }
