@@ -69,6 +69,35 @@ test "the sketches, the order, the laying plan and the copied message match a sl
     == ordered.map(line => line.replace(": ", " (") + ")").join("\n")
 }
 
+test "with near lengths combined, the order, the message and the plan agree, and the sketches stay" {
+  set_time_limit(2m)
+  tab = open_tab("/")
+  call(tab, ["#Shed", "pitch 6", "16 3 1/2 x4, 16 4 1/2, 16 4 to 16 1 x7", "2 10 1/4 x3"])
+  (drawn, line_count) = (tab.texts(css("article")), order_on(tab).size)
+  queries = tab.texts(css(".sheet .query"))
+  call(tab, [each("within 1/2", "within 1")])
+
+  ordered = order_on(tab)
+  expect ordered.size < line_count
+  expect queries.size > 1 and tab.texts(css(".sheet .query")) == queries
+  var listed = List<(Text, Text)>()
+  spans = tab.texts(css(".sheet .marks"))
+  for line, cut in tab.texts(css(".sheet .cut")) {
+    listed += spelled_out(spans[line]).map(mark => (mark, cut))
+  }
+
+  (marks, planned) =
+    (spelled_out("A1-A30, B1-B20, C1-C14, D1-D15"), tab.texts(css(".plan .figure")))
+  expect listed.sorted() == List.filled_by(planned.size, i => (marks[i], planned[i])).sorted()
+
+  tab.click("Copy")
+  message = tab.copied() else ""
+  expect message.lines().filter(line => line.has('@')).join("\n")
+    == ordered.map(line => line.replace(": ", " (") + ")").join("\n")
+  tab.click("Sketches")
+  expect tab.texts(css("article")) == drawn
+}
+
 test "nothing that can be clicked or typed makes the page panic" {
   set_time_limit(3m)
   open_tab("/").run_random_steps(200)
