@@ -103,10 +103,16 @@ it with a laying plan. On a Mac, use ⌘. `?` lists everything.
 
 These are proved, in the files named, which are in site/src.
 
-- **The overhang is added exactly once, and rounding never makes a panel shorter.** Each cut is the
-  shortest multiple of the rounding step that covers the panel's exact length and one overhang, even
+- **The overhang is added exactly once, and rounding never makes a panel shorter.** A panel's own cut
+  is the shortest multiple of the rounding step that covers its exact length and one overhang, even
   where a run's step falls between two sixteenths. Each rounding steps by what its label says
-  (run.stet, job.stet).
+  (run.stet, job.stet). With `within` off, every panel is ordered at its own cut (order.stet).
+- **Sharing a line never shortens a cut, or lengthens it by more than the distance,** and changes
+  nothing else about a panel. Each line is cut at the longest of its panels' own cuts, and any
+  shorter one would leave a panel short. No two lines are within the distance of each other
+  (near.stet, order.stet). That the queries stay as they were is only tested.
+- **The order lists each panel under the cut that the laying plan is given for it** (order.stet).
+  That the plan writes that figure on the panel's bar is only tested.
 - **The sketches are drawn from the lengths on the pad.** A face has as many panels as its lines
   call for, numbered in laying order. Each has its length along its run, taken up to the next
   sixteenth, and gets one bar in the sketch and one in the laying plan's rows (job.stet,
@@ -118,8 +124,8 @@ These are proved, in the files named, which are in site/src.
   order_text.stet). That they're listed in laying order, in the fewest spans, is only tested.
 - **The copied message has every line of the order,** with its quantity, its marks and its exact
   length in feet and inches, and then the totals (order_text.stet, length.stet, commands.stet). Its
-  heading, with the note about the overhang, is only tested. Nothing but Copy writes to the
-  clipboard (app.stet).
+  heading, with the note about the overhang and near lengths, is only tested. Nothing but Copy
+  writes to the clipboard (app.stet).
 - **An entry that's refused stays put and changes nothing,** not even what Undo would do (pad.stet).
   Which entries are refused, and what the others are read as, is only tested.
 - **An entry that's read is carried out, and changes nothing else in the job.** New lengths go at
@@ -161,7 +167,8 @@ its print styles, but none sees the browser's print dialog open. Where the pages
 checked by eye, in a PDF.
 
 The proofs are about calls that return, and don't rule out a panic. The limits on a length, a count,
-a pitch, a width and the overhang are checked at run time, as an entry or a saved job is read.
+a pitch, a width, the overhang and the distance for near lengths are checked at run time, as an entry
+or a saved job is read.
 
 ## What was decided
 
@@ -183,6 +190,10 @@ a pitch, a width and the overhang are checked at run time, as an entry or a save
   that's given other numbers loses it, short of Undo.
 - A face with a width and no panels is short. `A ok` works on a short face that's still being
   called, and its sketch then stops saying how many are to go.
+- A shared line is cut at its longest length, as the question at the top explains. The distance is
+  on top of the rounding, so with both at 1" a panel can be nearly 2" over.
+- The distance can be any sixteenth from 1/8" to 1". One that's under the rounding step combines
+  nothing, but it's still shown on the pad and in the order's note.
 - The sketches show measured lengths, and the laying plan shows cut lengths. Both are stretched to
   fit, and a sketch of over 62 panels has no lengths on it. Faces skip the letters I and O.
 - The order warns of anything that's typed but isn't on it. The browser asks before a reload would
