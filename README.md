@@ -101,74 +101,84 @@ it with a laying plan. On a Mac, use ⌘. `?` lists everything.
 
 ## The rules
 
-These are proved, in the files named, which are in site/src.
+The rules below are proved, in the files named, which are in site/src. A rule says so where a part of
+it is only tested. These gaps apply to them all:
+
+- **Reading an entry is only tested:** which entries are refused, what the others mean, whether one
+  has a count, and the text that an opened line shows.
+- **The page is only tested:** that a key or a click calls the right rule, that the order is made
+  from the job on the pad, and that the screen and the printout show what the rules gave. That
+  includes each bar's size, place and label, the read-back, the queries and the warnings.
+- **Saving, and hearing from another tab, are only tested.** So is finding a panel that sticks out.
+- **Printing is partly untested.** Tests press Print and read the page in its print styles, but none
+  sees the print dialog. Where the pages break was only checked by eye, in a PDF.
+- **The proofs don't rule out a panic.** The limits on a length, a count, a pitch, a width, the
+  overhang and the `within` distance are checked as an entry or a saved job is read.
+
+### Cuts and the order
 
 - **The overhang is added exactly once, and rounding never makes a panel shorter.** A panel's own cut
-  is the shortest multiple of the rounding step that covers its exact length and one overhang, even
-  where a run's step falls between two sixteenths. Each rounding steps by what its label says
-  (run.stet, job.stet). With `within` off, every panel is ordered at its own cut (order.stet).
-- **Sharing a line never shortens a cut, or lengthens it by more than the distance,** and changes
-  nothing else about a panel. Each line is cut at the longest of its panels' own cuts, and any
-  shorter one would leave a panel short. No two lines are within the distance of each other
+  is its exact length plus one overhang, rounded up by the step that was picked (run.stet,
+  job.stet). With `within` off, every panel is ordered at its own cut (order.stet).
+- **Sharing a line never shortens a cut, or lengthens it by more than the `within` distance.** It
+  changes nothing else about a panel. Each line is cut at the longest of its panels' own cuts, since
+  a shorter one would leave a panel short. No two lines are within the distance of each other
   (near.stet, order.stet). That the queries stay as they were is only tested.
-- **The order lists each panel under the cut that the laying plan is given for it** (order.stet).
-  That the plan writes that figure on the panel's bar is only tested.
+- **The order and the laying plan give each panel the same cut** (order.stet).
 - **The sketches are drawn from the lengths on the pad.** A face has as many panels as its lines
-  call for, numbered in laying order. Each has its length along its run, taken up to the next
-  sixteenth, and gets one bar in the sketch and one in the laying plan's rows (job.stet,
-  drawing.stet). A bar's size, place and label are only tested.
-- **The grouped order has precisely those panels.** No length is listed twice, each quantity is the
-  number of sketched panels with that cut, and the totals are theirs too (order.stet,
-  order_text.stet). The area is only tested.
+  call for, numbered in laying order. A step that falls between two sixteenths is taken up to the
+  next. Each panel gets one bar in the sketch and one in the laying plan (job.stet, drawing.stet).
+- **The order has precisely the panels in the sketches.** No length is listed twice, and the
+  quantities and totals are those of the sketched panels (order.stet, order_text.stet). The area is
+  only tested.
 - **A length's marks name just its own panels,** and no two panels share a mark (marks.stet,
   order_text.stet). That they're listed in laying order, in the fewest spans, is only tested.
 - **The copied message has every line of the order,** with its quantity, its marks and its exact
-  length in feet and inches, and then the totals (order_text.stet, length.stet, commands.stet). Its
-  heading, with the note about the overhang and near lengths, is only tested. Nothing but Copy
-  writes to the clipboard (app.stet).
+  length, and then the totals (order_text.stet, length.stet, commands.stet). Nothing but Copy writes
+  to the clipboard (app.stet). The message's heading, with the note about the overhang and near
+  lengths, is only tested.
+
+### Pitch, width and "ok"
+
+- **A stepped run that's over 2" from its pitch is queried, and so is a count that doesn't fit the
+  face's width,** unless those very numbers have an "ok". The pitch and the width raise no other
+  query. Level lines and single panels aren't checked against the pitch, even if they came from
+  breaking up a run (pitch.stet, misfits.stet, job.stet).
+- **An "ok" can only go to an open query on the panel or the face that it names,** and to a break in
+  the outline first (entry.stet). That it isn't refused, and that a query about the outline then
+  goes away, is only tested.
+- **A run's "ok" never passes to other numbers,** or to another line that was there already, as
+  lines come and go (misfits.stet, sheet.stet).
+- **A run that's queried for its pitch can't be broken up** by a correction with no count (pad.stet).
+- **A pitch, a width or an "ok" never changes a panel** (sheet.stet).
+- **No panel of an `up` or `down` run is shorter than the exact steps make it,** and its far end is
+  less than a sixteenth over (pitch.stet). That it uses the pitch of the face that it lands on is
+  only tested.
+
+### Entering, correcting and undoing
+
 - **An entry that's refused stays put and changes nothing,** not even what Undo would do (pad.stet).
-  Which entries are refused, and what the others are read as, is only tested.
-- **An entry that's read is carried out, and changes nothing else in the job.** New lengths go at
+- **An entry that's accepted is carried out, and changes nothing else in the job.** New lengths go at
   the end of the face that's being called. A correction replaces or strikes out its own line,
   whichever face that's on (pad.stet, sheet.stet).
-- **A correction that gives lengths and no count never loses a panel.** It changes no other panel's
-  length, except the steps of a run whose end it moves, and takes none out of a valley. On a line of
-  several, it's refused unless a panel was named (correction.stet, pad.stet, entry.stet). Telling
-  whether an entry has a count is only tested.
-- **A run or a count that doesn't fit its face's pitch or width is queried,** by the exact step,
-  unless those very numbers have an "ok". Nothing that fits is (pitch.stet, misfits.stet, job.stet).
-- **An "ok" settles a query that's open on the panel or the face that it names,** the outline's
-  first. As lines come and go, a run's "ok" never passes to other numbers, or to another line that
-  was there already (entry.stet, misfits.stet, sheet.stet). A run whose query is open can't be
-  broken up by a correction with no count (pad.stet).
-- **A pitch, a width or an "ok" never changes a panel** (sheet.stet).
-- **No panel of a run that's worked out from one end is shorter than the exact steps make it,** and
-  its far end is less than a sixteenth over (pitch.stet). That it's given the typed numbers, and
-  the pitch of the face that it lands on, is only tested.
+- **A correction that gives lengths and no count never loses a panel,** or takes one out of a valley.
+  It changes no other panel's length, except the steps of a run whose end it moves. On a line of
+  several, it's refused unless a panel was named (correction.stet, pad.stet, entry.stet).
+- **One undo takes back a whole entry,** such as a stepped run, a correction, `new` or `last job`,
+  and Redo puts it back. Neither can go back past a change from another tab (pad.stet). Several
+  undos in a row are only tested.
 - **The last job with panels that was cleared can be brought back.** No entry changes the kept job
-  but a swap, or clearing another with panels, and two swaps put both jobs back. A tab that takes
-  over another's job takes its kept job too (sheet.stet, pad.stet). That it outlasts a reload is
-  only tested.
+  except `last job`, or clearing another job with panels. `last job` twice puts both jobs back
+  (sheet.stet, pad.stet).
 - **Typing, moving about the pad and changing the boxes at its top leave every face as it was**
   (pad.stet).
-- **A half-typed entry outlasts moving about, Undo and Redo,** which are refused only in the middle
-  of a correction (pad.stet).
-- **Taking over another tab's job keeps a half-typed entry,** and a correction on a face that hasn't
-  changed. A correction never stays open over a line that now reads differently (pad.stet).
-- **One undo takes back all that an entry did to the job and the kept job,** such as a whole stepped
-  run, a correction, a clearing or a swap, and Redo puts it back. Neither can go back past a job
-  that came from another tab (pad.stet). Several undos in a row are only tested.
-
-The proofs stop at the page. It's only tested that a key or a click calls the right rule, that the
-order is made from the job on the pad, and that the screen and the printout show what the rules
-gave. So are reading the shorthand, the read-back, finding bad teeth, showing and counting the
-queries, the warnings, saving, and hearing from another tab. Tests press Print and read the page in
-its print styles, but none sees the browser's print dialog open. Where the pages break was only
-checked by eye, in a PDF.
-
-The proofs are about calls that return, and don't rule out a panic. The limits on a length, a count,
-a pitch, a width, the overhang and the distance for near lengths are checked at run time, as an entry
-or a saved job is read.
+- **A half-typed entry outlasts moving about, Undo and Redo.** Those are refused in the middle of a
+  correction (pad.stet). It's proved that the text is kept, but not that typing goes on from its
+  end, and today that can fail: after a look at another line, the next key replaces the text
+  (REVIEWS.md, bug 1).
+- **A tab that takes up another's changes gets both its jobs, and keeps its own half-typed entry.** A
+  correction stays open if its face is unchanged and has the same letter. It never stays open over a
+  line that now reads differently (pad.stet).
 
 ## What was decided
 
