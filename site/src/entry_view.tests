@@ -1,5 +1,5 @@
 import test_tabs { BrowserTab, css, open_tab, role }
-import ./helpers { call, lines_on, open_with, order_on }
+import ./helpers { call, lines_on, open_with, order_on, type_keys }
 
 with test_tabs
 
@@ -110,6 +110,30 @@ test "Escape drops a correction, and brings back the entry that was half typed" 
   expect tab.is_visible("Finish this correction first. Enter keeps it, and Esc drops it.")
   tab.press("escape")
   expect lines_on(tab) == [`9' 0"`] and tab.value("Entry") == "12 6 to"
+}
+
+test "a half-typed entry goes on after a look at another line" {
+  tab = open_with(["16 4"])
+  type_keys(tab, "16 4 x5, ")
+  for key in ["up", "down"] { tab.press(key) }
+  type_keys(tab, "16 3 x4\n")
+  expect order_on(tab) == [`6 @ 16' 5 1/2": A1-A6`, `4 @ 16' 4 1/2": A7-A10`]
+}
+
+test "its inches join its feet, whether that line was opened by a key or by a click" {
+  tab = open_with(["12 6 x4"])
+  type_keys(tab, "12 ")
+  if each(true, false) { tab.press("up") } else { tab.click(css("article .panel:nth-of-type(2)")) }
+  tab.press(each("down", "escape", "enter"))
+  type_keys(tab, "6\n")
+  expect order_on(tab) == [`5 @ 12' 7 1/2": A1-A5`]
+}
+
+test "a line of several panels that has just been opened is typed over" {
+  tab = open_with(["12 6 x4"])
+  tab.press("up")
+  type_keys(tab, "16 6 x5\n")
+  expect order_on(tab) == [`5 @ 16' 7 1/2": A1-A5`]
 }
 
 test "each face's lines have that face's marks" {

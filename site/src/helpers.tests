@@ -7,6 +7,17 @@ pub fn call(tab: BrowserTab, entries: [Str]) {
   }
 }
 
+// Presses a key for each character, wherever the focus is. A line break stands for Enter.
+pub fn type_keys(tab: BrowserTab, text: Str) {
+  for character in text.chars {
+    match character {
+      ' ' => tab.press("space")
+      '\n' => tab.press("enter")
+      else => tab.press("{character}")
+    }
+  }
+}
+
 // Opens the page, clears away the sample roof and makes some entries.
 pub fn open_with(entries: [Str]) -> BrowserTab {
   tab = open_tab("/")
