@@ -136,6 +136,61 @@ test "a line of several panels that has just been opened is typed over" {
   expect order_on(tab) == [`5 @ 16' 7 1/2": A1-A5`]
 }
 
+type Opening = arrow | two_arrows | line | heading | panel
+
+fn open_by(opening: Opening, tab: BrowserTab) {
+  match opening {
+    :arrow => tab.press("up")
+    :two_arrows => for _ in 0..2 { tab.press("up") }
+    :line => tab.click(css(".called", text: `8' 0"`))
+    :heading => tab.click(css(".letter"))
+    :panel => tab.click(css("article .panel:nth-of-type(2)"))
+  }
+}
+
+type Leaving = down | key(Text) | button | corrected | dropped | struck_out | other_tab
+
+fn leave_by(leaving: Leaving, tab: BrowserTab) {
+  match leaving {
+    :down => for _ in 0..3 { tab.press("down") }
+    :key(key) => tab.press(key)
+    :button => tab.click("Undo")
+    :corrected => type_keys(tab, "#Shed\n")
+    :dropped => for key in ["7", "escape"] { tab.press(key) }
+    :struck_out => for key in ["backspace", "enter"] { tab.press(key) }
+    :other_tab => call(open_tab("/"), ["new"])
+  }
+}
+
+test "however a row is opened and left, typing goes on from the end of the half-typed entry" {
+  set_time_limit(2m)
+  keys: List<Text> = ["escape", "enter", "pageup", "pagedown", "ctrl+z", "ctrl+shift+z"]
+  leavings: List<Leaving> = keys.map(key => Leaving.key(key))
+    + [:down, :button, :corrected, :dropped, :struck_out, :other_tab]
+  tab = open_with(["9 x2", "8"])
+
+  // The second of these is just what one of the lines says.
+  waiting = each("12’ 6 to 3", "8 0")
+  tab.type("Entry", waiting)
+  tab.press("home")
+  open_by(Opening.all[each(0..Opening.all.size)], tab)
+  expect tab.has_text(css(".prompt"), "Correcting")
+  leave_by(leavings[each(0..leavings.size)], tab)
+  type_keys(tab, " x4")
+  expect tab.value("Entry") == "{waiting} x4"
+}
+
+test "so it does however else the keyboard leaves the entry and comes back" {
+  tab = open_with(["9"])
+  type_keys(tab, "12 ")
+  for key in each("tab shift+tab", "shift+tab tab", "? escape", "ctrl+enter", "pageup").words() {
+    tab.press(key)
+  }
+
+  type_keys(tab, "6\n")
+  expect lines_on(tab) == [`9' 0"`, `12' 6"`]
+}
+
 test "each face's lines have that face's marks" {
   tab = open_with(["9 x2", "#Back", "8", "7 x3", "a", "6"])
   expect tab.texts(css(".pad .marks")) == ["A1-A2", "A3", "B1", "B2-B4"]
