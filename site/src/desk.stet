@@ -1,8 +1,8 @@
 // The page's state, and everything that a handler can do to it.
-import browser
 import router
 import storage
 import widgets/toasts
+import ./cursor
 import ./entry { Row }
 import ./job { Job }
 import ./length { inches }
@@ -136,7 +136,21 @@ action select_entry() {
   restart if running
 
   await next_draw()
-  if document.get_element_by_id("entry")?.as<HTMLInputElement>() is some(field) { field.select() }
+  cursor.select_all()
+}
+
+// Otherwise a half-typed entry would come back with the cursor or the selection of the row that was
+// open, whatever closed that.
+task go_on_from_the_end {
+  run while @pad.correcting is none
+
+  await next_draw()
+  cursor.move_to_end()
+}
+
+// Tab selects all that's in a field, for the next key to wipe.
+pub fn keep_typing_unselected() {
+  if @pad.has_typing() and cursor.has_all_selected() { cursor.move_to_end() }
 }
 
 pub fn show(paper: Paper) {

@@ -27,6 +27,7 @@ pub view EntryLine() {
       spellcheck="false"
       value={desk.pad.text}
       on.input={desk.set_text(value)}
+      on.focus={desk.keep_typing_unselected()}
       on.keydown={commands.press_in_entry(event)}
       on.keydown.up.prevent={desk.move_by(-1)}
       on.keydown.down.prevent={desk.move_by(1)}

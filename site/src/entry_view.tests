@@ -167,17 +167,20 @@ test "however a row is opened and left, typing goes on from the end of the half-
   keys: List<Text> = ["escape", "enter", "pageup", "pagedown", "ctrl+z", "ctrl+shift+z"]
   leavings: List<Leaving> = keys.map(key => Leaving.key(key))
     + [:down, :button, :corrected, :dropped, :struck_out, :other_tab]
-  tab = open_with(["9 x2", "8"])
+  tab = open_with([])
 
   // The second of these is just what one of the lines says.
-  waiting = each("12’ 6 to 3", "8 0")
-  tab.type("Entry", waiting)
-  tab.press("home")
-  open_by(Opening.all[each(0..Opening.all.size)], tab)
-  expect tab.has_text(css(".prompt"), "Correcting")
-  leave_by(leavings[each(0..leavings.size)], tab)
-  type_keys(tab, " x4")
-  expect tab.value("Entry") == "{waiting} x4"
+  (waiting, opening) = (each("2’ 6", "8 0"), Opening.all[each(0..Opening.all.size)])
+  for leaving in leavings {
+    call(tab, ["new", "9 x2, 8 0"])
+    tab.type("Entry", waiting)
+    tab.press("home")
+    open_by(opening, tab)
+    expect tab.has_text(css(".prompt"), "Correcting")
+    leave_by(leaving, tab)
+    type_keys(tab, "x4")
+    expect (leaving, tab.value("Entry")) == (leaving, "{waiting}x4")
+  }
 }
 
 test "so it does however else the keyboard leaves the entry and comes back" {
