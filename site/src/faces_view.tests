@@ -52,6 +52,40 @@ test "a jump that's been confirmed is queried again if a length changes" {
   expect tab.texts(css("article .query strong")) == [`A3 to A4 jumps 11' 0".`]
 }
 
+fn queries_on(tab: BrowserTab) -> List<Text> { tab.texts(css("article .query strong")) }
+
+test "a misheard panel beside one that has an ok is queried, until it has its own" {
+  feet = each(60, 19, 10)
+  tab = open_with(["16 4 x5", "13 4", "A6 ok", "{feet} 4"])
+  query = "A7 sticks out at {feet}' 4\"."
+  expect queries_on(tab) == [query] and tab.texts(css("article .doubted .place")) == ["7"]
+  tab.click("Copy")
+  expect tab.texts(css(".sheet .query strong")) == [query]
+  expect tab.is_visible("Copied, but see the warning on the order before you send it.")
+  call(tab, ["A7 ok"])
+  expect tab.count(css(".query")) == 0
+}
+
+test "so is one at the start of a face" {
+  tab = open_with(["60 4", "13 4", "16 4 x5", "A2 ok"])
+  expect queries_on(tab) == [`A1 sticks out at 60' 4".`]
+}
+
+test "whatever is called after an ok is judged as though that panel stood in line" {
+  (level, hip) = (["16 4 x5", "13 4", "A6 ok"], ["3 to 11 x5", "8", "A6 ok"])
+  (start, next, query) = each(
+    (level, "60 4, 16 4", `A7 sticks out at 60' 4".`),
+    (level, "16 4", ""),
+    (level, "13 4 x3", `A5 to A6 jumps 3' 0".`),
+    (level, "60 4 x3", `A6 to A7 jumps 47' 0".`),
+    (hip, "15", ""),
+    (hip, "50", `A7 sticks out at 50' 0".`),
+  )
+  tab = open_with(start)
+  call(tab, [next])
+  expect queries_on(tab).join(" ") == query
+}
+
 test "a click on a panel opens its line" {
   tab = open_tab("/")
   tab.click(css("article .doubted"))
