@@ -71,6 +71,16 @@ panel's overhang, or leave it short of the eave if the overhang is less than tha
       sample and in old saves, and then only equal cuts share a line.
     - Its read-back says how many lines the order has, and will have. While it's on, the pad shows
       it, and the order's note ends by saying that near lengths are already combined.
+12. **Once a panel that sticks out has its "ok", the other panels are judged as though it stood in
+    line.** A query still quotes the lengths that were called.
+    - In line means on the line through two other panels that follow one another. Of the three such
+      lines that are nearest, it's the one with the middle slope, since a misheard panel tilts one
+      up and one down.
+    - Where the face jumps at that panel, it goes with the side that it's nearer to. So if more
+      panels of its length follow, the jump up or down to it is queried.
+    - **It can still miss** a wrong number that fits the outline, such as one that could start a
+      hip, and any on a face that has only two panels with no "ok". Within three panels of a corner
+      or of another wrong number, or on a face of four, it can miss one or query the wrong panel.
 
 ## Using it
 
@@ -147,6 +157,9 @@ it is only tested. These gaps apply to them all:
 - **An "ok" can only go to an open query on the panel or the face that it names,** and to a break in
   the outline first (entry.stet). That it isn't refused, and that a query about the outline then
   goes away, is only tested.
+- **A query about the outline quotes only lengths that are on the pad, and is never one that has its
+  "ok".** On a face with no "ok", no panel is put in line (doubts.stet). Where an "ok" puts its
+  panel, and that this hides no other, is only tested.
 - **A run's "ok" never passes to other numbers,** or to another line that was there already, as
   lines come and go (misfits.stet, sheet.stet).
 - **A run that's queried for its pitch can't be broken up** by a correction with no count (pad.stet).
@@ -173,9 +186,7 @@ it is only tested. These gaps apply to them all:
 - **Typing, moving about the pad and changing the boxes at its top leave every face as it was**
   (pad.stet).
 - **A half-typed entry outlasts moving about, Undo and Redo.** Those are refused in the middle of a
-  correction (pad.stet). It's proved that the text is kept, but not that typing goes on from its
-  end, and today that can fail: after a look at another line, the next key replaces the text
-  (REVIEWS.md, bug 1).
+  correction (pad.stet). That typing then goes on from its end is only tested.
 - **A tab that takes up another's changes gets both its jobs, and keeps its own half-typed entry.** A
   correction stays open if its face is unchanged and has the same letter. It never stays open over a
   line that now reads differently (pad.stet).

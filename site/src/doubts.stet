@@ -26,8 +26,94 @@ fn Doubt.last_place(self) -> Int {
   }
 }
 
-// `lengths` are those of one face, in laying order.
-pub fn find(lengths: [Int]) -> List<Doubt> {
+spec fn Doubt.is_true_of(self, lengths: [Int]) -> Bool {
+  match self {
+    :tooth(at, measured) => lengths.get(at) == measured
+    :jump(at, left, right) => lengths.get(at) == left and lengths.get(at + 1) == right
+  }
+}
+
+// Gives the same doubt, with the lengths that these have at its places.
+fn Doubt.about(self, lengths: [Int]) -> Doubt {
+  match self {
+    :tooth(at, _) => :tooth(at, lengths[at])
+    :jump(at, _, _) => :jump(at, lengths[at], lengths[at + 1])
+  }
+}
+
+// Gives the doubts that are still open. `lengths` are those of one face, in laying order. Once a
+// tooth is confirmed, the other panels are judged as though it stood in line, or it would take the
+// blame for them.
+pub fn unsettled(lengths: [Int], confirmed: [Doubt]) -> List<Doubt> {
+  claim if confirmed.is_empty() { result == find(lengths) }
+
+  // A query never quotes a length that nobody called, or comes back after its own "ok".
+  claim every doubt in result { doubt.is_true_of(lengths) and not confirmed.has(doubt) }
+
+  teeth = confirmed.filter_map(doubt => doubt.tooth_in(lengths))
+  find(lined_up(lengths, teeth))
+    .map(doubt => doubt.about(lengths))
+    .filter(doubt => not confirmed.has(doubt))
+}
+
+// Gives a tooth's place, if the panel that's there still has its length.
+fn Doubt.tooth_in(self, lengths: [Int]) -> Int? {
+  :tooth(place, measured) = self else return none
+  if lengths.get(place) == measured { place } else { none }
+}
+
+// A straight piece of the outline, which goes on from one panel by `step` for each that follows.
+data Line { place: Int, length: Int, step: Int }
+
+fn Line.length_at(self, place: Int) -> Int { @length + (place - @place) * @step }
+
+// Gives the lengths with each of `teeth` put on one of the lines that join the other panels.
+fn lined_up(lengths: [Int], teeth: [Int]) -> List<Int> {
+  others = List.filled_by(lengths.size, place => place).filter(place => not teeth.has(place))
+  if teeth.is_empty() or others.size < 2 { return lengths }
+
+  lines = List.filled_by(others.size - 1, i => {
+    (from, to) = (others[i], others[i + 1])
+    Line { place: from, length: lengths[from], step: (lengths[to] - lengths[from]) / (to - from) }
+  })
+
+  var outline: List<Int> = copy lengths
+  for place in teeth { outline[place] = in_line(lines, place, lengths[place]) }
+  outline
+}
+
+fn in_line(lines: [Line], place: Int, measured: Int) -> Int {
+  across = lines.partition_point(line => line.place < place) - 1
+  if is_jump(lines.map(line => line.step), across) {
+    (left, right) = (lines[across - 1].length_at(place), lines[across + 1].length_at(place))
+    return if (right - measured).abs() < (left - measured).abs() { right } else { left }
+  }
+
+  // A misheard panel tilts one of the nearest three lines up and one down, so the middle one is
+  // sound. Of two, the flatter is likelier to be.
+  start = max(0, min(across - 1, lines.size - 3))
+  nearest = lines[start..min(start + 3, lines.size)]
+  sound = if nearest.size == 3 {
+    nearest.sorted_by(line => line.step)[1]
+  } else {
+    nearest.sorted_by(line => line.step.abs())[0]
+  }
+
+  sound.length_at(place)
+}
+
+// Whether the outline breaks here and nowhere beside it, so that the lines on both sides are sound.
+fn is_jump(steps: [Int], seam: Int) -> Bool {
+  if not (0 < seam < steps.size - 1 and is_break(steps, seam)) { return false }
+  around = steps[max(0, seam - 2)..min(seam + 3, steps.size)]
+  [steps[seam - 1], steps[seam + 1]].all(side => {
+    around.count(step => (step - side).abs() <= tolerance) > 1
+  })
+}
+
+fn find(lengths: [Int]) -> List<Doubt> {
+  claim every doubt in result { doubt.is_true_of(lengths) }
+
   // Any two panels make a straight line.
   if lengths.size < 3 { return [] }
 

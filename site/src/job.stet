@@ -104,8 +104,7 @@ pub fn Job.panels(self, face: Int) -> List<Panel> {
 
 // Gives the doubts about one face that nobody has settled.
 pub fn Job.doubts(self, face: Int) -> List<Doubt> {
-  found = doubts.find(@panels(face).map(panel => Int(panel.measured)))
-  found.filter(doubt => not @faces[face].confirmed.has(doubt))
+  doubts.unsettled(@panels(face).map(panel => Int(panel.measured)), @faces[face].confirmed)
 }
 
 pub fn Job.step(self, face: Int) -> Step? { Step { pitch: try @faces[face].pitch, cover: @width } }
