@@ -1,5 +1,5 @@
-import test_tabs { css, open_blank_tab, open_tab }
-import ./helpers { call, lines_on, open_with, order_on }
+import test_tabs { css, open_blank_tab, open_tab, role }
+import ./helpers { call, lines_on, open_with, order_on, type_keys }
 
 with test_tabs
 
@@ -77,6 +77,37 @@ test "a number that's typed while the focus is elsewhere still reaches the pad" 
   }
 
   expect called >= 9
+}
+
+test "a space after a stray click still parts the feet from the inches" {
+  tab = open_with([])
+  type_keys(tab, "9")
+  tab.click(each(css("h1"), css("[role=tab]:last-child")))
+  type_keys(tab, " 6 x8\n")
+  expect order_on(tab) == [`8 @ 9' 7 1/2": A1-A8`]
+}
+
+test "Enter after a stray click still enters" {
+  tab = open_with([])
+  type_keys(tab, "9 1")
+  tab.click(css("h1"))
+  type_keys(tab, "\n1\n")
+  expect order_on(tab) == [`1 @ 9' 2 1/2": A1`, `1 @ 1' 1 1/2": A2`]
+}
+
+test "Backspace after a stray click still rubs out" {
+  tab = open_with([])
+  type_keys(tab, "9 16")
+  tab.click(css("h1"))
+  tab.press("backspace")
+  type_keys(tab, "0\n")
+  expect order_on(tab) == [`1 @ 9' 11 1/2": A1`]
+}
+
+test "while the entry is empty, a space or Enter works a button" {
+  tab = open_with([])
+  tab.press_in("Help", each("space", "enter"))
+  expect tab.is_visible(role(:dialog)) and tab.value("Entry") == ""
 }
 
 test "a length that's called just after the width is picked doesn't change the width" {
