@@ -1,4 +1,5 @@
-import test_tabs { css, open_blank_tab, open_tab, role }
+import random
+import test_tabs { BrowserTab, css, open_blank_tab, open_tab, role }
 import ./helpers { call, lines_on, open_with, order_on, type_keys }
 
 with test_tabs
@@ -108,6 +109,65 @@ test "while the entry is empty, a space or Enter works a button" {
   tab = open_with([])
   tab.press_in("Help", each("space", "enter"))
   expect tab.is_visible(role(:dialog)) and tab.value("Entry") == ""
+}
+
+type Stray = click(Text) | focus(Text)
+
+fn strays() -> List<Stray> {
+  clicked = ["h1", "[role=tab]:first-child", "[role=tab]:last-child", ".titles"]
+  focused = ["Help", "New job", "Copy", "Enter", "Panel covers", "Round up to"]
+  clicked.map(selector => Stray.click(css(selector))) + focused.map(label => Stray.focus(label))
+}
+
+fn wander(tab: BrowserTab, stray: Stray) {
+  match stray {
+    :click(target) => tab.click(target)
+    :focus(target) => tab.focus(target)
+  }
+}
+
+test "wherever the focus strays between keys, they do what they'd have done in the entry" {
+  set_time_limit(2m)
+  var dice = random.new(each(1..=6))
+  (steady, straying) = (open_tab("/", browser: "steady"), open_tab("/"))
+  for tab in [steady, straying] { call(tab, ["new", "1 2", "2 1"]) }
+  edits = ["space", "enter", "backspace"]
+  keys = ["1", "2", "1", "2", "×", "’", "space", "space", "enter", "backspace", "up", "escape"]
+  for _ in 0..50 {
+    key = keys[dice.below(keys.size)]
+    reaches_entry = key.char_count() == 1 or (edits.has(key) and steady.value("Entry") != "")
+    if reaches_entry { wander(straying, strays()[dice.below(strays().size)]) }
+    for tab in [steady, straying] { tab.press(key) }
+    expect straying.is_focused("Entry")
+    expect (key, straying.value("Entry")) == (key, steady.value("Entry"))
+    expect straying.texts(css(".lines, .prompt")) == steady.texts(css(".lines, .prompt"))
+  }
+}
+
+test "a correction goes on after a stray click, even when it has got as far as what the line says" {
+  tab = open_with(["12 1", "a1"])
+  type_keys(tab, "12 1")
+  tab.click(css("h1"))
+  (rest, line) = each(("1", `12' 11"`), (" 1/2", `12' 1 1/2"`))
+  type_keys(tab, "{rest}\n")
+  expect lines_on(tab) == [line]
+}
+
+test "after a stray click, a space or Backspace acts at the cursor, and a digit goes on at the end" {
+  tab = open_with([])
+  type_keys(tab, "126")
+  tab.press("left")
+  tab.click(css("h1"))
+  (key, text) = each(("space", "12 6"), ("backspace", "16"), ("0", "1260"))
+  tab.press(key)
+  expect tab.value("Entry") == text
+}
+
+test "a shortcut of the browser's, such as copying, leaves the focus where it is" {
+  tab = open_with([])
+  type_keys(tab, "12")
+  tab.press_in("Help", each("ctrl+c", "meta+c", "shift", "left"))
+  expect tab.is_focused("Help") and tab.value("Entry") == "12"
 }
 
 test "a length that's called just after the width is picked doesn't change the width" {
