@@ -2,6 +2,7 @@
 import browser
 import widgets/shortcuts { Command }
 import widgets/toasts
+import ./cursor
 import ./desk
 import ./order_text
 
@@ -24,13 +25,20 @@ var listener = shortcuts.Listener()
 pub fn press(key: KeyEvent) {
   if @listener.press(key, all) is some(asked) { return run(asked) }
 
-  // A number that's called while the focus is elsewhere mustn't be lost.
-  is_typing = key.key.size == 1 and key.key != " " and not (key.ctrl or key.meta or key.alt)
-  if is_typing and not key.in_text_field {
-    key.prevent_default()
-    desk.set_text(if desk.pad.has_untouched_row() { key.key } else { desk.pad.text + key.key })
-    Window.focus("entry")
+  // What's typed while the focus is elsewhere mustn't be lost. The focus moves before the browser
+  // acts on the key, so the key lands in the entry.
+  if key.in_text_field { return }
+  if key.key is " " | "Enter" | "Backspace" {
+    if not desk.pad.text.is_empty() { cursor.focus() }
+  } else if is_character(key) {
+    if not desk.pad.has_untouched_row() { cursor.move_to_end() }
+    cursor.focus()
   }
+}
+
+// Some keyboards type a quote with a dead key, and @ with AltGr, which counts as Ctrl and Alt.
+fn is_character(key: KeyEvent) -> Bool {
+  (key.key.char_count() == 1 or key.key == "Dead") and not key.meta and (key.alt or not key.ctrl)
 }
 
 // A drop-down list would take a called length for the start of one of its own choices.

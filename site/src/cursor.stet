@@ -4,6 +4,11 @@ import browser
 
 fn entry() -> HTMLInputElement? { document.get_element_by_id("entry")?.as<HTMLInputElement>() }
 
+// Unlike Window.focus, this doesn't wait for the page to be drawn.
+pub fn focus() {
+  if entry() is some(field) { field.focus() }
+}
+
 pub fn select_all() {
   if entry() is some(field) { field.select() }
 }
