@@ -1,5 +1,5 @@
 import test_tabs { css, open_tab }
-import ./helpers { call, lines_on, open_with, order_on }
+import ./helpers { call, lines_on, open_with, order_on, type_keys }
 
 with test_tabs
 
@@ -21,6 +21,16 @@ test "the arrow keys pick from a list" {
   tab = open_with(["10"])
   tab.press_in("Round up to", "down")
   expect order_on(tab) == [`1 @ 10' 2": A1`]
+}
+
+test "a length that's called after a click on the cover or the rounding changes neither" {
+  tab = open_with(["pitch 6"])
+  tab.click(each("Panel covers", "Round up to"))
+  type_keys(tab, "12 6\n")
+  call(tab, ["16 4 down x10"])
+  figures = tab.texts(css("article .figure"))
+  expect (figures.size, figures[0], figures[figures.size - 1]) == (11, `12' 6"`, `2' 11 1/16"`)
+  expect (tab.value("Panel covers"), tab.value("Round up to")) == ("sixteen", "half")
 }
 
 test "Enter in a box goes back to the entry, without entering what's half typed there" {
