@@ -1,6 +1,6 @@
 import random
 import test_tabs { BrowserTab, css, open_blank_tab, open_tab, role }
-import ./helpers { call, lines_on, open_with, order_on, type_keys }
+import ./helpers { call, lines_on, open_with, order_on, settings_on, type_keys }
 
 with test_tabs
 
@@ -78,6 +78,28 @@ test "a number that's typed while the focus is elsewhere still reaches the pad" 
   }
 
   expect called >= 9
+}
+
+test "whichever control was just worked, a length reaches the pad and changes no setting" {
+  set_time_limit(2m)
+  tab = open_with(["9"])
+  way = each("click", "space", "enter", "alt+down")
+  var worked = 0
+  for distance in 1..40 {
+    tab.focus("Entry")
+    for _ in 0..distance { tab.press("tab") }
+    if tab.is_focused("Entry") { break }
+    if tab.count(css("button:focus, select:focus, [type=radio]:focus")) == 0 { continue }
+    if way == "click" { tab.click(css(":focus")) } else { tab.press(way) }
+    if tab.is_visible(role(:dialog)) { tab.press("escape") }
+
+    (lines, settings) = (lines_on(tab), settings_on(tab))
+    type_keys(tab, "12 6\n")
+    expect lines_on(tab) == lines + [`12' 6"`] and settings_on(tab) == settings
+    worked += 1
+  }
+
+  expect worked >= 9
 }
 
 test "a space after a stray click still parts the feet from the inches" {
