@@ -199,8 +199,11 @@ it is only tested. These gaps apply to them all:
   it out. A `v` on a run's new end makes the whole run a valley.
 - An unclear length is refused, such as `12.5`, `12 1/2`, `12,6` or `12', 6"`. So is a number that
   isn't a whole sixteenth, so reading never rounds.
-- Typing goes to the entry from anywhere but a text box or the help, so the cover and the rounding
-  are picked with the arrow keys or the mouse.
+- Typing goes to the entry from anywhere but a text box or the help. A character goes on from the
+  entry's end, or over a line that has just been opened. A space, Enter and Backspace act at the
+  entry's cursor while it holds any text, and otherwise work the buttons.
+- So the cover and the rounding are rows of choices, which are picked with the mouse, a finger or the
+  arrow keys, and never by typing.
 - A length is under 100 feet, a line has up to 200 panels, and the overhang is up to 12 inches.
 - A panel is queried when it breaks the face's outline by over 2 inches. That's a hint, which never
   blocks an order, and it can miss a wrong number that happens to fit the outline.
@@ -238,3 +241,4 @@ It uses Stet's look, data_table, undo, tabs, dialog, toasts, shortcuts and icons
 - data_table's grid for the pad's lines, since a line is retyped whole and not edited by the cell.
 - sortable, panes and zoomable, since the page is worked from one field, and each sketch fits whole.
 - tooltips and menus, since its few buttons are all labeled and in sight.
+- menus' Select for the cover and the rounding, since typing picks from it.

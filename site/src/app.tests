@@ -50,7 +50,7 @@ test "the sketches, the order, the laying plan and the copied message match a sl
     }
   }
 
-  tab.type("Round up to", rounding)
+  tab.click(rounding)
   expect tab.count(css("article .panel")) == panels.size
   expect tab.texts(css("article .figure")) == panels.map(panel => feet_and_inches(panel.measured))
 

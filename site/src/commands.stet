@@ -41,12 +41,6 @@ fn is_character(key: KeyEvent) -> Bool {
   (key.key.char_count() == 1 or key.key == "Dead") and not key.meta and (key.alt or not key.ctrl)
 }
 
-// A drop-down list would take a called length for the start of one of its own choices.
-pub fn press_in_list(key: KeyEvent) {
-  key.stop_propagation()
-  press(KeyEvent { ..key, in_text_field: false })
-}
-
 // The entry nearly always has the focus, so every shortcut works there, even the one for Undo.
 pub fn press_in_entry(key: KeyEvent) {
   if key.key == "?" and desk.pad.text.starts_with("#") { return }

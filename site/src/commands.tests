@@ -61,8 +61,7 @@ test "flipping to the order doesn't enter what's half typed" {
 test "a number that's typed while the focus is elsewhere still reaches the pad" {
   set_time_limit(2m)
   tab = open_with(["9"])
-  boxes = ["Panel covers", "Round up to", "Eave overhang"]
-  before = boxes.map(box => tab.value(box))
+  before = (settings_on(tab), tab.value("Eave overhang"))
 
   // Each round tabs one control further, until it gets back to the entry.
   var called = 0
@@ -70,11 +69,11 @@ test "a number that's typed while the focus is elsewhere still reaches the pad" 
     tab.focus("Entry")
     for _ in 0..distance { tab.press("tab") }
     if tab.is_focused("Entry") { break }
-    if tab.count(css("input:focus")) > 0 { continue }
+    if tab.count(css("input:not([type=radio]):focus")) > 0 { continue }
     for key in ["1", "2", "space", "6", "enter"] { tab.press(key) }
     called += 1
     expect lines_on(tab)[1..] == List.filled(called, Text(`12' 6"`))
-    expect boxes.map(box => tab.value(box)) == before
+    expect (settings_on(tab), tab.value("Eave overhang")) == before
   }
 
   expect called >= 9
@@ -137,7 +136,7 @@ type Stray = click(Text) | focus(Text)
 
 fn strays() -> List<Stray> {
   clicked = ["h1", "[role=tab]:first-child", "[role=tab]:last-child", ".titles"]
-  focused = ["Help", "New job", "Copy", "Enter", "Panel covers", "Round up to"]
+  focused = ["Help", "New job", "Copy", "Enter", `16"`, `1/2"`]
   clicked.map(selector => Stray.click(css(selector))) + focused.map(label => Stray.focus(label))
 }
 
@@ -194,10 +193,10 @@ test "a shortcut of the browser's, such as copying, leaves the focus where it is
 
 test "a length that's called just after the width is picked doesn't change the width" {
   tab = open_with([])
-  tab.type("Panel covers", `24"`)
-  tab.focus("Panel covers")
+  tab.click(`24"`)
+  tab.focus(`24"`)
   for key in ["1", "2", "space", "6", "enter"] { tab.press(key) }
-  expect tab.value("Panel covers") == "twenty_four"
+  expect settings_on(tab) == [`24"`, `1/2"`]
   expect lines_on(tab) == [`12' 6"`]
 }
 

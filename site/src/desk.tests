@@ -28,7 +28,7 @@ test "an overhang or a rounding that's changed in one tab is kept by the other" 
   first = open_with(["10", "#Back"])
   second = open_tab("/")
   call(second, ["eave 2 1/8"])
-  second.type("Round up to", `1/4"`)
+  second.click(`1/4"`)
   call(first, ["8"])
   expect order_on(each(first, second)) == [`1 @ 10' 2 1/4": A1`, `1 @ 8' 2 1/4": B1`]
 }
@@ -95,7 +95,7 @@ test "whatever is done first in a tab that has missed a save, it has that work a
       tab.type(each("Job", "Panel"), "Mill")
       tab.press("enter")
     }
-    "list" => tab.type("Panel covers", `24"`)
+    "list" => tab.click(`24"`)
     else => {
       tab.type("Eave overhang", "3")
       tab.press("enter")

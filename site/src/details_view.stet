@@ -1,5 +1,4 @@
 // The boxes at the top of the pad, which apply to the whole job.
-import ./commands
 import ./desk
 import ./job { Width }
 import ./length { inches }
@@ -31,26 +30,28 @@ pub view Details() {
         on.keydown.enter.prevent={Window.focus("entry")}
       />
     </label>
-    <label>
-      "Panel covers"
-      <select
-        value={desk.job.width}
-        on.change={desk.change_details(it => it.width = value)}
-        on.keydown={commands.press_in_list(event)}
-      >
-        for width in Width.all { <option value={width.name}>"{width.inches}\""</option> }
-      </select>
-    </label>
-    <label>
-      "Round up to"
-      <select
-        value={desk.job.rounding}
-        on.change={desk.change_details(it => it.rounding = value)}
-        on.keydown={commands.press_in_list(event)}
-      >
-        for rounding in Rounding.all { <option value={rounding.name}>{rounding.label}</option> }
-      </select>
-    </label>
+    <fieldset class="cover">
+      <legend>"Panel covers"</legend>
+      for width in Width.all {
+        <Choice
+          group="cover"
+          label="{width.inches}\""
+          is_picked={width == desk.job.width}
+          on.pick={desk.change_details(it => it.width = width)}
+        />
+      }
+    </fieldset>
+    <fieldset class="rounding">
+      <legend>"Round up to"</legend>
+      for rounding in Rounding.all {
+        <Choice
+          group="rounding"
+          label={rounding.label}
+          is_picked={rounding == desk.job.rounding}
+          on.pick={desk.change_details(it => it.rounding = rounding)}
+        />
+      }
+    </fieldset>
     <OverhangField/>
     if desk.job.within is some(distance) {
       <div class="within">"Near lengths share a line " <b>"within {inches(distance)}"</b></div>
@@ -58,8 +59,23 @@ pub view Details() {
   </div>
 }
 
+// These aren't in a drop-down list, since an open one keeps what's typed from the page and picks by
+// it. A space doesn't pick either, since it may be the start of a length.
+view Choice(group: Literal, label: Str, is_picked: Bool, on.pick) {
+  <label class="choice">
+    <input
+      type="radio"
+      name={group}
+      checked={is_picked}
+      on.change={on.pick()}
+      on.keydown.space={if desk.pad.text.is_empty() { event.prevent_default() }}
+    />
+    {label}
+  </label>
+}
+
 view OverhangField() {
-  <label>
+  <label class="overhang">
     "Eave overhang"
     <input
       value={desk.unread_overhang else inches(desk.job.overhang)}

@@ -1,5 +1,5 @@
-import test_tabs { css, open_tab }
-import ./helpers { call, lines_on, open_with, order_on, type_keys }
+import test_tabs { css, open_blank_tab, open_tab }
+import ./helpers { call, lines_on, open_with, order_on, settings_on, type_keys }
 
 with test_tabs
 
@@ -7,8 +7,8 @@ test "the boxes at the top of the pad carry through to the order" {
   tab = open_with(["10 x3"])
   tab.type("Job", "Mill barn")
   tab.type("Panel", "29 ga rib")
-  tab.type("Panel covers", `36"`)
-  tab.type("Round up to", `1"`)
+  tab.click(`36"`)
+  tab.click(`1"`)
   tab.type("Eave overhang", "2 1/8")
   tab.press("enter")
   expect tab.is_focused("Entry") and tab.value("Eave overhang") == `2 1/8"`
@@ -17,20 +17,43 @@ test "the boxes at the top of the pad carry through to the order" {
     == ["Mill barn", `29 ga rib, 36" cover`, "3", `30' 9"`, "93 sq ft"]
 }
 
-test "the arrow keys pick from a list" {
+test "the arrow keys pick the cover and the rounding, and leave a half-typed entry alone" {
   tab = open_with(["10"])
-  tab.press_in("Round up to", "down")
-  expect order_on(tab) == [`1 @ 10' 2": A1`]
+  type_keys(tab, "12 ")
+  tab.press_in(`16"`, "right")
+  for key in ["right", "tab", "down"] { tab.press(key) }
+  expect settings_on(tab) == [`24"`, `1"`]
+  type_keys(tab, "6\n")
+  expect order_on(tab) == [`1 @ 12' 8": A2`, `1 @ 10' 2": A1`]
+}
+
+test "so does a finger on a phone, and Undo puts the ring back" {
+  tab = open_blank_tab()
+  tab.add_touch_screen()
+  tab.resize(360, 740)
+  tab.visit("/")
+  for choice in [`36"`, `1/8"`] { tab.tap(choice) }
+  expect settings_on(tab) == [`36"`, `1/8"`]
+  expect not tab.overflows_horizontally(css("fieldset"))
+  tab.tap("Undo")
+  expect settings_on(tab) == [`36"`, `1/2"`]
+}
+
+test "a space before a length doesn't pick a choice that has the focus" {
+  tab = open_with([])
+  tab.focus(`12"`)
+  type_keys(tab, " 12 6\n")
+  expect settings_on(tab) == [`16"`, `1/2"`] and lines_on(tab) == [`12' 6"`]
 }
 
 test "a length that's called after a click on the cover or the rounding changes neither" {
   tab = open_with(["pitch 6"])
-  tab.click(each("Panel covers", "Round up to"))
+  tab.click(each(`16"`, `1/2"`))
   type_keys(tab, "12 6\n")
   call(tab, ["16 4 down x10"])
   figures = tab.texts(css("article .figure"))
   expect (figures.size, figures[0], figures[figures.size - 1]) == (11, `12' 6"`, `2' 11 1/16"`)
-  expect (tab.value("Panel covers"), tab.value("Round up to")) == ("sixteen", "half")
+  expect settings_on(tab) == [`16"`, `1/2"`]
 }
 
 test "Enter in a box goes back to the entry, without entering what's half typed there" {

@@ -256,7 +256,7 @@ test "its far end is taken up to a sixteenth either way, and one undo removes it
   tab.press("ctrl+z")
   expect lines_on(tab) == [`2' 11" → 16' 4"`]
   tab.press("ctrl+z")
-  tab.type("Panel covers", `24"`)
+  tab.click(`24"`)
   call(tab, ["pitch 9", "3 up x3"])
   expect lines_on(tab) == [`3' 0" → 8' 0"`]
 }

@@ -102,7 +102,7 @@ test "a correction is penciled in over the panels that it would replace" {
 
 test "a wide face draws every panel, and numbers those that there's room for" {
   tab = open_with(["20 x45"])
-  tab.type("Panel covers", `24"`)
+  tab.click(`24"`)
   expect tab.count(css("article .panel")) == 45
   expect tab.texts(css("article .place")).join(" ") == "5 10 15 20 25 30 35 40 45"
   expect tab.is_visible(`45 panels, 90' 0" across`)

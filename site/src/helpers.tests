@@ -29,9 +29,7 @@ pub fn open_with(entries: [Str]) -> BrowserTab {
 pub fn lines_on(tab: BrowserTab) -> List<Text> { tab.texts(css(".called")) }
 
 // Gives the cover and the rounding that the pad shows.
-pub fn settings_on(tab: BrowserTab) -> List<Text> {
-  [tab.value("Panel covers"), tab.value("Round up to")]
-}
+pub fn settings_on(tab: BrowserTab) -> List<Text> { tab.texts(css(".choice:has(:checked)")) }
 
 // Gives each line of the order sheet, as in 2 @ 9' 0": A1, B4.
 pub fn order_on(tab: BrowserTab) -> List<Text> {

@@ -52,7 +52,7 @@ test "the step follows the cover, and the pitch that the face meets" {
   expect queries(tab) == []
   call(tab, ["new", "pitch 9", "3 to 11 4 x6"])
   expect queries(tab) == []
-  tab.type("Panel covers", `18"`)
+  tab.click(`18"`)
   expect queries(tab) == [`A1-A6 steps 20", where the pitch gives 22 1/2".`]
 }
 
@@ -78,7 +78,7 @@ test "a short face is queried on the order, and on its sketch once another is be
   call(tab, ["across 40 0 1/16", "#Back"])
   expect queries(tab) == ["Face A has 30 panels, where its width needs 31."]
   expect tab.count(css(".to-go")) == 0
-  tab.type("Panel covers", `24"`)
+  tab.click(`24"`)
   expect queries(tab) == ["Face A has 30 panels, where its width needs 21."]
   expect order_on(tab) == [`30 @ 16' 5 1/2": A1-A30`]
 }
@@ -157,7 +157,7 @@ test "a face's letter with ok settles its count, and nothing else" {
   call(tab, ["B ok"])
   expect refusals(tab) == ["Nothing is queried about face B's count."]
   expect queried_marks(tab) == ["B1-B4"]
-  tab.type("Panel covers", `24"`)
+  tab.click(`24"`)
   expect queries(tab)[0] == "Face A has 30 panels, where its width needs 21."
 }
 
@@ -182,9 +182,9 @@ test "an ok holds just while the numbers behind it are unchanged" {
 
   call(tab, ["new", "last job"])
   expect queries(tab) == []
-  tab.type("Panel covers", `12"`)
+  tab.click(`12"`)
   expect queried_marks(tab) == ["A1-A4", "Face"]
-  tab.type("Panel covers", `16"`)
+  tab.click(`16"`)
   expect queries(tab) == []
 }
 

@@ -186,7 +186,7 @@ test "it's kept by another tab, and by a change at the top of the pad" with test
   first.type("Entry", "16 3 1/4")
   call(second, ["within 3/4"])
   first.press("enter")
-  second.type("Round up to", `1/4"`)
+  second.click(`1/4"`)
   tab = each(first, second)
   expect distance_on(tab) == [`within 3/4"`] and order_on(tab) == [`12 @ 16' 5 1/2": A1-A8, B1-B4`]
 }

@@ -1,5 +1,5 @@
 import test_tabs { BrowserTab, css, open_tab }
-import ./helpers { call, lines_on, open_with, order_on }
+import ./helpers { call, lines_on, open_with, order_on, settings_on }
 
 with test_tabs
 
@@ -15,16 +15,18 @@ test "a cleared job outlasts reloads and an empty pad, and is swapped with the o
 
 test "it comes back with its heading, its settings, its oks and the face that was being called" {
   tab = open_with(["#Front", "#Back", "9 x2, 6 0, 9 x2", "b3 ok", "#Shed", "b", "eave 3"])
-  boxes = [("Job", "Mill barn"), ("Panel", "rib"), ("Panel covers", `36"`), ("Round up to", `1"`)]
+  boxes = [("Job", "Mill barn"), ("Panel", "rib")]
   for (box, text) in boxes { tab.type(box, text) }
+  for choice in [`36"`, `1"`] { tab.click(choice) }
   before = (tab.screen(), boxes.map(it => tab.value(it.0)))
   tab.click("New job")
-  tab.type("Panel covers", `12"`)
-  tab.type("Round up to", `1/8"`)
+  tab.click(`12"`)
+  tab.click(`1/8"`)
   call(tab, ["#No panels", "new"])
   tab.reload()
   call(tab, ["last job"])
   expect (tab.screen(), boxes.map(it => tab.value(it.0))) == before
+  expect settings_on(tab) == [`36"`, `1"`]
   expect tab.is_visible("Next panel: B6") and tab.count(css(".query")) == 0
 }
 
