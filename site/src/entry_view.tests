@@ -56,6 +56,25 @@ test "12, 6 stays put, and the message says how to type each meaning" {
     == ["Is that one panel or two? Type 12 6 for one, or 12 0, 6 0 for two."]
 }
 
+test "12 and 6 that are pasted on two lines are refused, as 12, 6 is" {
+  tab = open_with([])
+  tab.paste("Entry", "12\n6")
+  tab.press("enter")
+  expect tab.value("Entry") == "12, 6" and lines_on(tab) == []
+  expect tab.texts(css("form [role=alert]"))
+    == ["Is that one panel or two? Type 12 6 for one, or 12 0, 6 0 for two."]
+}
+
+test "pasted lines wait for Enter, and are then one entry" {
+  tab = open_with([])
+  tab.paste("Entry", "16 4\n\n16 3 x2\n")
+  expect lines_on(tab) == []
+  tab.press("enter")
+  expect order_on(tab) == [`1 @ 16' 5 1/2": A1`, `2 @ 16' 4 1/2": A2-A3`]
+  tab.press("ctrl+z")
+  expect lines_on(tab) == []
+}
+
 test "the arrows open a line, and typing replaces it" {
   tab = open_with(["9 x2", "8"])
   tab.press("up")
