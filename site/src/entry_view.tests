@@ -75,6 +75,43 @@ test "pasted lines wait for Enter, and are then one entry" {
   expect lines_on(tab) == []
 }
 
+test "whatever parts pasted lines, they read as if they'd been typed with commas" {
+  set_time_limit(2m)
+  tab = open_with([])
+  gap = each("\n", "\r\n", "\r", "\u{b}", "\u{c}", "\u{85}", "\u{2028}", "\u{2029}", "\n \t\n\n")
+  lines = ["12", "6", "3’ 4 x2"]
+  for count in 1..=lines.size {
+    for (before, after) in [(0, 0), (0, 1), (1, 0), (2, 2)] {
+      tab.paste("Entry", gap.repeat(before) + lines[..count].join(gap) + gap.repeat(after))
+      expect tab.value("Entry") == lines[..count].join(", ") and lines_on(tab) == []
+      tab.press("escape")
+    }
+  }
+}
+
+test "a paste lands where typing would, and typing goes on after it" {
+  (keys, text) =
+    each(("", "7’9 6, 50"), ("left", "7’ 6, 509"), ("up", " 6, 50"), ("up down", "7’9 6, 50"))
+  tab = open_with(["8"])
+  type_keys(tab, "7’9")
+  for key in keys.words() { tab.press(key) }
+  tab.paste("Entry", each(" 6\n5\n", " 6, 5"))
+  tab.press("0")
+  expect tab.value("Entry") == text
+}
+
+test "a paste reaches the entry from anywhere but the help and the other text boxes" {
+  tab = open_with([])
+  type_keys(tab, "9")
+  tab.paste(each(css("h1"), "Print", `16"`), each(" 6\n8 4", " 6, 8 4"))
+  expect tab.value("Entry") == "9 6, 8 4" and tab.is_focused("Entry")
+  tab.paste("Job", "Mill")
+  tab.click("Help")
+  tab.paste("Close", "1\n2")
+  tab.press("escape")
+  expect (tab.value("Entry"), tab.value("Job")) == ("9 6, 8 4", "Mill")
+}
+
 test "the arrows open a line, and typing replaces it" {
   tab = open_with(["9 x2", "8"])
   tab.press("up")
