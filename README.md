@@ -81,6 +81,8 @@ panel's overhang, or leave it short of the eave if the overhang is less than tha
     - **It can still miss** a wrong number that fits the outline, such as one that could start a
       hip, and any on a face that has only two panels with no "ok". Within three panels of a corner
       or of another wrong number, or on a face of four, it can miss one or query the wrong panel.
+13. **A pasted line break is a comma,** so `12` and `6` on two lines are refused, as `12, 6` is. Blank
+    lines, and a break at either end, are ignored. Nothing is entered until Enter.
 
 ## Using it
 
@@ -202,7 +204,9 @@ it is only tested. These gaps apply to them all:
 - Typing goes to the entry from anywhere but a text box or the help. A character goes on from the
   entry's end, or over a line that has just been opened. A space, Enter and Backspace act at the
   entry's cursor while it holds any text, and otherwise work the buttons.
-- So the cover and the rounding are rows of choices, which are picked with the mouse, a finger or the
+- A paste goes to the entry from wherever typing does, and text that's dropped on the entry is read
+  as if pasted. Pasted lines are one entry, so a `#` at their start makes them all a face's name.
+- The cover and the rounding are rows of choices, which are picked with the mouse, a finger or the
   arrow keys, and never by typing.
 - A length is under 100 feet, a line has up to 200 panels, and the overhang is up to 12 inches.
 - A panel is queried when it breaks the face's outline by over 2 inches. That's a hint, which never

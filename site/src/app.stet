@@ -8,7 +8,7 @@ import ./papers_view { Papers }
 claim never uses Clipboard.write except [commands.copy_order]
 
 view Page() {
-  <main class="light" on.keydown={commands.press(event)}>
+  <main class="light" on.keydown={commands.press(event)} on.paste={commands.paste(event)}>
     <OrderPad/>
     <Papers/>
     if commands.shows_help { <Help/> }

@@ -5,6 +5,7 @@ import widgets/toasts
 import ./cursor
 import ./desk
 import ./order_text
+import ./shorthand
 
 pub type Action = undo | redo | page_up | page_down | flip | copy_order | print | help
 
@@ -31,9 +32,13 @@ pub fn press(key: KeyEvent) {
   if key.key is " " | "Enter" | "Backspace" {
     if not desk.pad.text.is_empty() { cursor.focus() }
   } else if is_character(key) {
-    if not desk.pad.has_untouched_row() { cursor.move_to_end() }
-    cursor.focus()
+    return_to_entry()
   }
+}
+
+fn return_to_entry() {
+  if not desk.pad.has_untouched_row() { cursor.move_to_end() }
+  cursor.focus()
 }
 
 // Some keyboards type a quote with a dead key, and @ with AltGr, which counts as Ctrl and Alt.
@@ -47,6 +52,25 @@ pub fn press_in_entry(key: KeyEvent) {
   asked = @listener.press(KeyEvent { ..key, in_text_field: false }, all) else return
   key.stop_propagation()
   run(asked)
+}
+
+// A paste goes to the entry from wherever a digit does.
+pub fn paste(pasted: TextEvent) {
+  if pasted.in_text_field or @shows_help { return }
+  return_to_entry()
+  insert(pasted)
+}
+
+// The browser would turn line breaks into spaces, and so join two lengths into one. They can be
+// pasted or dropped, or come from a phone's keyboard.
+pub fn keep_lines_apart(arriving: TextEvent) {
+  if shorthand.with_commas(arriving.text) != arriving.text { insert(arriving) }
+}
+
+fn insert(arriving: TextEvent) {
+  arriving.prevent_default()
+  text = shorthand.with_commas(arriving.text)
+  if not text.is_empty() and cursor.insert(text) is some(whole) { desk.set_text(whole) }
 }
 
 pub fn run(asked: Action) {

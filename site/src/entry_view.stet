@@ -26,6 +26,8 @@ pub view EntryLine() {
       autocapitalize="off"
       spellcheck="false"
       value={desk.pad.text}
+      on.paste={commands.keep_lines_apart(event)}
+      on.beforeinput={commands.keep_lines_apart(event)}
       on.input={desk.set_text(value)}
       on.focus={desk.keep_typing_unselected()}
       on.keydown={commands.press_in_entry(event)}
