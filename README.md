@@ -10,15 +10,6 @@ It's written in Stet, whose pages are experimental. It has only been tried in Ch
     stet prove --thorough
     stet test --thorough --scripts
 
-## A question for the owner
-
-**Is it right that near lengths are always cut at the longest of them?** You asked for the length
-that most of them have, where that can be done. But a panel must never be cut short, and each cut is
-already the shortest that covers its panel and the overhang. So any length but a line's longest
-would leave a panel short. With `within 1/2`, one panel at 16' 5 1/2" and eight at 16' 5" are
-ordered as nine at 16' 5 1/2". Letting the majority win would take up to the distance out of a
-panel's overhang, or leave it short of the eave if the overhang is less than that.
-
 ## What the owner has settled
 
 1. **A mark corrects its own panel.** A mark, or a click on a sketched panel, opens that panel's
@@ -63,6 +54,9 @@ panel's overhang, or leave it short of the eave if the overhang is less than tha
 11. **`within 1/2` puts near lengths on one line of the order.** The distance is from 1/8" to 1".
     - Working down the order, a line starts at the longest cut that isn't on one yet, and takes in
       every cut, on any face, that's no more than the distance from that one.
+    - **A shared line is always cut at its longest length,** even if most of its panels are shorter.
+    - The distance is on top of the rounding, so with both at 1" a panel can be nearly 2" over. One
+      that's under the rounding step combines nothing, but it's still shown.
     - Sharing a line never changes a cut by more than the distance. The order, the copied message
       and the laying plan give each panel the same length.
     - The lines are worked out afresh whenever the job changes. The pad's lines, the sketches and
@@ -81,7 +75,13 @@ panel's overhang, or leave it short of the eave if the overhang is less than tha
     - **It can still miss** a wrong number that fits the outline, such as one that could start a
       hip, and any on a face that has only two panels with no "ok". Within three panels of a corner
       or of another wrong number, or on a face of four, it can miss one or query the wrong panel.
-13. **A pasted line break is a comma,** so `12` and `6` on two lines are refused, as `12, 6` is. Blank
+13. **Outside the help and the other text boxes, what's typed reaches the entry whole and in order,**
+    and never changes the cover or the rounding.
+    - However a line was opened or left, typing goes on from the end of the half-typed entry.
+      Typing over a line that has just been opened replaces its text.
+    - While the entry holds any text, a space, Enter and Backspace do what they'd do in it, from
+      anywhere that a digit reaches it. While it's empty, they work the buttons.
+14. **A pasted line break is a comma,** so `12` and `6` on two lines are refused, as `12, 6` is. Blank
     lines, and a break at either end, are ignored. Nothing is entered until Enter.
 
 ## Using it
@@ -120,7 +120,8 @@ it is only tested. These gaps apply to them all:
   has a count, and the text that an opened line shows.
 - **The page is only tested:** that a key or a click calls the right rule, that the order is made
   from the job on the pad, and that the screen and the printout show what the rules gave. That
-  includes each bar's size, place and label, the read-back, the queries and the warnings.
+  includes where a key or a paste lands, each bar's size, place and label, the read-back, the
+  queries and the warnings. Dropping text on the entry was only tried by hand.
 - **Saving, and hearing from another tab, are only tested.** So is finding a panel that sticks out.
 - **Printing is partly untested.** Tests press Print and read the page in its print styles, but none
   sees the print dialog. Where the pages break was only checked by eye, in a PDF.
@@ -201,9 +202,8 @@ it is only tested. These gaps apply to them all:
   it out. A `v` on a run's new end makes the whole run a valley.
 - An unclear length is refused, such as `12.5`, `12 1/2`, `12,6` or `12', 6"`. So is a number that
   isn't a whole sixteenth, so reading never rounds.
-- Typing goes to the entry from anywhere but a text box or the help. A character goes on from the
-  entry's end, or over a line that has just been opened. A space, Enter and Backspace act at the
-  entry's cursor while it holds any text, and otherwise work the buttons.
+- If the focus has left the entry with the cursor in the middle, a space or Backspace acts at the
+  cursor, and any other character goes on from the end. Tab never selects a half-typed entry.
 - A paste goes to the entry from wherever typing does, and text that's dropped on the entry is read
   as if pasted. Pasted lines are one entry, so a `#` at their start makes them all a face's name.
 - The cover and the rounding are rows of choices, which are picked with the mouse, a finger or the
@@ -218,10 +218,7 @@ it is only tested. These gaps apply to them all:
   that's given other numbers loses it, short of Undo.
 - A face with a width and no panels is short. `A ok` works on a short face that's still being
   called, and its sketch then stops saying how many are to go.
-- A shared line is cut at its longest length, as the question at the top explains. The distance is
-  on top of the rounding, so with both at 1" a panel can be nearly 2" over.
-- The distance can be any sixteenth from 1/8" to 1". One that's under the rounding step combines
-  nothing, but it's still shown on the pad and in the order's note.
+- The `within` distance can be any sixteenth from 1/8" to 1".
 - The sketches show measured lengths, and the laying plan shows cut lengths. Both are stretched to
   fit, and a sketch of over 62 panels has no lengths on it. Faces skip the letters I and O.
 - The order warns of anything that's typed but isn't on it. The browser asks before a reload would
@@ -237,8 +234,8 @@ it is only tested. These gaps apply to them all:
 
 ## The code
 
-The rules have no vars or views. The state is in desk.stet, the keys are in commands.stet, and each
-`_view` file draws one part of the page.
+The rules have no vars or views. The state is in desk.stet, the keys are in commands.stet, the
+entry's cursor is in cursor.stet, and each `_view` file draws one part of the page.
 
 It uses Stet's look, data_table, undo, tabs, dialog, toasts, shortcuts and icons. It leaves out:
 
