@@ -27,6 +27,11 @@ pub fn has_all_selected() -> Bool {
 // Puts text where a key would land, and gives all that's then in the entry.
 pub fn insert(text: Str) -> Text? {
   field = try entry()
-  field.set_range_text(text, try field.selection_start, try field.selection_end, selection_mode: :end)
+  field.set_range_text(
+    text,
+    try field.selection_start,
+    try field.selection_end,
+    selection_mode: :end,
+  )
   field.value
 }

@@ -36,8 +36,8 @@ pub fn read_runs(text: Str, step: Step? = none) -> List<Run> {
 // These are all of Unicode's, since a word processor or a phone may use any of them.
 const line_breaks = ["\r", "\u{b}", "\u{c}", "\u{85}", "\u{2028}", "\u{2029}"]
 
-// Puts several lines on one, with commas between those that aren't blank. A line keeps the spaces at
-// its ends, since it may go on from what's been typed.
+// Puts several lines on one, with commas between those that aren't blank. A line keeps the spaces
+// at its ends, since it may go on from what's been typed.
 pub fn with_commas(pasted: Str) -> Text {
   var text: Text = pasted
   for line_break in line_breaks { text = text.replace(line_break, "\n") }
