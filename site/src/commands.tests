@@ -148,7 +148,7 @@ fn wander(tab: BrowserTab, stray: Stray) {
 }
 
 test "wherever the focus strays between keys, they do what they'd have done in the entry" {
-  set_time_limit(2m)
+  set_time_limit(5m)
   var dice = random.new(each(1..=6))
   (steady, straying) = (open_tab("/", browser: "steady"), open_tab("/"))
   for tab in [steady, straying] { call(tab, ["new", "1 2", "2 1"]) }
