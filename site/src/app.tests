@@ -1,6 +1,6 @@
 import random
 import test_tabs { css, open_tab }
-import ./helpers { call, open_with, order_on }
+import ./helpers { call, open_with, order_on, plan_on, show_order, sketch_on }
 import ./length { feet_and_inches }
 
 with test_tabs
@@ -52,7 +52,7 @@ test "the sketches, the order, the laying plan and the copied message match a sl
 
   tab.click(rounding)
   expect tab.count(css("article .panel")) == panels.size
-  expect tab.texts(css("article .figure")) == panels.map(panel => feet_and_inches(panel.measured))
+  expect sketch_on(tab) == panels.map(panel => feet_and_inches(panel.measured))
 
   ordered = order_on(tab)
   longest_first = panels.sorted_by(panel => -panel.cut)
@@ -61,7 +61,7 @@ test "the sketches, the order, the laying plan and the copied message match a sl
     == groups.map(same => "{same.size} @ {feet_and_inches(same[0].cut)}")
   expect tab.texts(css(".sheet .marks")).map(spans => spelled_out(spans))
     == groups.map(same => same.map(panel => panel.mark))
-  expect tab.texts(css(".plan .figure")) == panels.map(panel => feet_and_inches(panel.cut))
+  expect plan_on(tab) == panels.map(panel => feet_and_inches(panel.cut))
 
   tab.click("Copy")
   message = tab.copied() else ""
@@ -86,8 +86,7 @@ test "with near lengths combined, the order, the message and the plan agree, and
     listed += spelled_out(spans[line]).map(mark => (mark, cut))
   }
 
-  (marks, planned) =
-    (spelled_out("A1-A30, B1-B20, C1-C14, D1-D15"), tab.texts(css(".plan .figure")))
+  (marks, planned) = (spelled_out("A1-A30, B1-B20, C1-C14, D1-D15"), plan_on(tab))
   expect listed.sorted() == List.filled_by(planned.size, i => (marks[i], planned[i])).sorted()
 
   tab.click("Copy")
@@ -110,7 +109,7 @@ test "the page fits a phone and a small laptop, with the entry in sight" {
   entry = tab.bounding_box("Entry")
   expect entry.y + entry.height < F64(height)
   expect not tab.overflows_horizontally(css("html"))
-  _ = order_on(tab)
+  show_order(tab)
   expect not tab.overflows_horizontally(css("html"))
   expect not tab.overflows_horizontally(css(".cut-list"))
 }

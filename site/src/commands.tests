@@ -70,7 +70,7 @@ test "a number that's typed while the focus is elsewhere still reaches the pad" 
     for _ in 0..distance { tab.press("tab") }
     if tab.is_focused("Entry") { break }
     if tab.count(css("input:not([type=radio]):focus")) > 0 { continue }
-    for key in ["1", "2", "space", "6", "enter"] { tab.press(key) }
+    type_keys(tab, "12 6\n")
     called += 1
     expect lines_on(tab)[1..] == List.filled(called, Text(`12' 6"`))
     expect (settings_on(tab), tab.value("Eave overhang")) == before
@@ -195,7 +195,7 @@ test "a length that's called just after the width is picked doesn't change the w
   tab = open_with([])
   tab.click(`24"`)
   tab.focus(`24"`)
-  for key in ["1", "2", "space", "6", "enter"] { tab.press(key) }
+  type_keys(tab, "12 6\n")
   expect settings_on(tab) == [`24"`, `1/2"`]
   expect lines_on(tab) == [`12' 6"`]
 }

@@ -1,9 +1,7 @@
-import test_tabs { BrowserTab, css }
-import ./helpers { call, lines_on, open_with, order_on }
+import test_tabs { css }
+import ./helpers { call, lines_on, open_with, order_on, press_keys, refusals, sketch_on }
 
 with test_tabs
-
-fn sketch_on(tab: BrowserTab) -> List<Text> { tab.texts(css("article .figure")) }
 
 test "a panel that's measured again doesn't cost the rest of its line" {
   tab = open_with(["16 4 x5", "A3", "16 6"])
@@ -47,12 +45,12 @@ test "a line that's opened without naming a panel asks for the count" {
     "click" => tab.click(css(".called"))
     else => {
       call(tab, ["A3"])
-      for key in ["up", "down"] { tab.press(key) }
+      press_keys(tab, "up down")
     }
   }
 
   call(tab, ["16 6"])
-  expect tab.texts(css("form [role=alert]"))
+  expect refusals(tab)
     == ["How many panels? End with the count, like x5. For just one, give its mark, like A1."]
   expect tab.value("Entry") == "16 6"
   expect order_on(tab) == [`5 @ 16' 5 1/2": A1-A5`]

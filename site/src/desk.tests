@@ -1,5 +1,5 @@
 import test_tabs { BrowserTab, css, open_tab }
-import ./helpers { call, lines_on, open_with, order_on }
+import ./helpers { call, lines_on, open_with, order_on, refusals, type_keys }
 
 with test_tabs
 
@@ -139,7 +139,7 @@ test "half a correction is still there after another tab adds a line" {
   first = open_with(["10", "a1"])
   first.type("Entry", "12 ")
   call(open_tab("/"), ["9"])
-  for key in ["6", "enter"] { first.press(key) }
+  type_keys(first, "6\n")
   expect lines_on(first) == [`12' 6"`, `9' 0"`]
 }
 
@@ -149,7 +149,7 @@ test "a correction goes by the pitch and the oks that another tab gives meanwhil
   first.type("Entry", "5 1")
   call(second, ["pitch 9"])
   first.press("enter")
-  expect first.has_text(css("form [role=alert]"), "This run doesn't fit the pitch.")
+  expect refusals(first).any(it => it.contains("This run doesn't fit the pitch."))
   call(second, ["a3 ok"])
   first.press("enter")
   expect lines_on(each(first, second)) == [`3' 0"`, `5' 1"`, `7' 0"`, `9' 0"`]

@@ -1,5 +1,7 @@
 import test_tabs { css, open_blank_tab, open_tab }
-import ./helpers { call, lines_on, open_with, order_on, settings_on, type_keys }
+import ./helpers {
+  call, lines_on, open_with, order_on, press_keys, settings_on, show_order, sketch_on, type_keys,
+}
 
 with test_tabs
 
@@ -21,7 +23,7 @@ test "the arrow keys pick the cover and the rounding, and leave a half-typed ent
   tab = open_with(["10"])
   type_keys(tab, "12 ")
   tab.press_in(`16"`, "right")
-  for key in ["right", "tab", "down"] { tab.press(key) }
+  press_keys(tab, "right tab down")
   expect settings_on(tab) == [`24"`, `1"`]
   type_keys(tab, "6\n")
   expect order_on(tab) == [`1 @ 12' 8": A2`, `1 @ 10' 2": A1`]
@@ -51,7 +53,7 @@ test "a length that's called after a click on the cover or the rounding changes 
   tab.click(each(`16"`, `1/2"`))
   type_keys(tab, "12 6\n")
   call(tab, ["16 4 down x10"])
-  figures = tab.texts(css("article .figure"))
+  figures = sketch_on(tab)
   expect (figures.size, figures[0], figures[figures.size - 1]) == (11, `12' 6"`, `2' 11 1/16"`)
   expect settings_on(tab) == [`16"`, `1/2"`]
 }
@@ -62,7 +64,7 @@ test "Enter in a box goes back to the entry, without entering what's half typed 
   tab.type("Job", "Mill barn")
   tab.press("enter")
   expect tab.is_focused("Entry") and tab.value("Entry") == "12" and lines_on(tab) == []
-  _ = order_on(tab)
+  show_order(tab)
   expect tab.texts(css(".sheet dd")).first() == "Mill barn"
 }
 

@@ -1,5 +1,5 @@
 import test_tabs { BrowserTab, css, open_tab, role }
-import ./helpers { call, lines_on, open_with, order_on, type_keys }
+import ./helpers { call, lines_on, open_with, order_on, press_keys, refusals, sketch_on, type_keys }
 
 with test_tabs
 
@@ -41,10 +41,10 @@ test "a stepped run's read-back says to measure on the long side, and a level on
 test "an unreadable entry stays put with a reason, until it's corrected" {
   tab = open_with(["9", "8, 12 14"])
   expect tab.value("Entry") == "8, 12 14" and tab.is_focused("Entry")
-  expect tab.texts(css("form [role=alert]")) == ["The inches after the feet have to be under 12."]
+  expect refusals(tab) == ["The inches after the feet have to be under 12."]
   expect lines_on(tab) == [`9' 0"`]
   call(tab, ["8, 12 4"])
-  expect tab.count(css("form [role=alert]")) == 0
+  expect refusals(tab) == []
   expect lines_on(tab) == [`9' 0"`, `8' 0"`, `12' 4"`]
 }
 
@@ -52,8 +52,7 @@ test "12, 6 stays put, and the message says how to type each meaning" {
   text = each("12, 6", "12', 6", "12, 6 x8")
   tab = open_with([text])
   expect tab.value("Entry") == text and lines_on(tab) == []
-  expect tab.texts(css("form [role=alert]"))
-    == ["Is that one panel or two? Type 12 6 for one, or 12 0, 6 0 for two."]
+  expect refusals(tab) == ["Is that one panel or two? Type 12 6 for one, or 12 0, 6 0 for two."]
 }
 
 test "12 and 6 that are pasted on two lines are refused, as 12, 6 is" {
@@ -61,8 +60,7 @@ test "12 and 6 that are pasted on two lines are refused, as 12, 6 is" {
   tab.paste("Entry", "12\n6")
   tab.press("enter")
   expect tab.value("Entry") == "12, 6" and lines_on(tab) == []
-  expect tab.texts(css("form [role=alert]"))
-    == ["Is that one panel or two? Type 12 6 for one, or 12 0, 6 0 for two."]
+  expect refusals(tab) == ["Is that one panel or two? Type 12 6 for one, or 12 0, 6 0 for two."]
 }
 
 test "pasted lines wait for Enter, and are then one entry" {
@@ -94,7 +92,7 @@ test "a paste lands where typing would, and typing goes on after it" {
     each(("", "7’9 6, 50"), ("left", "7’ 6, 509"), ("up", " 6, 50"), ("up down", "7’9 6, 50"))
   tab = open_with(["8"])
   type_keys(tab, "7’9")
-  for key in keys.words() { tab.press(key) }
+  press_keys(tab, keys)
   tab.paste("Entry", each(" 6\n5\n", " 6, 5"))
   tab.press("0")
   expect tab.value("Entry") == text
@@ -117,13 +115,13 @@ test "the arrows open a line, and typing replaces it" {
   tab.press("up")
   tab.press("up")
   expect tab.is_visible("Correcting A1-A2") and tab.value("Entry") == "9 0 x2"
-  for key in ["7", "x", "1", "enter"] { tab.press(key) }
+  type_keys(tab, "7x1\n")
   expect lines_on(tab) == [`7' 0"`, `8' 0"`]
 }
 
 test "a line that's opened by a second of its marks is still typed over" {
   tab = open_with(["9 x2", "a1", "a2"])
-  for key in ["7", "enter"] { tab.press(key) }
+  type_keys(tab, "7\n")
   expect (lines_on(tab), tab.texts(css(".pad .count"))) == ([`9' 0"`, `7' 0"`], ["1", "1"])
 }
 
@@ -139,7 +137,7 @@ fn go_on(detour: Detour, tab: BrowserTab) {
     :button => tab.focus("Print")
     :flip => tab.press("ctrl+enter")
     :box => tab.press_in("Job", "enter")
-    :help => for key in ["?", "escape"] { tab.press(key) }
+    :help => press_keys(tab, "? escape")
   }
 }
 
@@ -151,7 +149,7 @@ test "whatever comes between opening a line and typing, the typing takes its pla
       call(tab, ["a1"])
       go_on(first, tab)
       go_on(second, tab)
-      for key in ["{feet + 1}", "space", "{inches}", "enter"] { tab.press(key) }
+      type_keys(tab, "{feet + 1} {inches}\n")
       expect lines_on(tab) == ["{feet + 1}' {inches}\""]
     }
   }
@@ -171,7 +169,7 @@ test "Escape drops a correction, and brings back the entry that was half typed" 
 test "a half-typed entry goes on after a look at another line" {
   tab = open_with(["16 4"])
   type_keys(tab, "16 4 x5, ")
-  for key in ["up", "down"] { tab.press(key) }
+  press_keys(tab, "up down")
   type_keys(tab, "16 3 x4\n")
   expect order_on(tab) == [`6 @ 16' 5 1/2": A1-A6`, `4 @ 16' 4 1/2": A7-A10`]
 }
@@ -212,8 +210,8 @@ fn leave_by(leaving: Leaving, tab: BrowserTab) {
     :key(key) => tab.press(key)
     :button => tab.click("Undo")
     :corrected => type_keys(tab, "#Shed\n")
-    :dropped => for key in ["7", "escape"] { tab.press(key) }
-    :struck_out => for key in ["backspace", "enter"] { tab.press(key) }
+    :dropped => press_keys(tab, "7 escape")
+    :struck_out => press_keys(tab, "backspace enter")
     :other_tab => call(open_tab("/"), ["new"])
   }
 }
@@ -242,10 +240,7 @@ test "however a row is opened and left, typing goes on from the end of the half-
 test "so it does however else the keyboard leaves the entry and comes back" {
   tab = open_with(["9"])
   type_keys(tab, "12 ")
-  for key in each("tab shift+tab", "shift+tab tab", "? escape", "ctrl+enter", "pageup").words() {
-    tab.press(key)
-  }
-
+  press_keys(tab, each("tab shift+tab", "shift+tab tab", "? escape", "ctrl+enter", "pageup"))
   type_keys(tab, "6\n")
   expect lines_on(tab) == [`9' 0"`, `12' 6"`]
 }
@@ -296,12 +291,12 @@ test "that count is in sight on a phone, even during a correction" {
 
 test "a run from one end needs a pitch, and is then an ordinary stepped line" {
   tab = open_with(["12 down x4 v"])
-  expect tab.texts(css("form [role=alert]"))
+  expect refusals(tab)
     == ["That face has no pitch to step by. Give it one, like pitch 6, or give both ends."]
   call(tab, ["pitch 6/12", "12 down x4 v"])
   expect tab.is_visible(`valley, down 17 7/8" each`) and tab.count(css(".query")) == 0
   call(tab, ["pitch 9"])
-  expect tab.texts(css("article .figure")) == [`12' 0"`, `10' 6 1/8"`, `9' 0 1/4"`, `7' 6 3/8"`]
+  expect sketch_on(tab) == [`12' 0"`, `10' 6 1/8"`, `9' 0 1/4"`, `7' 6 3/8"`]
   expect tab.count(css("article .query")) == 1
   expect order_on(tab) == [`1 @ 12' 1 1/2": A1`, `1 @ 10' 8": A2`, `1 @ 9' 2": A3`, `1 @ 7' 8": A4`]
 }
@@ -319,7 +314,7 @@ test "its far end is taken up to a sixteenth either way, and one undo removes it
 
 test "it uses the pitch of the face that it lands on, and pitches are kept with a cleared job" {
   tab = open_with(["across 40", "pitch 9 meets 12", "#Front", "3 up x7", "#Back", "5 down x3"])
-  expect tab.texts(css("article .figure"))[6..] == [`16' 4"`, `5' 0"`, `3' 4"`, `1' 8"`]
+  expect sketch_on(tab)[6..] == [`16' 4"`, `5' 0"`, `3' 4"`, `1' 8"`]
   call(tab, ["A1", "3 up x4"])
   expect lines_on(tab) == [`3' 0" → 9' 8"`, `5' 0" → 1' 8"`]
   call(tab, ["new"])
@@ -339,7 +334,7 @@ test "one with no sensible count or far end stays put" {
     ("5 up", "How many"),
   ] {
     call(tab, [text])
-    expect tab.has_text(css("form [role=alert]"), reason)
+    expect refusals(tab).any(it => it.contains(reason))
     expect tab.value("Entry") == text and lines_on(tab) == []
   }
 }

@@ -1,5 +1,5 @@
 import test_tabs { BrowserTab, css, open_tab }
-import ./helpers { call, open_with, order_on }
+import ./helpers { call, open_with, order_on, order_queries, show_order, sketch_on, sketch_queries }
 
 with test_tabs
 
@@ -13,7 +13,7 @@ fn drawn(tab: BrowserTab, name: Str) -> List<F64> {
 
 test "the panels stand side by side on the eave, each as tall as it's long" {
   tab = open_with(["4 to 16 x4", "16"])
-  expect tab.texts(css("article .figure")) == [`4' 0"`, `8' 0"`, `12' 0"`, `16' 0"`, `16' 0"`]
+  expect sketch_on(tab) == [`4' 0"`, `8' 0"`, `12' 0"`, `16' 0"`, `16' 0"`]
   expect tab.texts(css("article .place")) == ["1", "2", "3", "4", "5"]
   expect drawn(tab, "x") == [16.0, 48.0, 80.0, 112.0, 144.0]
   expect drawn(tab, "height") == [40.0, 80.0, 120.0, 160.0, 160.0]
@@ -38,29 +38,27 @@ test "an entry is only penciled in until it's entered" {
 test "the sample's bad tooth is shown, and is mended as its note says" {
   tab = open_tab("/")
   expect tab.texts(css("article .doubted .place")) == ["16"]
-  expect tab.texts(css("article .query strong")) == [`A16 sticks out at 13' 4".`]
+  expect sketch_queries(tab) == [`A16 sticks out at 13' 4".`]
   call(tab, ["A16", "16 4"])
   expect tab.count(css(".doubted")) == 0 and tab.count(css(".query")) == 0
 }
 
 test "a jump that's been confirmed is queried again if a length changes" {
   tab = open_with(["9 x3", "12 6 x3"])
-  expect tab.texts(css("article .query strong")) == [`A3 to A4 jumps 3' 6".`]
+  expect sketch_queries(tab) == [`A3 to A4 jumps 3' 6".`]
   call(tab, ["A3 ok"])
   expect tab.count(css(".query")) == 0
   call(tab, ["a4", "20 x3"])
-  expect tab.texts(css("article .query strong")) == [`A3 to A4 jumps 11' 0".`]
+  expect sketch_queries(tab) == [`A3 to A4 jumps 11' 0".`]
 }
-
-fn queries_on(tab: BrowserTab) -> List<Text> { tab.texts(css("article .query strong")) }
 
 test "a misheard panel beside one that has an ok is queried, until it has its own" {
   feet = each(60, 19, 10)
   tab = open_with(["16 4 x5", "13 4", "A6 ok", "{feet} 4"])
   query = "A7 sticks out at {feet}' 4\"."
-  expect queries_on(tab) == [query] and tab.texts(css("article .doubted .place")) == ["7"]
+  expect sketch_queries(tab) == [query] and tab.texts(css("article .doubted .place")) == ["7"]
   tab.click("Copy")
-  expect tab.texts(css(".sheet .query strong")) == [query]
+  expect order_queries(tab) == [query]
   expect tab.is_visible("Copied, but see the warning on the order before you send it.")
   call(tab, ["A7 ok"])
   expect tab.count(css(".query")) == 0
@@ -68,7 +66,7 @@ test "a misheard panel beside one that has an ok is queried, until it has its ow
 
 test "so is one at the start of a face" {
   tab = open_with(["60 4", "13 4", "16 4 x5", "A2 ok"])
-  expect queries_on(tab) == [`A1 sticks out at 60' 4".`]
+  expect sketch_queries(tab) == [`A1 sticks out at 60' 4".`]
 }
 
 test "whatever is called after an ok is judged as though that panel stood in line" {
@@ -83,7 +81,7 @@ test "whatever is called after an ok is judged as though that panel stood in lin
   )
   tab = open_with(start)
   call(tab, [next])
-  expect queries_on(tab).join(" ") == query
+  expect sketch_queries(tab).join(" ") == query
 }
 
 test "a click on a panel opens its line" {
@@ -118,9 +116,9 @@ test "each face has its own queries, and an ok settles just the one that it name
     `A8 sticks out at 5' 0".`,
     `B4 sticks out at 6' 0".`,
   ]
-  expect tab.texts(css("article .query strong")) == left
-  _ = order_on(tab)
-  expect tab.texts(css(".sheet .query strong")) == left
+  expect sketch_queries(tab) == left
+  show_order(tab)
+  expect order_queries(tab) == left
   expect tab.texts(css(".plan .doubted .place")) == ["4", "8", "4"]
 }
 
@@ -144,7 +142,7 @@ test "a click on another face corrects that face, from the sketch, the plan or t
 
 test "lengths are written on a face of up to 62 panels" {
   tab = open_with(["20 x62"])
-  expect tab.count(css("article .figure")) == 62
+  expect sketch_on(tab).size == 62
   call(tab, ["20"])
-  expect tab.count(css("article .figure")) == 0
+  expect sketch_on(tab).size == 0
 }

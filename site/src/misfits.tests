@@ -1,21 +1,15 @@
 import test_tabs { BrowserTab, css }
-import ./helpers { call, lines_on, open_with, order_on }
+import ./helpers {
+  call, lines_on, open_with, order_on, order_queries, refusals, show_order, sketch_queries,
+}
 
 with test_tabs
 
-fn sketch_queries(tab: BrowserTab) -> List<Text> {
-  tab.click("Sketches")
-  tab.texts(css("article .query strong"))
-}
-
-fn order_queries(tab: BrowserTab) -> List<Text> {
-  _ = order_on(tab)
-  tab.texts(css(".sheet .query strong"))
-}
-
 // Gives the queries that both the order and the sketches have, and leaves the sketches on top.
 fn queries(tab: BrowserTab) -> List<Text> {
+  show_order(tab)
   found = order_queries(tab)
+  tab.click("Sketches")
   expect sketch_queries(tab) == found
   found
 }
@@ -60,7 +54,7 @@ test "a queried run's panels are highlighted, in the sketch and the laying plan"
   tab = open_with(["9 x2, 9 to 7 x3", "#Back", "pitch 9", "9 x2, 9 to 7 x3, 7 x2", "a"])
   expect queries(tab) == [`B3-B5 steps 12", where the pitch gives 20".`]
   expect tab.texts(css("article .doubted .place")) == ["3", "4", "5"]
-  _ = order_on(tab)
+  show_order(tab)
   expect tab.texts(css(".plan .doubted .place")) == ["3", "4", "5"]
   tab.click(css(".letter", text: "Face B"))
   call(tab, [""])
@@ -70,6 +64,7 @@ test "a queried run's panels are highlighted, in the sketch and the laying plan"
 test "a short face is queried on the order, and on its sketch once another is being called" {
   tab = open_with(["across 40", "16 4 x28"])
   expect sketch_queries(tab) == [] and tab.texts(css(".to-go")) == ["2 panels to go"]
+  show_order(tab)
   expect order_queries(tab) == ["Face A has 28 panels, where its width needs 30."]
   tab.click("Copy")
   expect tab.is_visible("Copied, but see the warning on the order before you send it.")
@@ -85,6 +80,7 @@ test "a short face is queried on the order, and on its sketch once another is be
 
 test "a face with no panels is short, and one with too many is queried at once" {
   tab = open_with(["across 4"])
+  show_order(tab)
   expect order_queries(tab) == ["Face A has 0 panels, where its width needs 3."]
   call(tab, ["9 x4"])
   expect queries(tab) == ["Face A has 4 panels, where its width needs 3."]
@@ -98,8 +94,6 @@ test "the copied message is the same with a pitch, a width and their queries" {
   tab.click("Copy")
   expect tab.copied() == before and order_queries(tab).size == 2
 }
-
-fn refusals(tab: BrowserTab) -> List<Text> { tab.texts(css("form [role=alert]")) }
 
 fn queried_marks(tab: BrowserTab) -> List<Text> { queries(tab).map(text => Text(text.cut(' ').0)) }
 

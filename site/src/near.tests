@@ -1,5 +1,5 @@
 import test_tabs { BrowserTab, css, open_tab }
-import ./helpers { call, lines_on, open_with, order_on }
+import ./helpers { call, lines_on, open_with, order_on, plan_on, refusals, sketch_on }
 import ./job { Face }
 import ./length { Overhang, feet_and_inches, foot }
 import ./order { Order }
@@ -84,10 +84,10 @@ test "near lengths share a line and a cut in the plan, and the pad and sketches 
     with test_tabs {
   tab = open_with(two_hips + ["within 1/2"])
   expect lines_on(tab) == [`16' 4"`, `16' 3 1/2"`]
-  expect tab.texts(css("article .figure"))[7..9] == [`16' 4"`, `16' 3 1/2"`]
+  expect sketch_on(tab)[7..9] == [`16' 4"`, `16' 3 1/2"`]
   expect order_on(tab) == together and total_on(tab) == `181' 0 1/2"`
   expect tab.texts(css(".total")) == [`181' 0 1/2"`]
-  expect tab.texts(css(".plan .figure")) == List.filled(11, Text(`16' 5 1/2"`))
+  expect plan_on(tab) == List.filled(11, Text(`16' 5 1/2"`))
 }
 
 test "the read-back says how many lines the order has, and will have" with test_tabs {
@@ -135,7 +135,7 @@ test "a distance that isn't from 1/8 to 1 stays put" with test_tabs {
   tab = open_with(two_hips + ["within 1/2"])
   for text in ["within", "within 0", "within 1/16", "within 1 1/8", "within 1/3"] {
     call(tab, [text])
-    expect tab.value("Entry") == text and tab.count(css("form [role=alert]")) == 1
+    expect tab.value("Entry") == text and refusals(tab).size == 1
     expect order_on(tab) == together
   }
 

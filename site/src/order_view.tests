@@ -1,5 +1,5 @@
 import test_tabs { css, open_tab }
-import ./helpers { call, open_with, order_on }
+import ./helpers { call, open_with, order_on, order_queries, plan_on, show_order }
 
 with test_tabs
 
@@ -14,8 +14,8 @@ test "the order groups equal cuts, marks every panel and adds up" {
 
 test "the laying plan has each panel's cut length in its place" {
   tab = open_with(["10 to 4 x3", "#Back", "5"])
-  _ = order_on(tab)
-  expect tab.texts(css(".plan .figure")) == [`10' 1 1/2"`, `7' 1 1/2"`, `4' 1 1/2"`, `5' 1 1/2"`]
+  show_order(tab)
+  expect plan_on(tab) == [`10' 1 1/2"`, `7' 1 1/2"`, `4' 1 1/2"`, `5' 1 1/2"`]
   expect tab.texts(css(".plan .place")) == ["1", "2", "3", "1"]
 }
 
@@ -24,7 +24,7 @@ test "a long face's laying plan is in rows at one scale, on the screen and on pa
   expect tab.count(css("article .picture svg")) == 1
   if each(false, true) { tab.set_printing(true) } else { tab.press("ctrl+enter") }
   expect tab.texts(css(".plan .place")) == List.filled_by(65, place => "{place + 1}")
-  cuts = tab.texts(css(".plan .figure"))
+  cuts = plan_on(tab)
   expect cuts.size == 65
   expect [cuts[0], cuts[32], cuts[62], cuts[64]]
     == [`3' 0 1/2"`, `16' 5 1/2"`, `6' 0 1/2"`, `3' 0 1/2"`]
@@ -49,7 +49,7 @@ test "every panel is numbered, in rows from 44 panels on, and no number runs int
   )
   tab = open_with([entry])
   tab.press("ctrl+enter")
-  expect tab.count(css(".plan svg")) == rows and tab.count(css(".plan .figure")) == count
+  expect tab.count(css(".plan svg")) == rows and plan_on(tab).size == count
   numbers = tab.bounding_boxes(css(".plan .place"))
   expect numbers.size == count
   for i in 1..numbers.size { expect not numbers[i].overlaps(numbers[i - 1]) }
@@ -109,9 +109,9 @@ test "an empty order says so" {
 test "the order warns of a bad tooth, and of an entry that never went in" {
   tab = open_tab("/")
   call(tab, ["12 to 3"])
-  _ = order_on(tab)
+  show_order(tab)
   expect tab.is_visible("“12 to 3” is typed but not entered, so it isn't on this order.")
-  expect tab.texts(css(".sheet .query strong")) == [`A16 sticks out at 13' 4".`]
+  expect order_queries(tab) == [`A16 sticks out at 13' 4".`]
 }
 
 test "the order is what's printed, even while the sketches are on top" {

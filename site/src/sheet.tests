@@ -1,5 +1,5 @@
 import test_tabs { BrowserTab, css, open_tab }
-import ./helpers { call, lines_on, open_with, order_on, settings_on }
+import ./helpers { call, lines_on, open_with, order_on, refusals, settings_on }
 
 with test_tabs
 
@@ -62,8 +62,7 @@ test "last job is refused if nothing is kept" {
   }
 
   call(tab, ["last job"])
-  expect tab.texts(css("form [role=alert]"))
-    == ["No job has been cleared, so there's none to bring back."]
+  expect refusals(tab) == ["No job has been cleared, so there's none to bring back."]
   expect tab.value("Entry") == "last job" and tab.is_visible("Order · 64 panels")
 }
 
@@ -165,7 +164,7 @@ test "a pitch or a width that can't be read stays put" {
     "across 1000",
   ] {
     call(tab, [text])
-    expect tab.value("Entry") == text and tab.count(css("form [role=alert]")) == 1
+    expect tab.value("Entry") == text and refusals(tab).size == 1
     expect shapes_on(tab) == ["pitch 9/12"]
   }
 }
