@@ -288,3 +288,14 @@ test "the order warns of each thing that's typed but isn't on it, and of nothing
   for topic in topics { expect warnings.any(warning => warning.contains(topic)) }
   expect tab.is_visible("Copied. Paste it into a message to the supplier.") == topics.is_empty()
 }
+
+test "an empty pad has nothing to copy, and its sketch says so until a length is typed" {
+  tab = open_with([])
+  tab.click("Copy")
+  expect tab.is_visible("There's nothing to copy yet.") and tab.copied() is none
+  tab.click("Sketches")
+  hint = "Panels stand up here as you type their lengths."
+  expect tab.is_visible(hint)
+  type_keys(tab, "9")
+  expect not tab.is_visible(hint)
+}

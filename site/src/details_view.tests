@@ -1,7 +1,5 @@
 import test_tabs { css, open_blank_tab, open_tab }
-import ./helpers {
-  call, lines_on, open_with, order_on, press_keys, settings_on, show_order, sketch_on, type_keys,
-}
+import ./helpers { call, lines_on, open_with, order_on, press_keys, settings_on, show_order, sketch_on, type_keys }
 
 with test_tabs
 

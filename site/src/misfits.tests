@@ -1,7 +1,5 @@
 import test_tabs { BrowserTab, css }
-import ./helpers {
-  call, lines_on, open_with, order_on, order_queries, refusals, show_order, sketch_queries,
-}
+import ./helpers { call, lines_on, open_with, order_on, order_queries, refusals, show_order, sketch_queries }
 
 with test_tabs
 

@@ -168,3 +168,12 @@ test "a pitch or a width that can't be read stays put" {
     expect shapes_on(tab) == ["pitch 9/12"]
   }
 }
+
+test "striking out a face gives the later ones new letters, and one undo gives them back" {
+  tab = open_with(["9", "#Back", "8", "#Shed", "7", "B1"])
+  tab.press("up")
+  call(tab, [""])
+  expect order_on(tab) == [`1 @ 9' 1 1/2": A1`, `1 @ 7' 1 1/2": B1`]
+  tab.press("ctrl+z")
+  expect order_on(tab) == [`1 @ 9' 1 1/2": A1`, `1 @ 8' 1 1/2": B1`, `1 @ 7' 1 1/2": C1`]
+}
