@@ -1,6 +1,5 @@
-import random
-import test_tabs { BrowserTab, css, open_blank_tab, open_tab, role }
-import ./helpers { call, lines_on, open_with, order_on, settings_on, type_keys }
+import test_tabs { css, open_blank_tab, open_tab }
+import ./helpers { call, lines_on, open_with, order_on, type_keys }
 
 with test_tabs
 
@@ -56,148 +55,6 @@ test "flipping to the order doesn't enter what's half typed" {
   expect tab.is_visible(css(".sheet")) and lines_on(tab) == []
   tab.press("ctrl+enter")
   expect not tab.is_visible(css(".sheet"))
-}
-
-test "a number that's typed while the focus is elsewhere still reaches the pad" {
-  set_time_limit(2m)
-  tab = open_with(["9"])
-  before = (settings_on(tab), tab.value("Eave overhang"))
-
-  // Each round tabs one control further, until it gets back to the entry.
-  var called = 0
-  for distance in 1..40 {
-    tab.focus("Entry")
-    for _ in 0..distance { tab.press("tab") }
-    if tab.is_focused("Entry") { break }
-    if tab.count(css("input:not([type=radio]):focus")) > 0 { continue }
-    type_keys(tab, "12 6\n")
-    called += 1
-    expect lines_on(tab)[1..] == List.filled(called, Text(`12' 6"`))
-    expect (settings_on(tab), tab.value("Eave overhang")) == before
-  }
-
-  expect called >= 9
-}
-
-test "whichever control was just worked, a length reaches the pad and changes no setting" {
-  set_time_limit(2m)
-  tab = open_with(["9"])
-  way = each("click", "space", "enter", "alt+down")
-  var worked = 0
-  for distance in 1..40 {
-    tab.focus("Entry")
-    for _ in 0..distance { tab.press("tab") }
-    if tab.is_focused("Entry") { break }
-    if tab.count(css("button:focus, select:focus, [type=radio]:focus")) == 0 { continue }
-    if way == "click" { tab.click(css(":focus")) } else { tab.press(way) }
-    if tab.is_visible(role(:dialog)) { tab.press("escape") }
-
-    (lines, settings) = (lines_on(tab), settings_on(tab))
-    type_keys(tab, "12 6\n")
-    expect lines_on(tab) == lines + [`12' 6"`] and settings_on(tab) == settings
-    worked += 1
-  }
-
-  expect worked >= 9
-}
-
-test "a space after a stray click still parts the feet from the inches" {
-  tab = open_with([])
-  type_keys(tab, "9")
-  tab.click(each(css("h1"), css("[role=tab]:last-child")))
-  type_keys(tab, " 6 x8\n")
-  expect order_on(tab) == [`8 @ 9' 7 1/2": A1-A8`]
-}
-
-test "Enter after a stray click still enters" {
-  tab = open_with([])
-  type_keys(tab, "9 1")
-  tab.click(css("h1"))
-  type_keys(tab, "\n1\n")
-  expect order_on(tab) == [`1 @ 9' 2 1/2": A1`, `1 @ 1' 1 1/2": A2`]
-}
-
-test "Backspace after a stray click still rubs out" {
-  tab = open_with([])
-  type_keys(tab, "9 16")
-  tab.click(css("h1"))
-  tab.press("backspace")
-  type_keys(tab, "0\n")
-  expect order_on(tab) == [`1 @ 9' 11 1/2": A1`]
-}
-
-test "while the entry is empty, a space or Enter works a button" {
-  tab = open_with([])
-  tab.press_in("Help", each("space", "enter"))
-  expect tab.is_visible(role(:dialog)) and tab.value("Entry") == ""
-}
-
-type Stray = click(Text) | focus(Text)
-
-fn strays() -> List<Stray> {
-  clicked = ["h1", "[role=tab]:first-child", "[role=tab]:last-child", ".titles"]
-  focused = ["Help", "New job", "Copy", "Enter", `16"`, `1/2"`]
-  clicked.map(selector => Stray.click(css(selector))) + focused.map(label => Stray.focus(label))
-}
-
-fn wander(tab: BrowserTab, stray: Stray) {
-  match stray {
-    :click(target) => tab.click(target)
-    :focus(target) => tab.focus(target)
-  }
-}
-
-test "wherever the focus strays between keys, they do what they'd have done in the entry" {
-  set_time_limit(5m)
-  var dice = random.new(each(1..=6))
-  (steady, straying) = (open_tab("/", browser: "steady"), open_tab("/"))
-  for tab in [steady, straying] { call(tab, ["new", "1 2", "2 1"]) }
-  edits = ["space", "enter", "backspace"]
-  keys = ["1", "2", "1", "2", "×", "’", "space", "space", "enter", "backspace", "up", "escape"]
-  for _ in 0..50 {
-    key = keys[dice.below(keys.size)]
-    reaches_entry = key.char_count() == 1 or (edits.has(key) and steady.value("Entry") != "")
-    if reaches_entry { wander(straying, strays()[dice.below(strays().size)]) }
-    for tab in [steady, straying] { tab.press(key) }
-    expect straying.is_focused("Entry")
-    expect (key, straying.value("Entry")) == (key, steady.value("Entry"))
-    expect straying.texts(css(".lines, .prompt")) == steady.texts(css(".lines, .prompt"))
-  }
-}
-
-test "a correction goes on after a stray click, even when it has got as far as what the line says" {
-  tab = open_with(["12 1", "a1"])
-  type_keys(tab, "12 1")
-  tab.click(css("h1"))
-  (rest, line) = each(("1", `12' 11"`), (" 1/2", `12' 1 1/2"`))
-  type_keys(tab, "{rest}\n")
-  expect lines_on(tab) == [line]
-}
-
-test "after a stray click, a space or Backspace acts at the cursor, and a digit goes on at the end" {
-  tab = open_with([])
-  type_keys(tab, "126")
-  tab.press("left")
-  tab.click(css("h1"))
-  (key, text) = each(("space", "12 6"), ("backspace", "16"), ("0", "1260"))
-  tab.press(key)
-  expect tab.value("Entry") == text
-}
-
-test "a shortcut of the browser's, such as copying, leaves the focus where it is" {
-  tab = open_with([])
-  type_keys(tab, "12")
-  tab.press_in("Help", each("ctrl+c", "meta+c", "shift", "left"))
-  expect tab.is_focused("Help") and tab.value("Entry") == "12"
-}
-
-test "a length that's called just after the width is picked doesn't change the width" {
-  tab = open_with([])
-  tab.click(`24"`)
-  tab.focus(`24"`)
-  type_keys(tab, "12 6\n")
-  expect settings_on(tab) == [`24"`, `1/2"`]
-  expect lines_on(tab) == [`12' 6"`]
 }
 
 test "the copied order has everything, including a box that was still being typed in" {

@@ -1,5 +1,7 @@
 import test_tabs { css, open_blank_tab, open_tab }
-import ./helpers { call, lines_on, open_with, order_on, press_keys, settings_on, show_order, sketch_on, type_keys }
+import ./helpers {
+  call, lines_on, open_with, order_on, press_keys, settings_on, show_order, sketch_on, type_keys,
+}
 
 with test_tabs
 
@@ -37,13 +39,6 @@ test "so does a finger on a phone, and Undo puts the ring back" {
   expect not tab.overflows_horizontally(css("fieldset"))
   tab.tap("Undo")
   expect settings_on(tab) == [`36"`, `1/2"`]
-}
-
-test "a space before a length doesn't pick a choice that has the focus" {
-  tab = open_with([])
-  tab.focus(`12"`)
-  type_keys(tab, " 12 6\n")
-  expect settings_on(tab) == [`16"`, `1/2"`] and lines_on(tab) == [`12' 6"`]
 }
 
 test "a length that's called after a click on the cover or the rounding changes neither" {

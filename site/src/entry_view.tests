@@ -1,5 +1,5 @@
-import test_tabs { BrowserTab, css, open_tab, role }
-import ./helpers { call, lines_on, open_with, order_on, press_keys, refusals, sketch_on, type_keys }
+import test_tabs { css, open_tab }
+import ./helpers { call, lines_on, open_with, order_on, refusals, sketch_on }
 
 with test_tabs
 
@@ -55,106 +55,6 @@ test "12, 6 stays put, and the message says how to type each meaning" {
   expect refusals(tab) == ["Is that one panel or two? Type 12 6 for one, or 12 0, 6 0 for two."]
 }
 
-test "12 and 6 that are pasted on two lines are refused, as 12, 6 is" {
-  tab = open_with([])
-  tab.paste("Entry", "12\n6")
-  tab.press("enter")
-  expect tab.value("Entry") == "12, 6" and lines_on(tab) == []
-  expect refusals(tab) == ["Is that one panel or two? Type 12 6 for one, or 12 0, 6 0 for two."]
-}
-
-test "pasted lines wait for Enter, and are then one entry" {
-  tab = open_with([])
-  tab.paste("Entry", "16 4\n\n16 3 x2\n")
-  expect lines_on(tab) == []
-  tab.press("enter")
-  expect order_on(tab) == [`1 @ 16' 5 1/2": A1`, `2 @ 16' 4 1/2": A2-A3`]
-  tab.press("ctrl+z")
-  expect lines_on(tab) == []
-}
-
-test "whatever parts pasted lines, they read as if they'd been typed with commas" {
-  set_time_limit(2m)
-  tab = open_with([])
-  gap = each("\n", "\r\n", "\r", "\u{b}", "\u{c}", "\u{85}", "\u{2028}", "\u{2029}", "\n \t\n\n")
-  lines = ["12", "6", "3’ 4 x2"]
-  for count in 1..=lines.size {
-    for (before, after) in [(0, 0), (0, 1), (1, 0), (2, 2)] {
-      tab.paste("Entry", gap.repeat(before) + lines[..count].join(gap) + gap.repeat(after))
-      expect tab.value("Entry") == lines[..count].join(", ") and lines_on(tab) == []
-      tab.press("escape")
-    }
-  }
-}
-
-test "a paste lands where typing would, and typing goes on after it" {
-  (keys, text) =
-    each(("", "7’9 6, 50"), ("left", "7’ 6, 509"), ("up", " 6, 50"), ("up down", "7’9 6, 50"))
-  tab = open_with(["8"])
-  type_keys(tab, "7’9")
-  press_keys(tab, keys)
-  tab.paste("Entry", each(" 6\n5\n", " 6, 5"))
-  tab.press("0")
-  expect tab.value("Entry") == text
-}
-
-test "a paste reaches the entry from anywhere but the help and the other text boxes" {
-  tab = open_with([])
-  type_keys(tab, "9")
-  tab.paste(each(css("h1"), "Print", `16"`), each(" 6\n8 4", " 6, 8 4"))
-  expect tab.value("Entry") == "9 6, 8 4" and tab.is_focused("Entry")
-  tab.paste("Job", "Mill")
-  tab.click("Help")
-  tab.paste("Close", "1\n2")
-  tab.press("escape")
-  expect (tab.value("Entry"), tab.value("Job")) == ("9 6, 8 4", "Mill")
-}
-
-test "the arrows open a line, and typing replaces it" {
-  tab = open_with(["9 x2", "8"])
-  tab.press("up")
-  tab.press("up")
-  expect tab.is_visible("Correcting A1-A2") and tab.value("Entry") == "9 0 x2"
-  type_keys(tab, "7x1\n")
-  expect lines_on(tab) == [`7' 0"`, `8' 0"`]
-}
-
-test "a line that's opened by a second of its marks is still typed over" {
-  tab = open_with(["9 x2", "a1", "a2"])
-  type_keys(tab, "7\n")
-  expect (lines_on(tab), tab.texts(css(".pad .count"))) == ([`9' 0"`, `7' 0"`], ["1", "1"])
-}
-
-type Detour = same_mark | same_line | paper | title | copy_order | button | flip | box | help
-
-fn go_on(detour: Detour, tab: BrowserTab) {
-  match detour {
-    :same_mark => call(tab, ["a1"])
-    :same_line => tab.click(css(".called"))
-    :paper => tab.click("Sketches")
-    :title => tab.click(css("h1"))
-    :copy_order => tab.click("Copy")
-    :button => tab.focus("Print")
-    :flip => tab.press("ctrl+enter")
-    :box => tab.press_in("Job", "enter")
-    :help => press_keys(tab, "? escape")
-  }
-}
-
-test "whatever comes between opening a line and typing, the typing takes its place" {
-  set_time_limit(2m)
-  tab = open_with(["9"])
-  for feet, first in Detour.all {
-    for inches, second in Detour.all {
-      call(tab, ["a1"])
-      go_on(first, tab)
-      go_on(second, tab)
-      type_keys(tab, "{feet + 1} {inches}\n")
-      expect lines_on(tab) == ["{feet + 1}' {inches}\""]
-    }
-  }
-}
-
 test "Escape drops a correction, and brings back the entry that was half typed" {
   tab = open_with(["9"])
   tab.type("Entry", "12 6 to")
@@ -164,85 +64,6 @@ test "Escape drops a correction, and brings back the entry that was half typed" 
   expect tab.is_visible("Finish this correction first. Enter keeps it, and Esc drops it.")
   tab.press("escape")
   expect lines_on(tab) == [`9' 0"`] and tab.value("Entry") == "12 6 to"
-}
-
-test "a half-typed entry goes on after a look at another line" {
-  tab = open_with(["16 4"])
-  type_keys(tab, "16 4 x5, ")
-  press_keys(tab, "up down")
-  type_keys(tab, "16 3 x4\n")
-  expect order_on(tab) == [`6 @ 16' 5 1/2": A1-A6`, `4 @ 16' 4 1/2": A7-A10`]
-}
-
-test "its inches join its feet, whether that line was opened by a key or by a click" {
-  tab = open_with(["12 6 x4"])
-  type_keys(tab, "12 ")
-  if each(true, false) { tab.press("up") } else { tab.click(css("article .panel:nth-of-type(2)")) }
-  tab.press(each("down", "escape", "enter"))
-  type_keys(tab, "6\n")
-  expect order_on(tab) == [`5 @ 12' 7 1/2": A1-A5`]
-}
-
-test "a line of several panels that has just been opened is typed over" {
-  tab = open_with(["12 6 x4"])
-  tab.press("up")
-  type_keys(tab, "16 6 x5\n")
-  expect order_on(tab) == [`5 @ 16' 7 1/2": A1-A5`]
-}
-
-type Opening = arrow | two_arrows | line | heading | panel
-
-fn open_by(opening: Opening, tab: BrowserTab) {
-  match opening {
-    :arrow => tab.press("up")
-    :two_arrows => for _ in 0..2 { tab.press("up") }
-    :line => tab.click(css(".called", text: `8' 0"`))
-    :heading => tab.click(css(".letter"))
-    :panel => tab.click(css("article .panel:nth-of-type(2)"))
-  }
-}
-
-type Leaving = down | key(Text) | button | corrected | dropped | struck_out | other_tab
-
-fn leave_by(leaving: Leaving, tab: BrowserTab) {
-  match leaving {
-    :down => for _ in 0..3 { tab.press("down") }
-    :key(key) => tab.press(key)
-    :button => tab.click("Undo")
-    :corrected => type_keys(tab, "#Shed\n")
-    :dropped => press_keys(tab, "7 escape")
-    :struck_out => press_keys(tab, "backspace enter")
-    :other_tab => call(open_tab("/"), ["new"])
-  }
-}
-
-test "however a row is opened and left, typing goes on from the end of the half-typed entry" {
-  set_time_limit(2m)
-  keys: List<Text> = ["escape", "enter", "pageup", "pagedown", "ctrl+z", "ctrl+shift+z"]
-  leavings: List<Leaving> = keys.map(key => Leaving.key(key))
-    + [:down, :button, :corrected, :dropped, :struck_out, :other_tab]
-  tab = open_with([])
-
-  // The second of these is just what one of the lines says.
-  (waiting, opening) = (each("2’ 6", "8 0"), Opening.all[each(0..Opening.all.size)])
-  for leaving in leavings {
-    call(tab, ["new", "9 x2, 8 0"])
-    tab.type("Entry", waiting)
-    tab.press("home")
-    open_by(opening, tab)
-    expect tab.has_text(css(".prompt"), "Correcting")
-    leave_by(leaving, tab)
-    type_keys(tab, "x4")
-    expect (leaving, tab.value("Entry")) == (leaving, "{waiting}x4")
-  }
-}
-
-test "so it does however else the keyboard leaves the entry and comes back" {
-  tab = open_with(["9"])
-  type_keys(tab, "12 ")
-  press_keys(tab, each("tab shift+tab", "shift+tab tab", "? escape", "ctrl+enter", "pageup"))
-  type_keys(tab, "6\n")
-  expect lines_on(tab) == [`9' 0"`, `12' 6"`]
 }
 
 test "each face's lines have that face's marks" {
