@@ -6,6 +6,28 @@ import ./helpers {
 
 with test_tabs
 
+// Something that the foreman does between one key and the next.
+type Move =
+  | click(target: Text)
+  | focus(target: Text)
+  | press(names: Text)
+  | type_keys(text: Text)
+  | call(entry: Text)
+  | enter_in(box: Text)
+  | call_in_other_tab(entry: Text)
+
+fn make(move: Move, tab: BrowserTab) {
+  match move {
+    :click(target) => tab.click(target)
+    :focus(target) => tab.focus(target)
+    :press(names) => press_keys(tab, names)
+    :type_keys(text) => type_keys(tab, text)
+    :call(entry) => call(tab, [entry])
+    :enter_in(box) => tab.press_in(box, "enter")
+    :call_in_other_tab(entry) => call(open_tab("/"), [entry])
+  }
+}
+
 test "a number that's typed while the focus is elsewhere still reaches the pad" {
   set_time_limit(2m)
   tab = open_with(["9"])
@@ -96,32 +118,20 @@ test "while the entry is empty, a space or Enter works a button" {
   expect tab.is_visible(role(:dialog)) and tab.value("Entry") == ""
 }
 
-type Stray = click(Text) | focus(Text)
-
-fn strays() -> List<Stray> {
-  clicked = ["h1", "[role=tab]:first-child", "[role=tab]:last-child", ".titles"]
-  focused = ["Help", "New job", "Copy", "Enter", `16"`, `1/2"`]
-  clicked.map(selector => Stray.click(css(selector))) + focused.map(label => Stray.focus(label))
-}
-
-fn wander(tab: BrowserTab, stray: Stray) {
-  match stray {
-    :click(target) => tab.click(target)
-    :focus(target) => tab.focus(target)
-  }
-}
-
 test "wherever the focus strays between keys, they do what they'd have done in the entry" {
   set_time_limit(5m)
   var dice = random.new(each(1..=6))
   (steady, straying) = (open_tab("/", browser: "steady"), open_tab("/"))
   for tab in [steady, straying] { call(tab, ["new", "1 2", "2 1"]) }
+  clicked = ["h1", "[role=tab]:first-child", "[role=tab]:last-child", ".titles"]
+  focused = ["Help", "New job", "Copy", "Enter", `16"`, `1/2"`]
+  strays = clicked.map(selector => Move.click(css(selector))) + focused.map(it => Move.focus(it))
   edits = ["space", "enter", "backspace"]
   keys = ["1", "2", "1", "2", "×", "’", "space", "space", "enter", "backspace", "up", "escape"]
   for _ in 0..50 {
     key = keys[dice.below(keys.size)]
     reaches_entry = key.char_count() == 1 or (edits.has(key) and steady.value("Entry") != "")
-    if reaches_entry { wander(straying, strays()[dice.below(strays().size)]) }
+    if reaches_entry { make(strays[dice.below(strays.size)], straying) }
     for tab in [steady, straying] { tab.press(key) }
     expect straying.is_focused("Entry")
     expect (key, straying.value("Entry")) == (key, steady.value("Entry"))
@@ -177,30 +187,19 @@ test "a line that's opened by a second of its marks is still typed over" {
   expect (lines_on(tab), tab.texts(css(".pad .count"))) == ([`9' 0"`, `7' 0"`], ["1", "1"])
 }
 
-type Detour = same_mark | same_line | paper | title | copy_order | button | flip | box | help
-
-fn go_on(detour: Detour, tab: BrowserTab) {
-  match detour {
-    :same_mark => call(tab, ["a1"])
-    :same_line => tab.click(css(".called"))
-    :paper => tab.click("Sketches")
-    :title => tab.click(css("h1"))
-    :copy_order => tab.click("Copy")
-    :button => tab.focus("Print")
-    :flip => tab.press("ctrl+enter")
-    :box => tab.press_in("Job", "enter")
-    :help => press_keys(tab, "? escape")
-  }
-}
-
 test "whatever comes between opening a line and typing, the typing takes its place" {
   set_time_limit(2m)
   tab = open_with(["9"])
-  for feet, first in Detour.all {
-    for inches, second in Detour.all {
+  detours: List<Move> = [
+    :call("a1"), :click(css(".called")), :click("Sketches"), :click(css("h1")), :click("Copy"),
+    :focus("Print"), :press("ctrl+enter"), :enter_in("Job"), :press("? escape"),
+  ]
+
+  for feet, first in detours {
+    for inches, second in detours {
       call(tab, ["a1"])
-      go_on(first, tab)
-      go_on(second, tab)
+      make(first, tab)
+      make(second, tab)
       type_keys(tab, "{feet + 1} {inches}\n")
       expect lines_on(tab) == ["{feet + 1}' {inches}\""]
     }
@@ -224,48 +223,36 @@ test "its inches join its feet, whether that line was opened by a key or by a cl
   expect order_on(tab) == [`5 @ 12' 7 1/2": A1-A5`]
 }
 
-type Opening = arrow | two_arrows | line | heading | panel
-
-fn open_by(opening: Opening, tab: BrowserTab) {
-  match opening {
-    :arrow => tab.press("up")
-    :two_arrows => for _ in 0..2 { tab.press("up") }
-    :line => tab.click(css(".called", text: `8' 0"`))
-    :heading => tab.click(css(".letter"))
-    :panel => tab.click(css("article .panel:nth-of-type(2)"))
-  }
-}
-
-type Leaving = down | key(Text) | button | corrected | dropped | struck_out | other_tab
-
-fn leave_by(leaving: Leaving, tab: BrowserTab) {
-  match leaving {
-    :down => for _ in 0..3 { tab.press("down") }
-    :key(key) => tab.press(key)
-    :button => tab.click("Undo")
-    :corrected => type_keys(tab, "#Shed\n")
-    :dropped => press_keys(tab, "7 escape")
-    :struck_out => press_keys(tab, "backspace enter")
-    :other_tab => call(open_tab("/"), ["new"])
-  }
-}
-
 test "however a row is opened and left, typing goes on from the end of the half-typed entry" {
   set_time_limit(2m)
-  keys: List<Text> = ["escape", "enter", "pageup", "pagedown", "ctrl+z", "ctrl+shift+z"]
-  leavings: List<Leaving> = keys.map(key => Leaving.key(key))
-    + [:down, :button, :corrected, :dropped, :struck_out, :other_tab]
+  openings: List<Move> = [
+    :press("up"),
+    :press("up up"),
+    :click(css(".called", text: `8' 0"`)),
+    :click(css(".letter")),
+    :click(css("article .panel:nth-of-type(2)")),
+  ]
+
+  keys = ["escape", "enter", "pageup", "pagedown", "ctrl+z", "ctrl+shift+z", "down down down"]
+  leavings: List<Move> = keys.map(names => Move.press(names)) + [
+    :click("Undo"),
+    :type_keys("#Shed\n"),      // The row is typed over.
+    :press("7 escape"),         // A correction is dropped.
+    :press("backspace enter"),  // The row is struck out.
+    :call_in_other_tab("new"),
+  ]
+
   tab = open_with([])
 
   // The second of these is just what one of the lines says.
-  (waiting, opening) = (each("2’ 6", "8 0"), Opening.all[each(0..Opening.all.size)])
+  (waiting, opening) = (each("2’ 6", "8 0"), openings[each(0..openings.size)])
   for leaving in leavings {
     call(tab, ["new", "9 x2, 8 0"])
     tab.type("Entry", waiting)
     tab.press("home")
-    open_by(opening, tab)
+    make(opening, tab)
     expect tab.has_text(css(".prompt"), "Correcting")
-    leave_by(leaving, tab)
+    make(leaving, tab)
     type_keys(tab, "x4")
     expect (leaving, tab.value("Entry")) == (leaving, "{waiting}x4")
   }
