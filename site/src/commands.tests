@@ -74,7 +74,7 @@ test "the copied order has everything, including a box that was still being type
     """
 }
 
-test "so does the printout, even on a touch screen, where the focus doesn't go back to the entry" {
+test "the printout has a box that was still being typed in, even on a touch screen" {
   tab = open_blank_tab()
   if each(false, true) { tab.add_touch_screen() }
   tab.visit("/")
@@ -95,7 +95,7 @@ test "copying warns of a bad tooth until it's settled" {
   expect tab.is_visible("Copied. Paste it into a message to the supplier.")
 }
 
-test "so it does of one on a later face" {
+test "copying warns of a bad tooth on a face after the first" {
   tab = open_with(["9", "#Back", "9 x2, 6 0, 9 x2", "a"])
   tab.click("Copy")
   expect tab.is_visible("Copied, but see the warning on the order before you send it.")

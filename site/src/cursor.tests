@@ -71,7 +71,7 @@ test "whichever control was just worked, a length reaches the pad and changes no
   expect worked >= 9
 }
 
-test "a length that's called just after the width is picked doesn't change the width" {
+test "a length that's called just after the cover is picked doesn't change the cover" {
   tab = open_with([])
   tab.click(`24"`)
   tab.focus(`24"`)
@@ -214,7 +214,7 @@ test "a half-typed entry goes on after a look at another line" {
   expect order_on(tab) == [`6 @ 16' 5 1/2": A1-A6`, `4 @ 16' 4 1/2": A7-A10`]
 }
 
-test "its inches join its feet, whether that line was opened by a key or by a click" {
+test "a half-typed entry's inches join its feet, after a key or a click opens another line" {
   tab = open_with(["12 6 x4"])
   type_keys(tab, "12 ")
   if each(true, false) { tab.press("up") } else { tab.click(css("article .panel:nth-of-type(2)")) }
@@ -258,7 +258,7 @@ test "however a row is opened and left, typing goes on from the end of the half-
   }
 }
 
-test "so it does however else the keyboard leaves the entry and comes back" {
+test "typing goes on from the end, however the keyboard leaves the entry and comes back" {
   tab = open_with(["9"])
   type_keys(tab, "12 ")
   press_keys(tab, each("tab shift+tab", "shift+tab tab", "? escape", "ctrl+enter", "pageup"))

@@ -83,7 +83,7 @@ test "whatever is done first in a tab that has missed a save, it has that work a
   tab = open_with(["10", "#Back", "5", "4"])
   tab.press("ctrl+z")
   call_unheard(tab, ["9", "eave 3"])
-  match each("back", "type", "key", "click", "box", "list", "overhang") {
+  match each("back", "type", "key", "click", "box", "cover", "overhang") {
     "back" => {
       tab.hide()
       tab.show()
@@ -95,7 +95,7 @@ test "whatever is done first in a tab that has missed a save, it has that work a
       tab.type(each("Job", "Panel"), "Mill")
       tab.press("enter")
     }
-    "list" => tab.click(`24"`)
+    "cover" => tab.click(`24"`)
     else => {
       tab.type("Eave overhang", "3")
       tab.press("enter")

@@ -29,7 +29,7 @@ test "the arrow keys pick the cover and the rounding, and leave a half-typed ent
   expect order_on(tab) == [`1 @ 12' 8": A2`, `1 @ 10' 2": A1`]
 }
 
-test "so does a finger on a phone, and Undo puts the ring back" {
+test "a finger picks the cover and the rounding on a phone, and Undo takes back a pick" {
   tab = open_blank_tab()
   tab.add_touch_screen()
   tab.resize(360, 740)

@@ -19,12 +19,12 @@ test "one panel that's out of line is named, on the level or on a hip" {
   expect in_feet([3, 5, 6, 9, 11, 13]) == [:tooth(2, 6 * foot)]
 }
 
-test "so is one at either end" {
+test "a panel that's out of line at either end of a face is named" {
   expect in_feet([13, 16, 16, 16]) == [:tooth(0, 13 * foot)]
   expect in_feet([16, 16, 16, 13]) == [:tooth(3, 13 * foot)]
 }
 
-test "so is one just past a corner, and its neighbors aren't" {
+test "a panel that's out of line just past a corner is named, and its neighbors aren't" {
   expect in_feet([3, 5, 7, 9, 9, 7, 15, 3]) == [:tooth(6, 15 * foot)]
 }
 

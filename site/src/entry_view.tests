@@ -1,5 +1,5 @@
 import test_tabs { css, open_tab }
-import ./helpers { call, lines_on, open_with, order_on, refusals, sketch_on }
+import ./helpers { call, lines_on, open_with, refusals }
 
 with test_tabs
 
@@ -21,21 +21,6 @@ test "an entry is read back before it's entered, and Enter twice writes it once"
   tab.press("enter")
   tab.press("enter")
   expect lines_on(tab).size == 1
-}
-
-test "a stepped run's read-back says to measure on the long side, and a level one's doesn't" {
-  tab = open_with(["12 to 3 x7 v"])
-  advice = "At a hip or valley, measure on the long side."
-  for (text, is_stepped) in [
-    ("2 11 to 16 4 x10", true), ("9 x2, 9 to 3 x4 v", true), ("9 x2", false),
-  ] {
-    tab.type("Entry", text)
-    expect tab.is_visible(advice) == is_stepped
-  }
-
-  call(tab, ["A7"])
-  tab.type("Entry", "3 6")
-  expect tab.is_visible(advice)
 }
 
 test "an unreadable entry stays put with a reason, until it's corrected" {
@@ -101,61 +86,11 @@ test "the sketches' open queries are counted beside the entry" {
   }
 }
 
-test "that count is in sight on a phone, even during a correction" {
+test "the count of open queries is in sight on a phone, even during a correction" {
   tab = open_with(["pitch 6", "2 11 to 13 4 x10", "16 4 x5", "A15"])
   tab.resize(390, 740)
   (note, entry) =
     (tab.bounding_box(css(".open-queries", text: "2 open queries")), tab.bounding_box("Entry"))
   expect note.x + note.width <= 390.0 and 0.0 < entry.y - note.y < 40.0
   expect not note.overlaps(tab.bounding_box(css(".prompt")))
-}
-
-test "a run from one end needs a pitch, and is then an ordinary stepped line" {
-  tab = open_with(["12 down x4 v"])
-  expect refusals(tab)
-    == ["That face has no pitch to step by. Give it one, like pitch 6, or give both ends."]
-  call(tab, ["pitch 6/12", "12 down x4 v"])
-  expect tab.is_visible(`valley, down 17 7/8" each`) and tab.count(css(".query")) == 0
-  call(tab, ["pitch 9"])
-  expect sketch_on(tab) == [`12' 0"`, `10' 6 1/8"`, `9' 0 1/4"`, `7' 6 3/8"`]
-  expect tab.count(css("article .query")) == 1
-  expect order_on(tab) == [`1 @ 12' 1 1/2": A1`, `1 @ 10' 8": A2`, `1 @ 9' 2": A3`, `1 @ 7' 8": A4`]
-}
-
-test "its far end is taken up to a sixteenth either way, and one undo removes it" {
-  tab = open_with(["pitch 6", "2 11 up x10", "16 4 down x10"])
-  expect lines_on(tab) == [`2' 11" → 16' 4"`, `16' 4" → 2' 11 1/16"`]
-  tab.press("ctrl+z")
-  expect lines_on(tab) == [`2' 11" → 16' 4"`]
-  tab.press("ctrl+z")
-  tab.click(`24"`)
-  call(tab, ["pitch 9", "3 up x3"])
-  expect lines_on(tab) == [`3' 0" → 8' 0"`]
-}
-
-test "it uses the pitch of the face that it lands on, and pitches are kept with a cleared job" {
-  tab = open_with(["across 40", "pitch 9 meets 12", "#Front", "3 up x7", "#Back", "5 down x3"])
-  expect sketch_on(tab)[6..] == [`16' 4"`, `5' 0"`, `3' 4"`, `1' 8"`]
-  call(tab, ["A1", "3 up x4"])
-  expect lines_on(tab) == [`3' 0" → 9' 8"`, `5' 0" → 1' 8"`]
-  call(tab, ["new"])
-  expect tab.count(css(".shape")) == 0
-  tab.reload()
-  call(tab, ["last job"])
-  expect tab.texts(css(".pad .shape")) == [`pitch 9/12 meets 12/12, width 40' 0"`, "pitch 9/12"]
-  call(tab, ["last job", "9 x2"])
-  tab.type("Entry", "new")
-  expect tab.is_visible("The kept job will be dropped, and this one kept instead.")
-}
-
-test "one with no sensible count or far end stays put" {
-  tab = open_with(["pitch 9"])
-  for (text, reason) in [
-    ("5 down x4", "The far end"), ("95 up x4", "The far end"), ("5 up x1", "at least 2"),
-    ("5 up", "How many"),
-  ] {
-    call(tab, [text])
-    expect refusals(tab).any(it => it.contains(reason))
-    expect tab.value("Entry") == text and lines_on(tab) == []
-  }
 }

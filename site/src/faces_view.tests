@@ -64,7 +64,7 @@ test "a misheard panel beside one that has an ok is queried, until it has its ow
   expect tab.count(css(".query")) == 0
 }
 
-test "so is one at the start of a face" {
+test "a misheard panel at the start of a face is queried, though its neighbor has an ok" {
   tab = open_with(["60 4", "13 4", "16 4 x5", "A2 ok"])
   expect sketch_queries(tab) == [`A1 sticks out at 60' 4".`]
 }

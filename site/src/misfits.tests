@@ -1,5 +1,7 @@
 import test_tabs { BrowserTab, css }
-import ./helpers { call, lines_on, open_with, order_on, order_queries, refusals, show_order, sketch_queries }
+import ./helpers {
+  call, lines_on, open_with, order_on, order_queries, refusals, show_order, sketch_queries,
+}
 
 with test_tabs
 
@@ -25,7 +27,7 @@ test "a misheard end is queried once the face has a pitch, until it's corrected"
   expect queries(tab) == [] and order_on(tab).last() == `1 @ 3' 0 1/2": A1`
 }
 
-test "a run may be two inches out and no more, and level lines aren't checked" {
+test "a run may be two inches from its pitch and no more, and level lines aren't checked" {
   tab = open_with(["pitch 9"])
   for (text, count) in [
     ("3 to 11 6 x6", 0), ("11 2 to 3 x6 v", 0), ("9 x6", 0), ("9 to 9 x6", 0), ("9", 0),
@@ -76,7 +78,7 @@ test "a short face is queried on the order, and on its sketch once another is be
   expect order_on(tab) == [`30 @ 16' 5 1/2": A1-A30`]
 }
 
-test "a face with no panels is short, and one with too many is queried at once" {
+test "a face with a width and no panels is short, and one with too many is queried at once" {
   tab = open_with(["across 4"])
   show_order(tab)
   expect order_queries(tab) == ["Face A has 0 panels, where its width needs 3."]

@@ -13,7 +13,7 @@ fn ordered(calls: [Str], within: Within?) -> List<Text> {
   lines.map(line => "{line.quantity} @ {feet_and_inches(line.cut)} ({line.marks})")
 }
 
-test "a line reaches just the distance from its longest cut, and never by a chain" {
+test "a shared line reaches just the within distance from its longest cut, never by a chain" {
   calls = ["12 x4, 11 11 1/2 x3, 11 11 x2, 11 10 1/2"]
   expect ordered(calls, 16) == [`9 @ 12' 1 1/2" (A1-A9)`, `1 @ 12' 0" (A10)`]
   expect ordered(calls, each(8, 15)) == [`7 @ 12' 1 1/2" (A1-A7)`, `3 @ 12' 0 1/2" (A8-A10)`]
@@ -25,14 +25,15 @@ test "a shared line's marks are in laying order, across faces" {
     == [`5 @ 9' 2" (A1-A3, B1-B2)`, `1 @ 5' 1 1/2" (A4)`]
 }
 
-test "a shorter majority never cuts the longest panel short" {
+test "a shorter majority on a shared line never cuts its longest panel short" {
   expect ordered(["16 3 1/2 x8", "16 4"], 8) == [`9 @ 16' 5 1/2" (A1-A8, B1)`]
 }
 
 expect Order(Job { within: 8 }).groups.is_empty()
 
-// This follows the ticket's words. Of a line's lengths that leave none of its panels short, it
-// picks the one that most of them have already, or the longer on a tie.
+// This doesn't assume that a shared line is cut at its longest. Of a line's lengths that leave none
+// of its panels short, it picks the one that most of them have already, or the longer on a tie. So
+// it also checks that the longest is the only safe choice.
 fn slow_lines(job: Job) -> List<List<Panel>> {
   var left = List<Panel>(), lines = List<List<Panel>>()
   for face in 0..job.faces.size { left += job.panels(face) }
@@ -51,7 +52,7 @@ fn slow_lines(job: Job) -> List<List<Panel>> {
 // The ends are within four inches of each other, so that many cuts are near.
 data Crowded { face: u8, first: u8, last: u8, count: u8 }
 
-test "the order and the laying plan match a slow model, with it on or off" (
+test "the order and the laying plan match a slow model, with within on or off" (
   called: List<Crowded>,
   overhang: Overhang,
   rounding: Rounding,
@@ -90,7 +91,7 @@ test "near lengths share a line and a cut in the plan, and the pad and sketches 
   expect plan_on(tab) == List.filled(11, Text(`16' 5 1/2"`))
 }
 
-test "the read-back says how many lines the order has, and will have" with test_tabs {
+test "within's read-back says how many lines the order has, and will have" with test_tabs {
   tab = open_with(two_hips)
   for (text, note) in [
     ("within 1/4", "The order has 2 lines, and will still have 2."),
@@ -104,7 +105,7 @@ test "the read-back says how many lines the order has, and will have" with test_
   }
 }
 
-test "a smaller distance or off parts them, and one undo joins them again" with test_tabs {
+test "a smaller within, or off, parts near lengths, and one undo rejoins them" with test_tabs {
   tab = open_with(two_hips + ["within 1/2", each("within 1/4", "within off")])
   expect order_on(tab) == apart and total_on(tab) == `180' 11"`
   tab.press("ctrl+z")
@@ -120,7 +121,7 @@ test "the ends of two worked-out hips share a line, and nothing is queried" with
   expect total_on(tab) == `360' 0"` and tab.count(css(".query")) == 0
 }
 
-test "the lines are worked out afresh whenever the job changes" with test_tabs {
+test "shared lines are worked out afresh whenever the job changes" with test_tabs {
   tab = open_with(["12 x4", "11 11 1/2 x3", "11 11 x2", "11 10 1/2", "within 1"])
   expect order_on(tab) == [`9 @ 12' 1 1/2": A1-A9`, `1 @ 12' 0": A10`]
   call(tab, ["within 1/2"])
@@ -131,7 +132,7 @@ test "the lines are worked out afresh whenever the job changes" with test_tabs {
   expect order_on(tab) == [`5 @ 12' 1 1/2": A1-A5`, `1 @ 12' 0 1/2": A6`]
 }
 
-test "a distance that isn't from 1/8 to 1 stays put" with test_tabs {
+test "a within distance that isn't from 1/8 to 1 stays put" with test_tabs {
   tab = open_with(two_hips + ["within 1/2"])
   for text in ["within", "within 0", "within 1/16", "within 1 1/8", "within 1/3"] {
     call(tab, [text])
@@ -145,7 +146,8 @@ test "a distance that isn't from 1/8 to 1 stays put" with test_tabs {
   }
 }
 
-test "the order's note and the copied message say so just while it's on" with test_tabs {
+test "the order's note and the message mention near lengths just while within is on"
+    with test_tabs {
   tab = open_with(two_hips + ["within 1/2"])
   plain =
     `Cut as listed. Lengths already include the 1 1/2" eave overhang, and are rounded up to 1/2".`
@@ -168,7 +170,7 @@ test "the order's note and the copied message say so just while it's on" with te
 
 fn distance_on(tab: BrowserTab) -> List<Text> { tab.texts(css(".pad .within b")) }
 
-test "it shows on the pad, outlasts a reload and new, and comes back with its job" with test_tabs {
+test "within shows on the pad, outlasts a reload and new, and returns with its job" with test_tabs {
   tab = open_with(two_hips + ["within 1/2"])
   tab.reload()
   expect distance_on(tab) == [`within 1/2"`] and order_on(tab) == together
@@ -180,7 +182,7 @@ test "it shows on the pad, outlasts a reload and new, and comes back with its jo
   expect distance_on(tab) == [`within 1/2"`] and order_on(tab) == together
 }
 
-test "it's kept by another tab, and by a change at the top of the pad" with test_tabs {
+test "within outlasts a change in another tab, and one at the top of the pad" with test_tabs {
   first = open_with(two_hips)
   second = open_tab("/")
   first.type("Entry", "16 3 1/4")
@@ -191,7 +193,7 @@ test "it's kept by another tab, and by a change at the top of the pad" with test
   expect distance_on(tab) == [`within 3/4"`] and order_on(tab) == [`12 @ 16' 5 1/2": A1-A8, B1-B4`]
 }
 
-test "it's off in the sample, and in both jobs of an old save" with test_tabs {
+test "within is off in the sample, and in both jobs of an old save" with test_tabs {
   tab = open_tab("/")
   expect distance_on(tab) == []
   job = [
@@ -205,7 +207,7 @@ test "it's off in the sample, and in both jobs of an old save" with test_tabs {
   expect distance_on(tab) == [] and order_on(tab) == [`1 @ 16' 5 1/2": A1`, `1 @ 16' 5": A2`]
 }
 
-test "a saved distance that couldn't have been typed is never used" with test_tabs {
+test "a saved within distance that couldn't have been typed is never used" with test_tabs {
   tab = open_with(two_hips + ["within 1/2"])
   text = tab.stored(:unsent, "sheet") else panic("the job has been saved")
   expect text.contains(`"within":8`)

@@ -26,7 +26,7 @@ test "a long message has every length" {
   expect listed == List.filled_by(99, i => "1 @ {99 - i}' 0\" (A{i + 1})")
 }
 
-test "the heading gives the job's own panel, overhang and rounding" {
+test "the message's heading gives the job's own panel, overhang and rounding" {
   job = Job { name: "Mill", material: "rib", width: :thirty_six, overhang: 12, rounding: :eighth }
   expect heading(job).trim() == """
     Roof panel order: Mill

@@ -36,7 +36,7 @@ test "a long face's laying plan is in rows at one scale, on the screen and on pa
   expect (bars[64].width - bars[0].width).abs() + (bars[64].height - bars[0].height).abs() < 0.01
 }
 
-test "every panel is numbered, in rows from 44 panels on, and no number runs into the next" {
+test "a laying plan numbers every panel, in rows from 44 panels on, and no numbers overlap" {
   set_time_limit(2m)
   (entry, count, rows) = each(
     ("9 x43", 43, 1),
@@ -55,7 +55,7 @@ test "every panel is numbered, in rows from 44 panels on, and no number runs int
   for i in 1..numbers.size { expect not numbers[i].overlaps(numbers[i - 1]) }
 }
 
-test "a later row keeps the face's scale and its valley's ridge, and its panels can be clicked" {
+test "a laying plan's later row keeps the scale and a valley's ridge, and can be clicked" {
   tab = open_with(["16 x30, 8 x34 v"])
   tab.press("ctrl+enter")
   last = css(".plan svg:nth-of-type(2) .panel:nth-of-type(32) .metal")

@@ -39,3 +39,18 @@ test "an emptied line is read back as struck out, and a face's name takes only a
   expect refusals(tab) == ["This line is the face's name, like #Garage. Esc goes back to lengths."]
   expect lines_on(tab) == [`9' 0"`]
 }
+
+test "a stepped run's read-back says to measure on the long side, and a level one's doesn't" {
+  tab = open_with(["12 to 3 x7 v"])
+  advice = "At a hip or valley, measure on the long side."
+  for (text, is_stepped) in [
+    ("2 11 to 16 4 x10", true), ("9 x2, 9 to 3 x4 v", true), ("9 x2", false),
+  ] {
+    tab.type("Entry", text)
+    expect tab.is_visible(advice) == is_stepped
+  }
+
+  call(tab, ["A7"])
+  tab.type("Entry", "3 6")
+  expect tab.is_visible(advice)
+}

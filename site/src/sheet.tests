@@ -13,7 +13,7 @@ test "a cleared job outlasts reloads and an empty pad, and is swapped with the o
   expect tab.value("Eave overhang") == `2"` and order_on(tab) == [`2 @ 9' 2": A1-A2`]
 }
 
-test "it comes back with its heading, its settings, its oks and the face that was being called" {
+test "a cleared job comes back with its heading, settings and oks, at the face being called" {
   tab = open_with(["#Front", "#Back", "9 x2, 6 0, 9 x2", "b3 ok", "#Shed", "b", "eave 3"])
   boxes = [("Job", "Mill barn"), ("Panel", "rib")]
   for (box, text) in boxes { tab.type(box, text) }
@@ -30,14 +30,14 @@ test "it comes back with its heading, its settings, its oks and the face that wa
   expect tab.is_visible("Next panel: B6") and tab.count(css(".query")) == 0
 }
 
-test "a second swap undoes the first, even if the pad had no panels" {
+test "a second swap with the kept job undoes the first, even if the pad had no panels" {
   tab = open_with(["9", "new", "eave 3", "last job", "last job"])
   expect lines_on(tab) == [] and tab.value("Eave overhang") == `3"`
   call(tab, ["last job"])
   expect lines_on(tab) == [`9' 0"`]
 }
 
-test "new says so just when it will drop a kept job with panels" {
+test "the read-back of new warns just when it will drop a kept job with panels" {
   tab = open_tab("/")
   cases: List<(List<Text>, List<Text>)> = [
     ([], []),
@@ -95,7 +95,7 @@ test "a job that was saved before jobs were kept still opens" {
   expect tab.count(css(".query")) == 0
 }
 
-test "so do both jobs of a save from before there were pitches, with their oks" {
+test "both jobs of a save from before there were pitches still open, with their oks" {
   tab = open_tab("/")
   details = `"name":"","material":"","width":"sixteen","overhang":24,"rounding":"half"`
   tab.store(

@@ -16,7 +16,7 @@ test "feet and inches can be typed in any of the usual ways" {
   expect read_runs(text) == one(2400)
 }
 
-test "and so can a part of an inch" {
+test "a part of an inch can be typed in any of the usual ways" {
   text = each("12 6 1/2", "12-6-1/2", "12 6.5", "12 6 8/16", `12'6 1/2"`, `150 1/2"`)
   expect read_runs(text) == one(2408)
 }
@@ -31,7 +31,7 @@ test "every length is read exactly, in fractions or decimals, with or without it
   }
 }
 
-test "so is a decimal part of a foot" {
+test "a decimal part of a foot is read exactly" {
   part = each(0..16)
   expect read_runs("7.{(part * 625).zero_pad(4)}'") == one(1344 + part * 12)
 }
@@ -68,7 +68,7 @@ test "a decimal between two sixteenths is refused, and never rounded" {
   }
 }
 
-test "the limits are just where they're said to be" {
+test "a length, a count and an overhang are accepted up to their limits, and no further" {
   for text in ["100", `1200"`, "9 to 100 x2"] { expect read_runs(text) fails Mistake.too_long }
   expect read_runs("0 0 1/16") == one(1)
   expect read_runs("1 x200") == [Run { first: 192, last: 192, count: 200 }]
@@ -93,7 +93,7 @@ test "a stepped run has a first length, a last length and a count" {
 
 expect read_runs("2 to 1 x2 v") == [Run { first: 384, last: 192, count: 2, is_valley: true }]
 
-test "what could mean two things is refused" {
+test "a length that could mean two things is refused" {
   expect read_runs(each("12.5", "12 1/2")) fails Mistake.feet_or_inches
   expect read_runs("12 - 6 x4") fails Mistake.unknown("-")
   expect read_runs("12,6") fails Mistake.feet_then_number(12, 6)
