@@ -123,6 +123,28 @@ test "both jobs of a save from before there were pitches still open, with their 
   expect lines_on(tab) == [`9' 0"`, `6' 0"`, `9' 0"`] and tab.count(css(".query, .shape")) == 0
 }
 
+test "a job with a cover, a pitch, a width and each kind of ok is saved and opened as it was" {
+  saved = [
+    `{"job":{"name":"","material":"","width":"twenty_four","overhang":24,"rounding":"half",`,
+    `"within":8,"faces":[{"name":"","runs":[`,
+    `{"first":576,"last":1728,"count":4,"is_valley":false},`,
+    `{"first":3072,"last":3072,"count":3,"is_valley":false}],`,
+    `"confirmed":[{"jump":[3,1728,3072]}],"pitch":{"rise":18},"across":384,"accepted":[`,
+    `{"steps":[0,{"first":576,"last":1728,"count":4,"is_valley":false},`,
+    `{"pitch":{"rise":18},"cover":"twenty_four"}]},{"count":[7,384,"twenty_four"]}]}]},"face":0`,
+  ].join("")
+  typed = open_with(["pitch 9", "across 2", "3 to 9 x4", "16 x3", "within 1/2"])
+  typed.click(`24"`)
+  call(typed, ["A4 ok", "A4 ok", "A ok"])
+  expect typed.stored(:unsent, "sheet")?.cut_text(`,"kept":`).0 == saved
+
+  tab = open_tab("/", browser: "other")
+  tab.store(:unsent, "sheet", saved + "}")
+  tab.reload()
+  expect settings_on(tab) == [`24"`, `1/2"`] and shapes_on(tab) == [`pitch 9/12, width 2' 0"`]
+  expect lines_on(tab) == [`3' 0" → 9' 0"`, `16' 0"`] and tab.count(css(".query")) == 0
+}
+
 // Gives the pitch and width of each face that has either, as both the pad and the sketches show
 // them.
 fn shapes_on(tab: BrowserTab) -> List<Text> {
