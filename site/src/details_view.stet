@@ -1,6 +1,6 @@
 // The boxes at the top of the pad, which apply to the whole job.
 import ./desk
-import ./job { Width }
+import ./job { Cover }
 import ./length { inches }
 import ./mistake { Mistake }
 import ./run { Rounding }
@@ -32,12 +32,12 @@ pub view Details() {
     </label>
     <fieldset class="cover">
       <legend>"Panel covers"</legend>
-      for width in Width.all {
+      for cover in Cover.all {
         <Choice
           group="cover"
-          label="{width.inches}\""
-          is_picked={width == desk.job.width}
-          on.pick={desk.change_details(it => it.width = width)}
+          label="{cover.inches}\""
+          is_picked={cover == desk.job.cover}
+          on.pick={desk.change_details(it => it.cover = cover)}
         />
       }
     </fieldset>

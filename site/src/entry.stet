@@ -1,7 +1,7 @@
 // Works out what a whole entry asks for. Nothing here changes the job.
 import ./doubts { Doubt }
 import ./job { Job, Panel }
-import ./length { Across, Overhang, Within }
+import ./length { FaceWidth, Overhang, Within }
 import ./marks
 import ./misfits { Misfit }
 import ./mistake { Mistake }
@@ -35,7 +35,7 @@ pub type Entry =
   | overhang(Overhang)
   | within(Within?)
   | pitch(Pitch?)
-  | across(Across?)
+  | width(FaceWidth?)
   | turn_to(face: Int)
   | correct(Row)
   | confirm(face: Int, Doubt)
@@ -57,7 +57,7 @@ pub fn read(typed: Str, job: Job, step: Step? = none) -> Entry {
   if text.strip_prefix("EAVE") is some(inches) { return :overhang(shorthand.read_overhang(inches)) }
   if text.strip_prefix("WITHIN") is some(inches) { return :within(shorthand.read_within(inches)) }
   if text.strip_prefix("PITCH") is some(rise) { return :pitch(shorthand.read_pitch(rise)) }
-  if text.strip_prefix("ACROSS") is some(width) { return :across(shorthand.read_across(width)) }
+  if text.strip_prefix("ACROSS") is some(width) { return :width(shorthand.read_width(width)) }
 
   for face in 0..job.faces.size {
     rest = text.strip_prefix(marks.letter(face)) else continue

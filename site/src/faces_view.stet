@@ -30,13 +30,13 @@ view FaceCard(index: Int, face: Face, panels: List<Panel>) {
   is_current = desk.pad.current_face() == index
   open_doubts = desk.job.doubts(index)
   open_misfits = desk.pad.sheet.sketched_misfits(index)
-  across = feet_and_inches(panels.size * desk.job.width.inches * inch)
+  covered = feet_and_inches(panels.size * desk.job.cover.inches * inch)
 
   <article id={if is_current { some("current-face") } else { none }}>
     <header>
       <h2><b>{marks.letter(index)}</b>" {face.name}"</h2>
       <Shape face={face}/>
-      <p>"{panels.size.with_noun("panel", "panels")}, {across} across"</p>
+      <p>"{panels.size.with_noun("panel", "panels")}, {covered} across"</p>
     </header>
     <div class="picture">
       <Sketch

@@ -2,7 +2,7 @@
 // so the overhang can't pile up in a length that's stored.
 import json { Json }
 import ./doubts { Doubt }
-import ./length { Across, Length, Overhang, Within, inch }
+import ./length { FaceWidth, Length, Overhang, Within, inch }
 import ./misfits { Misfit }
 import ./pitch { Pitch, Step }
 import ./run { Rounding, Run, is_right_cut, is_right_measure }
@@ -14,23 +14,25 @@ pub data Face {
   runs: List<Run> = [],
   confirmed: List<Doubt> = [],
   pitch: Pitch? = none,
-  across: Across? = none,
+  width: FaceWidth? = none,
   accepted: List<Misfit> = [],
 }
 
-Face is Json
+// Saved jobs call the width "across", which is also what the foreman types to give it.
+Face is Json { width as "across" }
 
 pub data Job {
   name: Text = "",
   material: Text = "",
-  width: Width = :sixteen,
+  cover: Cover = :sixteen,
   overhang: Overhang = 3 * inch / 2,
   rounding: Rounding = :half,
   within: Within? = none,
   faces: List<Face> = [Face {}],
 } where faces.size > 0
 
-Job is Json
+// Saved jobs call the cover "width".
+Job is Json { cover as "width" }
 
 // Whether two jobs are the same but for their faces.
 pub spec fn Job.has_details_of(self, other: Job) -> Bool { self == Job { ..other, faces: @faces } }
@@ -42,7 +44,7 @@ pub fn Job.has_panels(self) -> Bool {
 }
 
 // How much of the roof one panel covers.
-pub table Width | inches: Int {
+pub table Cover | inches: Int {
   twelve        | 12
   sixteen       | 16
   eighteen      | 18
@@ -50,7 +52,7 @@ pub table Width | inches: Int {
   thirty_six    | 36
 }
 
-Width is Json
+Cover is Json
 
 // `face` is its face's place in the job, `line` its run's place in that face, and `place` its own
 // place in the face's laying order. They all count from 0.
@@ -107,17 +109,17 @@ pub fn Job.doubts(self, face: Int) -> List<Doubt> {
   doubts.unsettled(@panels(face).map(panel => Int(panel.measured)), @faces[face].confirmed)
 }
 
-pub fn Job.step(self, face: Int) -> Step? { Step { pitch: try @faces[face].pitch, cover: @width } }
+pub fn Job.step(self, face: Int) -> Step? { Step { pitch: try @faces[face].pitch, cover: @cover } }
 
 // Gives the misfits on one face that nobody has settled.
 pub fn Job.misfits(self, face: Int) -> List<Misfit> {
   // Whatever doesn't fit is queried, unless those very numbers have an "ok", and nothing else is.
   claim every misfit: Misfit {
     result.has(misfit)
-      == (misfit.is_true_of(@faces[face], @width) and not @faces[face].accepted.has(misfit))
+      == (misfit.is_true_of(@faces[face], @cover) and not @faces[face].accepted.has(misfit))
   }
 
-  misfits.find(@faces[face], @width).filter(misfit => not @faces[face].accepted.has(misfit))
+  misfits.find(@faces[face], @cover).filter(misfit => not @faces[face].accepted.has(misfit))
 }
 
 test "a face's panels are numbered on from one run to the next" {

@@ -7,7 +7,7 @@ pub const foot = 12 * inch
 pub type Length = Int where 0 < it < 100 * foot
 
 // The whole width of a face.
-pub type Across = Int where 0 < it < 1000 * foot
+pub type FaceWidth = Int where 0 < it < 1000 * foot
 
 pub type Overhang = Int where 0 <= it <= foot
 

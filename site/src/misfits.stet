@@ -1,8 +1,8 @@
 // Checks a face against its pitch and its width, which show a misheard number that the outline
 // hides.
 import json { Json }
-import ./job { Face, Width }
-import ./length { Across, inch }
+import ./job { Cover, Face }
+import ./length { FaceWidth, inch }
 import ./pitch { Step }
 import ./run { Run }
 
@@ -10,7 +10,7 @@ import ./run { Run }
 // all the numbers behind it, so an "ok" for it settles no others.
 pub type Misfit =
   | steps(line: Int, run: Run, step: Step)
-  | count(panels: Int, across: Across, cover: Width)
+  | count(panels: Int, width: FaceWidth, cover: Cover)
 
 Misfit is Json
 
@@ -18,15 +18,15 @@ pub fn Misfit.is_on(self, line: Int) -> Bool { self is :steps(its_line, _, _) an
 
 // Gives how many more panels the face needs, if that's what's wrong.
 pub fn Misfit.to_go(self) -> Int? {
-  :count(panels, across, cover) = self else return none
-  missing = needed(across, cover) - panels
+  :count(panels, width, cover) = self else return none
+  missing = needed(width, cover) - panels
   if missing > 0 { missing } else { none }
 }
 
-pub fn needed(across: Across, cover: Width) -> Int { Int(across).ceil_div(cover.inches * inch) }
+pub fn needed(width: FaceWidth, cover: Cover) -> Int { Int(width).ceil_div(cover.inches * inch) }
 
 // Whether these are a face's numbers as they stand, and really don't fit.
-pub spec fn Misfit.is_true_of(self, face: Face, cover: Width) -> Bool {
+pub spec fn Misfit.is_true_of(self, face: Face, cover: Cover) -> Bool {
   match self {
     :steps(line, run, step) => face.runs.get(line) is some(written)
       and run == Run { first: written.first, last: written.last, count: written.count }
@@ -34,14 +34,14 @@ pub spec fn Misfit.is_true_of(self, face: Face, cover: Width) -> Bool {
       and step.cover == cover
       and run.first != run.last
       and step.is_missed_by(run)
-    :count(panels, across, its_cover) => panels == face.runs.sum(run => run.count)
-      and face.across == across
+    :count(panels, width, its_cover) => panels == face.runs.sum(run => run.count)
+      and face.width == width
       and its_cover == cover
-      and not ((panels - 1) * 16 * cover.inches < across <= panels * 16 * cover.inches)
+      and not ((panels - 1) * 16 * cover.inches < width <= panels * 16 * cover.inches)
   }
 }
 
-pub fn find(face: Face, cover: Width) -> List<Misfit> {
+pub fn find(face: Face, cover: Cover) -> List<Misfit> {
   claim every misfit: Misfit { result.has(misfit) == misfit.is_true_of(face, cover) }
 
   var found = List<Misfit>()
@@ -59,8 +59,8 @@ pub fn find(face: Face, cover: Width) -> List<Misfit> {
     }
   }
 
-  if face.across is some(across) and face.panel_count() != needed(across, cover) {
-    found.push(:count(face.panel_count(), across, cover))
+  if face.width is some(width) and face.panel_count() != needed(width, cover) {
+    found.push(:count(face.panel_count(), width, cover))
   }
 
   found

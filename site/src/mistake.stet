@@ -21,7 +21,7 @@ pub type Mistake =
   | bad_overhang
   | bad_within
   | bad_pitch
-  | bad_across
+  | bad_width
   | no_such_panel(mark: Text)
   | no_doubt(mark: Text)
   | not_a_heading
@@ -55,7 +55,7 @@ pub fn Mistake.message(self) -> Text {
     :bad_within =>
       "Give the distance in inches, from 1/8 to 1, like within 1/2, or type within off."
     :bad_pitch => "A pitch is from 1 to 24 in halves, like pitch 4.5 or pitch 6 meets 8."
-    :bad_across => "A width is feet and inches, above zero and under 1,000 feet, like across 40 6."
+    :bad_width => "A width is feet and inches, above zero and under 1,000 feet, like across 40 6."
     :no_such_panel(mark) => "There's no panel {mark} on this pad."
     :no_doubt(mark) => "Nothing is queried about {mark}."
     :not_a_heading => "This line is the face's name, like #Garage. Esc goes back to lengths."

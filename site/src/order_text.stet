@@ -47,12 +47,12 @@ pub fn cutting_note(job: Job) -> Text {
 }
 
 pub fn material(job: Job) -> Text {
-  cover = "{job.width.inches}\" cover"
+  cover = "{job.cover.inches}\" cover"
   if job.material.is_empty() { cover } else { "{job.material}, {cover}" }
 }
 
 pub fn square_feet(job: Job, order: Order) -> Int {
-  (order.total_length() * job.width.inches).ceil_div(12 * foot)
+  (order.total_length() * job.cover.inches).ceil_div(12 * foot)
 }
 
 fn heading(job: Job) -> Text {

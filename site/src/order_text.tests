@@ -1,4 +1,4 @@
-import ./job { Face, Width }
+import ./job { Cover, Face }
 import ./shorthand
 
 fn job_of(faces: [Str]) -> Job {
@@ -27,7 +27,7 @@ test "a long message has every length" {
 }
 
 test "the message's heading gives the job's own panel, overhang and rounding" {
-  job = Job { name: "Mill", material: "rib", width: :thirty_six, overhang: 12, rounding: :eighth }
+  job = Job { name: "Mill", material: "rib", cover: :thirty_six, overhang: 12, rounding: :eighth }
   expect heading(job).trim() == """
     Roof panel order: Mill
     rib, 36" cover
@@ -35,5 +35,5 @@ test "the message's heading gives the job's own panel, overhang and rounding" {
     """
 }
 
-expect Width.all.map(width => material(Job { width }))
+expect Cover.all.map(cover => material(Job { cover }))
   == [`12" cover`, `16" cover`, `18" cover`, `24" cover`, `36" cover`]

@@ -1,6 +1,6 @@
 // How steep a face is, and how far that makes its panels step along a hip or a valley.
 import json { Json }
-import ./job { Width }
+import ./job { Cover }
 import ./length { Length, inch, inches }
 import ./run { Count, Run }
 
@@ -24,7 +24,7 @@ fn over_twelve(rise: Rise) -> Text {
 }
 
 // A step is seldom a whole number of sixteenths, so it's kept as the numbers that it comes from.
-pub data Step { pitch: Pitch, cover: Width }
+pub data Step { pitch: Pitch, cover: Cover }
 Step is Json
 
 // The square of one step, in sixteenths, is `top() / bottom()`. Comparing squares takes no root, so

@@ -28,8 +28,8 @@ pub fn describe(asked: Entry, sheet: Sheet, row: Row?) -> Text {
     (:within(none), _) => "Enter gives every length its own line."
     (:pitch(some(pitch)), _) => "Enter makes face {called}'s pitch {pitch.label()}."
     (:pitch(none), _) => "Enter leaves face {called} with no pitch."
-    (:across(some(across)), _) => "Enter makes face {called}'s width {feet_and_inches(across)}."
-    (:across(none), _) => "Enter leaves face {called} with no width."
+    (:width(some(width)), _) => "Enter makes face {called}'s width {feet_and_inches(width)}."
+    (:width(none), _) => "Enter leaves face {called} with no width."
     (:turn_to(face), _) => "Enter turns to face {marks.letter(face)}."
     (:correct(_), _) => "Enter opens that panel's line for correction."
     (:confirm(face, :tooth(place, _)), _) =>
@@ -139,9 +139,9 @@ pub fn query(job: Job, face: Int, misfit: Misfit) -> Text {
       span = marks_of(job, face, line)
       "{span} steps {step_size(run)}, where the pitch gives {wanted.label()}."
     }
-    :count(panels, across, cover) => {
+    :count(panels, width, cover) => {
       counted = panels.with_noun("panel", "panels")
-      "Face {marks.letter(face)} has {counted}, where its width needs {misfits.needed(across, cover)}."
+      "Face {marks.letter(face)} has {counted}, where its width needs {misfits.needed(width, cover)}."
     }
   }
 }

@@ -1,7 +1,7 @@
 // The roof that the page opens with. On its front, "sixteen four" was once heard as "thirteen
 // four".
 import ./job { Face, Job }
-import ./length { Across, foot, inch }
+import ./length { FaceWidth, foot, inch }
 import ./pitch { Pitch }
 import ./shorthand
 
@@ -17,9 +17,9 @@ pub const roof = Job {
   ],
 }
 
-fn face(name: Str, across: Across, calls: Str) -> Face {
+fn face(name: Str, width: FaceWidth, calls: Str) -> Face {
   runs = shorthand.read_runs(calls) catch _ { panic("the sample can be read") }
-  Face { name, runs, pitch: six_in_twelve, across }
+  Face { name, runs, pitch: six_in_twelve, width }
 }
 
 test "the sample has just one bad tooth" {

@@ -3,14 +3,14 @@ import ./measure { Measure }
 
 // A face's pitch and width, if it has either.
 pub view Shape(face: Face) {
-  if face.pitch is none and face.across is none { return }
+  if face.pitch is none and face.width is none { return }
 
   <span class="shape">
     if face.pitch is some(pitch) { "pitch {pitch.label()}" }
-    if face.across is some(across) {
+    if face.width is some(width) {
       if face.pitch is not none { ", " }
       "width "
-      <Measure sixteenths={across}/>
+      <Measure sixteenths={width}/>
     }
   </span>
 }

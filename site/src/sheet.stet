@@ -56,8 +56,8 @@ pub spec fn Sheet.is_carried_out(self, asked: Entry, row: Row?, next: Sheet) -> 
     (:within(within), _) => next.face == @face and next.job == Job { ..@job, within }
     (:pitch(pitch), _) => @differs_only_on(@face, next)
       and next.job.faces[@face] == Face { ..@job.faces[@face], pitch }
-    (:across(across), _) => @differs_only_on(@face, next)
-      and next.job.faces[@face] == Face { ..@job.faces[@face], across }
+    (:width(width), _) => @differs_only_on(@face, next)
+      and next.job.faces[@face] == Face { ..@job.faces[@face], width }
     (:confirm(face, doubt), _) => {
       if not @differs_only_on(face, next) { return false }
       (before, after) = (@job.faces[face], next.job.faces[face])
@@ -67,7 +67,7 @@ pub spec fn Sheet.is_carried_out(self, asked: Entry, row: Row?, next: Sheet) -> 
     (:accept(face, misfit), _) if @job.faces.get(face) is some(before) =>
       @has_new_runs(face, before.runs, before.accepted + [misfit], next)
     (:new_job, _) => next.job == Job {
-      width: @job.width,
+      cover: @job.cover,
       overhang: @job.overhang,
       rounding: @job.rounding,
       within: @job.within,
@@ -146,7 +146,7 @@ pub fn Sheet.after(self, asked: Entry, row: Row?) -> Sheet {
   }
 
   // A pitch, a width or an "ok" never changes a panel.
-  claim if asked is :pitch(_) | :across(_) | :confirm(_, _) | :accept(_, _) {
+  claim if asked is :pitch(_) | :width(_) | :confirm(_, _) | :accept(_, _) {
     result.job.has_details_of(@job)
       and result.job.faces.size == @job.faces.size
       and every face, before in @job.faces { result.job.faces[face].runs == before.runs }
@@ -165,7 +165,7 @@ pub fn Sheet.after(self, asked: Entry, row: Row?) -> Sheet {
     (:overhang(overhang), _) => next.job.overhang = overhang
     (:within(within), _) => next.job.within = within
     (:pitch(pitch), _) => next.job.faces[@face].pitch = pitch
-    (:across(across), _) => next.job.faces[@face].across = across
+    (:width(width), _) => next.job.faces[@face].width = width
     (:confirm(face, doubt), _) => next.job.faces[face].confirmed.push(doubt)
     (:accept(face, misfit), _) => next.job.faces[face].accepted.push(misfit)
     (:new_job, _) => next = Sheet {
@@ -213,7 +213,7 @@ fn Sheet.start_face(edit self, name: Str) {
   pitch = @job.faces[@face].pitch.map(it => Pitch { ..it, meets: none })
   started = match @job.faces.get(face) {
     some(blank) => Face { ..blank, name, confirmed: [] }
-    none => Face { name, pitch, across: none, accepted: [] }
+    none => Face { name, pitch, width: none, accepted: [] }
   }
 
   self = Sheet { ..self, job: Job { ..@job, faces: @job.faces[..face] + [started] }, face }

@@ -1,6 +1,6 @@
 // Reads and writes lengths and runs as the foreman types them. Whatever could mean two things is
 // refused, since a wrong guess becomes a wrong panel.
-import ./length { Across, Length, Overhang, Within, foot, inch }
+import ./length { FaceWidth, Length, Overhang, Within, foot, inch }
 import ./mistake { Mistake }
 import ./pitch { Pitch, Rise, Step }
 import ./run { Count, Run }
@@ -94,11 +94,11 @@ pub fn read_pitch(typed: Str) -> Pitch? {
   Pitch { rise: read_rise(own), meets: read_rise(other) }
 }
 
-pub fn read_across(text: Str) -> Across? {
+pub fn read_width(text: Str) -> FaceWidth? {
   if is_off(text) { return none }
 
-  sixteenths = distance_of(tokens.read(text)) catch _ { fail Mistake.bad_across }
-  some(Across.of(sixteenths) else fail Mistake.bad_across)
+  sixteenths = distance_of(tokens.read(text)) catch _ { fail Mistake.bad_width }
+  some(FaceWidth.of(sixteenths) else fail Mistake.bad_width)
 }
 
 fn is_off(text: Str) -> Bool { text.trim().equals_no_case_ascii("off") }

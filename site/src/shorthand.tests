@@ -219,17 +219,15 @@ test "any other pitch is refused, on either side of meets" {
   expect read_pitch(each("6 meets off", "6 meets 8 meets 9")) fails Mistake.bad_pitch
 }
 
-test "any pitch or width reads back as it's shown" (pitch: Pitch, across: Across) {
+test "any pitch or width reads back as it's shown" (pitch: Pitch, width: FaceWidth) {
   expect read_pitch(pitch.label()) == pitch
-  expect read_across(length.feet_and_inches(across)) == across
+  expect read_width(length.feet_and_inches(width)) == width
 }
 
-expect read_across(each("40 6", "40-6", `486"`)) == 7776
-expect read_across("999 11 15/16") == 191999
+expect read_width(each("40 6", "40-6", `486"`)) == 7776
+expect read_width("999 11 15/16") == 191999
 
-expect read_across(
-  each("", "0", "1000", "40.5", "40 12", "40 x2", "40, 6")
-) fails Mistake.bad_across
+expect read_width(each("", "0", "1000", "40.5", "40 12", "40 x2", "40, 6")) fails Mistake.bad_width
 
 test "no jumble of keys makes the reader panic" (presses: List<u8>, rest: Text) {
   keys = [
