@@ -15,8 +15,8 @@ const number_gap = 4.0
 // With any more in one row, the panels are too narrow to have their lengths written on them.
 const most_labeled = 62
 
-// `pitch` is one panel's width, and `tallest` is the length that fills the height.
-pub data Scale { pitch: F64, tallest: Int, row_size: Int }
+// `tallest` is the length that fills the height.
+pub data Scale { bar_width: F64, tallest: Int, row_size: Int }
 
 // A panel's part on the roof, which leaves out its overhang.
 pub data Bar { panel: Panel, x: F64, y: F64, width: F64, height: F64 }
@@ -27,8 +27,8 @@ pub fn Bar.bottom(self) -> F64 { @y + @height }
 
 pub fn Scale.new(panels: [Panel], row_count: Int = 1) -> Scale {
   row_size = (panels.map(panel => panel.place + 1).max() else 1).ceil_div(row_count)
-  pitch = min(widest_bar, (width - 2.0 * margin) / F64(row_size))
-  Scale { pitch, tallest: longest(panels), row_size }
+  bar_width = min(widest_bar, (width - 2.0 * margin) / F64(row_size))
+  Scale { bar_width, tallest: longest(panels), row_size }
 }
 
 // A face that's too long for one row gets the fewest that leave room for every panel's number.
@@ -69,9 +69,9 @@ pub fn Scale.bars(self, panels: [Panel]) -> List<Bar> {
 
       bars.push(Bar {
         panel,
-        x: margin + @pitch * F64(panel.place % @row_size),
+        x: margin + @bar_width * F64(panel.place % @row_size),
         y: eave - @height_of(if panel.is_valley { ridge } else { panel.measured }),
-        width: @pitch,
+        width: @bar_width,
         height: @height_of(panel.measured),
       })
     }
@@ -84,8 +84,8 @@ pub fn Scale.is_labeled(self) -> Bool { @row_size <= most_labeled }
 
 // When the panels are narrow, only every fifth, tenth or so has room for its number.
 pub fn Scale.is_numbered(self, place: Int) -> Bool {
-  if @pitch >= 16.0 { return true }
-  (place + 1) % (5 * (6.0 / @pitch).ceil().to_int_clamped(1, 1000)) == 0
+  if @bar_width >= 16.0 { return true }
+  (place + 1) % (5 * (6.0 / @bar_width).ceil().to_int_clamped(1, 1000)) == 0
 }
 
 fn Scale.height_of(self, length: Int) -> F64 { tallest_bar * F64(length) / F64(@tallest) }

@@ -80,7 +80,7 @@ fn about_count(job: Job, face: Int) -> Entry {
 
   open = job.misfits(face)
   count = open.first_where(it => it is :count(_, _, _))
-    else fail Mistake.no_doubt("face {marks.letter(face)}'s count")
+    else fail Mistake.not_queried("face {marks.letter(face)}'s count")
 
   :accept(face, count)
 }
@@ -117,7 +117,7 @@ fn about_panel(job: Job, face: Int, place: Int, is_ok: Bool) -> Entry {
 
   (doubts, misfits) = (job.doubts(face), job.misfits(face))
   if doubts.first_where(it => it.covers(place)) is some(doubt) { return :confirm(face, doubt) }
-  misfit = misfits.first_where(it => it.is_on(panel.line)) else fail Mistake.no_doubt(mark)
+  misfit = misfits.first_where(it => it.is_on(panel.line)) else fail Mistake.not_queried(mark)
   :accept(face, misfit)
 }
 

@@ -19,5 +19,5 @@ test "a mark leads to the line that has its panel" {
 
 test "only a panel that's in doubt can be confirmed" {
   expect read("a16 ok", roof) == :confirm(0, :tooth(15, 2560))
-  expect read("a15 ok", roof) fails Mistake.no_doubt("A15")
+  expect read("a15 ok", roof) fails Mistake.not_queried("A15")
 }

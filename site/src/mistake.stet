@@ -23,7 +23,7 @@ pub type Mistake =
   | bad_pitch
   | bad_width
   | no_such_panel(mark: Text)
-  | no_doubt(mark: Text)
+  | not_queried(subject: Text)
   | not_a_heading
   | nothing_kept
   | unfinished
@@ -57,7 +57,7 @@ pub fn Mistake.message(self) -> Text {
     :bad_pitch => "A pitch is from 1 to 24 in halves, like pitch 4.5 or pitch 6 meets 8."
     :bad_width => "A width is feet and inches, above zero and under 1,000 feet, like across 40 6."
     :no_such_panel(mark) => "There's no panel {mark} on this pad."
-    :no_doubt(mark) => "Nothing is queried about {mark}."
+    :not_queried(subject) => "Nothing is queried about {subject}."
     :not_a_heading => "This line is the face's name, like #Garage. Esc goes back to lengths."
     :nothing_kept => "No job has been cleared, so there's none to bring back."
     :unfinished => "Finish this correction first. Enter keeps it, and Esc drops it."

@@ -19,7 +19,7 @@ pub fn combined(faces: [List<Panel>], distance: Within) -> List<List<Panel>> {
   claim result.size == faces.size
   claim every face, panels in result { is_lengthened(faces[face], panels, distance) }
   claim every panel in after {
-    any kept in before { kept.cut == panel.cut and after.has(kept) }
+    any unchanged in before { unchanged.cut == panel.cut and after.has(unchanged) }
   }
 
   claim every a in after {

@@ -45,18 +45,19 @@ pub fn Order.new(job: Job) -> Order {
   longest_first = sketches.flat_map(face => face).sorted_by(panel => -panel.cut)
   order = Order { sketches, groups: grouped(longest_first) }
 
-  // Each group's cut is a sketched panel's, so some panel kept it, and that one is in the group.
+  // Each group's cut is a sketched panel's, so some panel had it already, and that one is in the
+  // group.
   proof plan_agrees(order)
   prove every group in order.groups { order.sketched().has(group.panels[0]) }
   prove every group in order.groups {
-    any kept in order.sketched() { kept.cut == group.cut and job.calls_for(kept) }
+    any unchanged in order.sketched() { unchanged.cut == group.cut and job.calls_for(unchanged) }
   }
 
   prove every group in order.groups {
     any panel in group.panels { job.calls_for(panel) }
   } by {
-    kept = order.sketched().first_where(it => it.cut == group.cut and job.calls_for(it))
-    prove kept is some(panel) and group.panels.has(panel) and job.calls_for(panel)
+    unchanged = order.sketched().first_where(it => it.cut == group.cut and job.calls_for(it))
+    prove unchanged is some(panel) and group.panels.has(panel) and job.calls_for(panel)
   }
 
   order
@@ -76,7 +77,7 @@ fn as_ordered(job: Job) -> List<List<Panel>> {
 
   claim every panel in all { panel.cut >= panel.measured + job.overhang }
   claim every panel in all {
-    any kept in all { kept.cut == panel.cut and job.calls_for(kept) }
+    any unchanged in all { unchanged.cut == panel.cut and job.calls_for(unchanged) }
   }
 
   claim every a in all {

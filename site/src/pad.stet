@@ -304,7 +304,7 @@ pub fn Pad.adopt(edit self, job: Job, kept: Kept?) {
     job.faces[@sheet.face] == called
   }
 
-  if @correcting is some(row) and not @sheet.is_kept_by(job, row.face) { @clear_entry() }
+  if @correcting is some(row) and not @sheet.has_face_intact_in(job, row.face) { @clear_entry() }
   @sheet = Sheet { job, face: @sheet.face_in(job), kept }
   @history = History.new()
 }

@@ -263,7 +263,7 @@ test "however lines come and go, just those that don't fit and have no ok are qu
         (slope, is_ok) = model[line]
         text = "A{4 * line + 2} ok"
         if is_ok or slope is :fitting {
-          expect pad.call(text) fails Mistake.no_doubt(_)
+          expect pad.call(text) fails Mistake.not_queried(_)
         } else {
           pad.call(text)
         }

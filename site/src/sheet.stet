@@ -104,7 +104,7 @@ spec fn Sheet.has_new_line(self, face: Int, line: Int, runs: [Run], next: Sheet)
 spec fn Sheet.has_new_face(self, name: Text, next: Sheet) -> Bool {
   last = @job.faces.size - 1
   is_blank = @job.faces[last].name == "" and @job.faces[last].runs.size == 0
-  kept = if is_blank { @job.faces[..last] } else { @job.faces }
+  earlier = if is_blank { @job.faces[..last] } else { @job.faces }
   added = if is_blank {
     Face { ..@job.faces[last], name, confirmed: [] }
   } else if @job.faces[@face].pitch is some(called) {
@@ -113,7 +113,9 @@ spec fn Sheet.has_new_face(self, name: Text, next: Sheet) -> Bool {
     Face { name }
   }
 
-  next.job.faces == kept + [added] and next.face == kept.size and next.job.has_details_of(@job)
+  next.job.faces == earlier + [added]
+    and next.face == earlier.size
+    and next.job.has_details_of(@job)
 }
 
 // A pad always has a face, and goes on with the one that was being called if that's still there.
@@ -227,7 +229,7 @@ fn Sheet.remove_face(edit self, removed: Int) {
 }
 
 // Whether a later job has this face as it is here, apart from lines that were added at its end.
-pub fn Sheet.is_kept_by(self, later: Job, face: Int) -> Bool {
+pub fn Sheet.has_face_intact_in(self, later: Job, face: Int) -> Bool {
   after = later.faces.get(face) else return false
   before = @job.faces[face]
   size = before.runs.size
