@@ -9,6 +9,7 @@ import ./length { inches }
 import ./mistake { Mistake }
 import ./order { Order }
 import ./pad { Pad }
+import ./queries
 import ./sample
 import ./sheet { Sheet }
 import ./shorthand
@@ -39,7 +40,7 @@ pub live order = Order(@job)
 
 // This stands between the pad and the count, so that typing doesn't count the queries again.
 live sheet = @pad.sheet
-pub live sketched_query_count = @sheet.sketched_query_count()
+pub live sketched_query_count = queries.sketched_count(@sheet)
 
 // A warning for each thing that's typed but isn't in the job.
 pub live unentered = @pad.unentered() + overhang_warning()
@@ -50,13 +51,7 @@ fn overhang_warning() -> List<Text> {
 }
 
 // Whether anything ought to be settled before the order is sent.
-pub fn has_loose_ends() -> Bool {
-  for face in 0..@job.faces.size {
-    if not @job.doubts(face).is_empty() or not @job.misfits(face).is_empty() { return true }
-  }
-
-  not @unentered.is_empty()
-}
+pub fn has_loose_ends() -> Bool { queries.any_open(@job) or not @unentered.is_empty() }
 
 task guard_unsaved_work {
   run while @is_box_open or @saved.has_failed or not @unentered.is_empty()

@@ -1,11 +1,10 @@
 // Works out what a whole entry asks for. Nothing here changes the job.
-import ./doubts { Doubt }
 import ./job { Job, Panel }
 import ./length { FaceWidth, Overhang, Within }
 import ./marks
-import ./misfits { Misfit }
 import ./mistake { Mistake }
 import ./pitch { Pitch, Step }
+import ./queries { Query }
 import ./run { Run }
 import ./shorthand
 
@@ -38,8 +37,7 @@ pub type Entry =
   | width(FaceWidth?)
   | turn_to(face: Int)
   | correct(Row)
-  | confirm(face: Int, Doubt)
-  | accept(face: Int, Misfit)
+  | ok(face: Int, Query)
   | new_job
   | last_job
 
@@ -72,17 +70,17 @@ pub fn read(typed: Str, job: Job, step: Step? = none) -> Entry {
 
 fn about_count(job: Job, face: Int) -> Entry {
   claim if succeeds {
-    result is :accept(its_face, settled)
+    result is :ok(its_face, :misfit(settled))
       and its_face == face
       and settled is :count(_, _, _)
       and job.misfits(face).has(settled)
   }
 
-  open = job.misfits(face)
-  count = open.first_where(it => it is :count(_, _, _))
+  open = queries.open_on(job, face)
+  count = open.first_where(it => it is :misfit(:count(_, _, _)))
     else fail Mistake.not_queried("face {marks.letter(face)}'s count")
 
-  :accept(face, count)
+  :ok(face, count)
 }
 
 fn about_panel(job: Job, face: Int, place: Int, is_ok: Bool) -> Entry {
@@ -97,12 +95,12 @@ fn about_panel(job: Job, face: Int, place: Int, is_ok: Bool) -> Entry {
   // An "ok" never settles a query about some other panel, and the outline comes first.
   claim if succeeds and is_ok {
     if job.doubts(face).any(doubt => doubt.covers(place)) {
-      result is :confirm(its_face, settled)
+      result is :ok(its_face, :doubt(settled))
         and its_face == face
         and settled.covers(place)
         and job.doubts(face).has(settled)
     } else {
-      result is :accept(its_face, settled)
+      result is :ok(its_face, :misfit(settled))
         and job.misfits(face).has(settled)
         and settled is :steps(line, _, _)
         and its_face == face
@@ -115,10 +113,9 @@ fn about_panel(job: Job, face: Int, place: Int, is_ok: Bool) -> Entry {
   panel = panels.get(place) else fail Mistake.no_such_panel(mark)
   if not is_ok { return :correct(Row.at_panel(job, panel)) }
 
-  (doubts, misfits) = (job.doubts(face), job.misfits(face))
-  if doubts.first_where(it => it.covers(place)) is some(doubt) { return :confirm(face, doubt) }
-  misfit = misfits.first_where(it => it.is_on(panel.line)) else fail Mistake.not_queried(mark)
-  :accept(face, misfit)
+  open = queries.open_on(job, face)
+  query = open.first_where(it => it.covers(panel)) else fail Mistake.not_queried(mark)
+  :ok(face, query)
 }
 
 // Gives what someone would type to write this row.

@@ -18,6 +18,6 @@ test "a mark leads to the line that has its panel" {
 }
 
 test "only a panel that's in doubt can be confirmed" {
-  expect read("a16 ok", roof) == :confirm(0, :tooth(15, 2560))
+  expect read("a16 ok", roof) == :ok(0, :doubt(:tooth(15, 2560)))
   expect read("a15 ok", roof) fails Mistake.not_queried("A15")
 }

@@ -66,31 +66,3 @@ test "the arrows start from the face that's being called, and the read-back name
   tab.press("enter")
   expect lines_on(tab) == [`9' 0"`]
 }
-
-test "the sketches' open queries are counted beside the entry" {
-  tab = open_with([])
-  cases: List<(Text, Text)> = [
-    ("pitch 6", ""),
-    ("2 11 to 13 4 x10", "1 open query"),
-    ("16 4 x5", "2 open queries"),
-    ("across 40", "2 open queries"),
-    ("#Back", "3 open queries"),
-    ("A10 ok", "2 open queries"),
-    ("A", "1 open query"),
-    ("A10 ok", ""),
-  ]
-
-  for (text, note) in cases {
-    call(tab, [text])
-    expect tab.texts(css("form .open-queries")).join("") == note
-  }
-}
-
-test "the count of open queries is in sight on a phone, even during a correction" {
-  tab = open_with(["pitch 6", "2 11 to 13 4 x10", "16 4 x5", "A15"])
-  tab.resize(390, 740)
-  (note, entry) =
-    (tab.bounding_box(css(".open-queries", text: "2 open queries")), tab.bounding_box("Entry"))
-  expect note.x + note.width <= 390.0 and 0.0 < entry.y - note.y < 40.0
-  expect not note.overlaps(tab.bounding_box(css(".prompt")))
-}

@@ -27,26 +27,9 @@ header p { flex: none; margin: 0; color: #55625f; font-size: 0.85rem }
     linear-gradient(90deg, #4a90b81c 1px, transparent 0) 0 0 / 14px 14px;
 }
 
-.query {
-  display: flex;
-  align-items: center;
-  gap: 0.6rem;
-  margin: 0;
-  padding: 0.5rem 1rem;
-  background: #ffe9e4;
-  color: #7d1507;
-  font-size: 0.9rem;
-}
-
 .to-go { margin: 0; padding: 0.5rem 1rem; color: var(--carbon); font: 700 0.9rem var(--typed) }
-
-kbd { border: 1px solid #d9a298; background: #fff; color: var(--carbon); font: 700 0.85rem var(--typed); white-space: nowrap }
 
 /* On a phone, the face that's being called comes first, to be near the entry. */
 @media (width < 56rem) {
   #current-face { order: -1 }
-}
-
-@media print {
-  .advice { display: none }
 }

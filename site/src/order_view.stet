@@ -2,10 +2,11 @@
 import extra/data_table
 import ./desk
 import ./entry { Row }
-import ./faces_view { MisfitQuery, Query }
 import ./marks
 import ./measure { Measure }
 import ./order_text
+import ./queries
+import ./query_view { QueryNote }
 import ./sketch_view { Plan }
 
 pub view OrderSheet() {
@@ -35,8 +36,9 @@ pub view OrderSheet() {
 view Cautions() {
   for i, warning in desk.unentered key i { <p class="caution">{warning}</p> }
   for face in 0..desk.job.faces.size {
-    for doubt in desk.job.doubts(face) key doubt { <Query face={face} doubt={doubt}/> }
-    for misfit in desk.job.misfits(face) key misfit { <MisfitQuery face={face} misfit={misfit}/> }
+    for query in queries.open_on(desk.job, face) key query {
+      <QueryNote face={face} query={query}/>
+    }
   }
 }
 
@@ -87,8 +89,7 @@ view LayingPlan() {
           label="Laying plan of face {marks.letter(index)}"
           panels={panels}
           has_overhang={desk.job.overhang > 0}
-          doubts={desk.job.doubts(index)}
-          misfits={desk.job.misfits(index)}
+          queries={queries.open_on(desk.job, index)}
           on.pick={desk.correct(Row.at_panel(desk.job, value))}
         />
       </figure>

@@ -4,8 +4,8 @@ import ./entry { Entry, Row }
 import ./job { Job }
 import ./length { feet_and_inches, inches }
 import ./marks
-import ./misfits { Misfit }
 import ./order { Order }
+import ./query_text
 import ./run { Run }
 import ./sheet { Sheet }
 import ./splice
@@ -32,16 +32,7 @@ pub fn describe(asked: Entry, sheet: Sheet, row: Row?) -> Text {
     (:width(none), _) => "Enter leaves face {called} with no width."
     (:turn_to(face), _) => "Enter turns to face {marks.letter(face)}."
     (:correct(_), _) => "Enter opens that panel's line for correction."
-    (:confirm(face, :tooth(place, _)), _) =>
-      "Enter accepts {marks.mark(face, place)}'s length as right."
-    (:confirm(face, :jump(place, _, _)), _) => {
-      (mark, next) = (marks.mark(face, place), marks.mark(face, place + 1))
-      "Enter accepts the jump from {mark} to {next} as right."
-    }
-    (:accept(face, :steps(line, _, _)), _) =>
-      "Enter accepts the steps of the run {marks_of(sheet.job, face, line)} as right."
-    (:accept(face, :count(panels, _, _)), _) =>
-      "Enter accepts face {marks.letter(face)}'s count of {panels} as right."
+    (:ok(face, query), _) => "Enter accepts {query_text.subject(sheet.job, face, query)} as right."
     (:new_job, _) => "Enter clears the whole pad for a new job."
     (:last_job, _) => "Enter swaps this job with the one that was kept."
   }
@@ -87,7 +78,7 @@ pub fn warnings(asked: Entry, sheet: Sheet, row: Row?) -> List<Text> {
   end = start + written.size
   job = sheet.after(asked, row).job
   raised = job.misfits(face).filter(misfit => misfit is :steps(line, _, _) and start <= line < end)
-  raised.map(misfit => query(job, face, misfit))
+  raised.map(misfit => query_text.finding(job, face, :misfit(misfit)))
 }
 
 // A length for one end of a stepped run stands for the whole run.
@@ -132,37 +123,10 @@ fn describe_run(run: Run) -> Text {
   "{panels}, {feet_and_inches(run.first)} to {feet_and_inches(run.last)}, {step(run)}"
 }
 
-// Says what doesn't fit, with both numbers.
-pub fn query(job: Job, face: Int, misfit: Misfit) -> Text {
-  match misfit {
-    :steps(line, run, wanted) => {
-      span = marks_of(job, face, line)
-      "{span} steps {step_size(run)}, where the pitch gives {wanted.label()}."
-    }
-    :count(panels, width, cover) => {
-      counted = panels.with_noun("panel", "panels")
-      "Face {marks.letter(face)} has {counted}, where its width needs {misfits.needed(width, cover)}."
-    }
-  }
-}
-
-fn marks_of(job: Job, face: Int, line: Int) -> Text {
-  written = job.faces[face]
-  marks.span(face, written.start_of(line), written.runs[line].count)
-}
-
 // Says how far a stepped run goes from one panel to the next.
 pub fn step(run: Run) -> Text {
   direction = if run.last > run.first { "up" } else { "down" }
-  "{direction} {step_size(run)} each"
-}
-
-fn step_size(run: Run) -> Text {
-  require run.count > 1
-
-  (rise, steps) = ((run.last - run.first).abs(), run.count - 1)
-  about = if rise % steps == 0 { "" } else { "about " }
-  "{about}{inches((rise + steps / 2) / steps)}"
+  "{direction} {run.step_label()} each"
 }
 
 expect step(Run { first: 192, last: 576, count: 3 }) == `up 12" each`

@@ -74,3 +74,12 @@ pub fn Run.cut(self, index: Int, overhang: Overhang, rounding: Rounding) -> Int 
 
   (@measured(index) + overhang).ceil_div(rounding.step) * rounding.step
 }
+
+// Writes how far each panel is from the next, to the nearest sixteenth.
+pub fn Run.step_label(self) -> Text {
+  require @count > 1
+
+  (difference, steps) = ((@last - @first).abs(), @count - 1)
+  about = if difference % steps == 0 { "" } else { "about " }
+  "{about}{inches((difference + steps / 2) / steps)}"
+}

@@ -17,21 +17,6 @@ Kept is Json
 
 pub fn Sheet.has_jobs_of(self, other: Sheet) -> Bool { @job == other.job and @kept == other.kept }
 
-// Gives the misfits that a face's sketch queries. The one that's being called may just be
-// unfinished.
-pub fn Sheet.sketched_misfits(self, face: Int) -> List<Misfit> {
-  @job.misfits(face).filter(misfit => face != @face or misfit.to_go() is none)
-}
-
-pub fn Sheet.sketched_query_count(self) -> Int {
-  var count = 0
-  for face in 0..@job.faces.size {
-    count += @job.doubts(face).size + @sketched_misfits(face).size
-  }
-
-  count
-}
-
 pub spec fn Sheet.runs(self) -> [Run] { @job.faces[@face].runs }
 
 // Whether `next` has all that an entry asks for, and no other change.
@@ -58,13 +43,13 @@ pub spec fn Sheet.is_carried_out(self, asked: Entry, row: Row?, next: Sheet) -> 
       and next.job.faces[@face] == Face { ..@job.faces[@face], pitch }
     (:width(width), _) => @differs_only_on(@face, next)
       and next.job.faces[@face] == Face { ..@job.faces[@face], width }
-    (:confirm(face, doubt), _) => {
+    (:ok(face, :doubt(doubt)), _) => {
       if not @differs_only_on(face, next) { return false }
       (before, after) = (@job.faces[face], next.job.faces[face])
       after.confirmed == before.confirmed + [doubt]
         and after == Face { ..before, confirmed: after.confirmed }
     }
-    (:accept(face, misfit), _) if @job.faces.get(face) is some(before) =>
+    (:ok(face, :misfit(misfit)), _) if @job.faces.get(face) is some(before) =>
       @has_new_runs(face, before.runs, before.accepted + [misfit], next)
     (:new_job, _) => next.job == Job {
       cover: @job.cover,
@@ -148,7 +133,7 @@ pub fn Sheet.after(self, asked: Entry, row: Row?) -> Sheet {
   }
 
   // A pitch, a width or an "ok" never changes a panel.
-  claim if asked is :pitch(_) | :width(_) | :confirm(_, _) | :accept(_, _) {
+  claim if asked is :pitch(_) | :width(_) | :ok(_, _) {
     result.job.has_details_of(@job)
       and result.job.faces.size == @job.faces.size
       and every face, before in @job.faces { result.job.faces[face].runs == before.runs }
@@ -168,8 +153,8 @@ pub fn Sheet.after(self, asked: Entry, row: Row?) -> Sheet {
     (:within(within), _) => next.job.within = within
     (:pitch(pitch), _) => next.job.faces[@face].pitch = pitch
     (:width(width), _) => next.job.faces[@face].width = width
-    (:confirm(face, doubt), _) => next.job.faces[face].confirmed.push(doubt)
-    (:accept(face, misfit), _) => next.job.faces[face].accepted.push(misfit)
+    (:ok(face, :doubt(doubt)), _) => next.job.faces[face].confirmed.push(doubt)
+    (:ok(face, :misfit(misfit)), _) => next.job.faces[face].accepted.push(misfit)
     (:new_job, _) => next = Sheet {
       job: Job { ..@job, name: "", material: "", faces: [Face {}] },
       face: 0,

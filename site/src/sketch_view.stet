@@ -1,9 +1,8 @@
 // The picture of one roof face.
-import ./doubts { Doubt }
 import ./drawing { Bar, Scale }
 import ./job { Panel }
 import ./length { feet_and_inches }
-import ./misfits { Misfit }
+import ./queries { Query }
 
 // Which length is written on each panel.
 pub type Figures = measured | cut
@@ -18,8 +17,7 @@ pub view Sketch(
   label: Str,
   panels: List<Panel>,
   has_overhang: Bool,
-  doubts: List<Doubt>,
-  misfits: List<Misfit>,
+  queries: List<Query>,
   chosen_line: Int?,
   pencil: Pencil,
   on.pick: Panel,
@@ -32,8 +30,7 @@ pub view Sketch(
       scale={@scale}
       figures={:measured}
       has_overhang={has_overhang}
-      doubts={doubts}
-      misfits={misfits}
+      queries={queries}
       chosen_line={chosen_line}
       on.pick={on.pick(value)}
     />
@@ -56,8 +53,7 @@ pub view Plan(
   label: Str,
   panels: List<Panel>,
   has_overhang: Bool,
-  doubts: List<Doubt>,
-  misfits: List<Misfit>,
+  queries: List<Query>,
   on.pick: Panel,
 ) {
   live scale = Scale.for_plan(panels)
@@ -74,8 +70,7 @@ pub view Plan(
         scale={@scale}
         figures={:cut}
         has_overhang={has_overhang}
-        doubts={doubts}
-        misfits={misfits}
+        queries={queries}
         on.pick={on.pick(value)}
       />
       <Eave/>
@@ -88,8 +83,7 @@ view Bars(
   scale: Scale,
   figures: Figures,
   has_overhang: Bool,
-  doubts: List<Doubt>,
-  misfits: List<Misfit>,
+  queries: List<Query>,
   chosen_line: Int? = none,
   on.pick: Panel,
 ) {
@@ -97,10 +91,7 @@ view Bars(
     <g
       class="panel"
       role="presentation"
-      class.doubted={
-        doubts.any(doubt => doubt.covers(bar.panel.place))
-          or misfits.any(misfit => misfit.is_on(bar.panel.line))
-      }
+      class.doubted={queries.any(query => query.covers(bar.panel))}
       class.chosen={chosen_line == bar.panel.line}
       on.click={on.pick(bar.panel)}
     >
