@@ -1,5 +1,6 @@
 import widgets/toasts
 import ./commands
+import ./cursor
 import ./help_view { Help }
 import ./pad_view { OrderPad }
 import ./papers_view { Papers }
@@ -8,7 +9,11 @@ import ./papers_view { Papers }
 claim never uses Clipboard.write except [commands.copy_order]
 
 view Page() {
-  <main class="light" on.keydown={commands.press(event)} on.paste={commands.paste(event)}>
+  <main
+    class="light"
+    on.keydown={commands.press(event)}
+    on.paste={cursor.catch_stray_paste(event, commands.shows_help)}
+  >
     <OrderPad/>
     <Papers/>
     if commands.shows_help { <Help/> }

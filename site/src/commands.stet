@@ -5,7 +5,6 @@ import widgets/toasts
 import ./cursor
 import ./desk
 import ./order_text
-import ./shorthand
 
 pub type Action = undo | redo | page_up | page_down | flip | copy_order | print | help
 
@@ -24,26 +23,7 @@ pub var shows_help = false
 var listener = shortcuts.Listener()
 
 pub fn press(key: KeyEvent) {
-  if @listener.press(key, all) is some(asked) { return run(asked) }
-
-  // What's typed while the focus is elsewhere mustn't be lost. The focus moves before the browser
-  // acts on the key, so the key lands in the entry.
-  if key.in_text_field { return }
-  if key.key is " " | "Enter" | "Backspace" {
-    if not desk.pad.text.is_empty() { cursor.focus() }
-  } else if is_character(key) {
-    return_to_entry()
-  }
-}
-
-fn return_to_entry() {
-  if not desk.pad.has_untouched_row() { cursor.move_to_end() }
-  cursor.focus()
-}
-
-// Some keyboards type a quote with a dead key, and @ with AltGr, which counts as Ctrl and Alt.
-fn is_character(key: KeyEvent) -> Bool {
-  (key.key.char_count() == 1 or key.key == "Dead") and not key.meta and (key.alt or not key.ctrl)
+  if @listener.press(key, all) is some(asked) { run(asked) } else { cursor.catch_stray_key(key) }
 }
 
 // The entry nearly always has the focus, so every shortcut works there, even the one for Undo.
@@ -54,28 +34,8 @@ pub fn press_in_entry(key: KeyEvent) {
   run(asked)
 }
 
-// A paste goes to the entry from wherever a digit does.
-pub fn paste(pasted: TextEvent) {
-  if pasted.in_text_field or @shows_help { return }
-  return_to_entry()
-  insert(pasted)
-}
-
-// The browser would turn line breaks into spaces, and so join two lengths into one. They can be
-// pasted or dropped, or come from a phone's keyboard.
-pub fn keep_lines_apart(arriving: TextEvent) {
-  if shorthand.with_commas(arriving.text) != arriving.text { insert(arriving) }
-}
-
-fn insert(arriving: TextEvent) {
-  arriving.prevent_default()
-  text = shorthand.with_commas(arriving.text)
-  if not text.is_empty() and cursor.insert(text) is some(whole) { desk.set_text(whole) }
-}
-
 pub fn run(asked: Action) {
-  // On a phone, this would bring up the keyboard over the order.
-  if not Window.matches_media("(pointer: coarse)") { Window.focus("entry") }
+  cursor.focus_entry_unless_touch()
   match asked {
     :undo => desk.undo()
     :redo => desk.redo()

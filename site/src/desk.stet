@@ -123,29 +123,7 @@ fn act(change: fn(edit Pad) fails Mistake) {
 
   // New panels should be seen, even if the order was on top.
   if @order.panel_count() > count_before { @paper = :sketches }
-  Window.focus("entry")
-  if @pad.has_untouched_row() { select_entry() }
-}
-
-action select_entry() {
-  restart if running
-
-  await next_draw()
-  cursor.select_all()
-}
-
-// Otherwise a half-typed entry would come back with the cursor or the selection of the row that was
-// open, whatever closed that.
-task go_on_from_the_end {
-  run while @pad.correcting is none
-
-  await next_draw()
-  cursor.move_to_end()
-}
-
-// Tab selects all that's in a field, for the next key to wipe.
-pub fn keep_typing_unselected() {
-  if @pad.has_typing() and cursor.has_all_selected() { cursor.move_to_end() }
+  cursor.ready_for_next_key()
 }
 
 pub fn show(paper: Paper) {

@@ -1,4 +1,5 @@
 // The boxes at the top of the pad, which apply to the whole job.
+import ./cursor
 import ./desk
 import ./job { Cover }
 import ./length { inches }
@@ -18,7 +19,7 @@ pub view Details() {
         placeholder="name or PO"
         value={desk.job.name}
         on.change={desk.change_details(it => it.name = value.trim())}
-        on.keydown.enter.prevent={Window.focus("entry")}
+        on.keydown.enter.prevent={cursor.focus_entry()}
       />
     </label>
     <label class="material">
@@ -27,7 +28,7 @@ pub view Details() {
         placeholder="gauge, profile, color"
         value={desk.job.material}
         on.change={desk.change_details(it => it.material = value.trim())}
-        on.keydown.enter.prevent={Window.focus("entry")}
+        on.keydown.enter.prevent={cursor.focus_entry()}
       />
     </label>
     <fieldset class="cover">
@@ -60,7 +61,7 @@ pub view Details() {
 }
 
 // These aren't in a drop-down list, since an open one keeps what's typed from the page and picks by
-// it. A space doesn't pick either, since it may be the start of a length.
+// it.
 view Choice(group: Literal, label: Str, is_picked: Bool, on.pick) {
   <label class="choice">
     <input
@@ -68,7 +69,7 @@ view Choice(group: Literal, label: Str, is_picked: Bool, on.pick) {
       name={group}
       checked={is_picked}
       on.change={on.pick()}
-      on.keydown.space={if desk.pad.text.is_empty() { event.prevent_default() }}
+      on.keydown.space={cursor.keep_space_from_picking(event)}
     />
     {label}
   </label>
@@ -83,7 +84,7 @@ view OverhangField() {
       on.change={desk.set_overhang(value)}
       on.keydown.enter.prevent={
         desk.set_overhang(value)
-        if desk.unread_overhang is none { Window.focus("entry") }
+        if desk.unread_overhang is none { cursor.focus_entry() }
       }
     />
   </label>

@@ -1,5 +1,6 @@
 // The one field that everything is typed into.
 import ./commands
+import ./cursor
 import ./desk
 import ./entry { Row }
 import ./marks
@@ -17,7 +18,7 @@ pub view EntryLine() {
       }
     </div>
     <input
-      id="entry"
+      id={cursor.entry_id}
       aria-label="Entry"
       aria-describedby="readback"
       aria-invalid={desk.mistake is not none}
@@ -26,10 +27,10 @@ pub view EntryLine() {
       autocapitalize="off"
       spellcheck="false"
       value={desk.pad.text}
-      on.paste={commands.keep_lines_apart(event)}
-      on.beforeinput={commands.keep_lines_apart(event)}
+      on.paste={cursor.keep_lines_apart(event)}
+      on.beforeinput={cursor.keep_lines_apart(event)}
       on.input={desk.set_text(value)}
-      on.focus={desk.keep_typing_unselected()}
+      on.focus={cursor.keep_typing_unselected()}
       on.keydown={commands.press_in_entry(event)}
       on.keydown.up.prevent={desk.move_by(-1)}
       on.keydown.down.prevent={desk.move_by(1)}
