@@ -1,6 +1,46 @@
-// What becomes of a line when one of its panels is measured again. That panel is `index`, and
-// `given` has a run of one for each length that was entered in its place.
+// What lengths mean while a row is open for correction, and what becomes of its line. Where one
+// panel is measured again, that's `index`, and `given` has a run of one for each length that was
+// entered in its place.
+import ./entry { Entry, Row }
+import ./job { Job }
+import ./marks
+import ./mistake { Mistake }
 import ./run { Run }
+
+// Says whether lengths replace the whole of an open row or just one of its panels, or refuses them.
+pub fn read(job: Job, row: Row, given: List<Run>, has_count: Bool) -> Entry {
+  proved require row.is_in(job)
+  claim match row {
+    Row { line: none, .. } => fails
+    _ if has_count => succeeds and result == :runs(given)
+    Row { face, line: some(line), panel: some(index) } => {
+      is_queried = any misfit in job.misfits(face) { misfit.is_on(line) }
+      is_broken_up = lines(job.faces[face].runs[line], index, given).size > 1
+      if is_queried and is_broken_up { fails } else { succeeds and result == :panel(index, given) }
+    }
+    Row { face, line: some(line), .. } => {
+      is_alone = job.faces[face].runs[line].count == 1
+      if is_alone { succeeds and result == :panel(0, given) } else { fails }
+    }
+  }
+
+  line = row.line else fail Mistake.not_a_heading
+  if has_count { return :runs(given) }
+
+  face = job.faces[row.face]
+  (run, start) = (face.runs[line], face.start_of(line))
+  first_mark = marks.mark(row.face, start)
+  if row.panel is none and run.count > 1 { fail Mistake.no_panel_named(run.count, first_mark) }
+
+  // Single panels aren't checked against the pitch, so the wrong steps would stay unnoticed.
+  if row.panel is some(index)
+      and job.misfits(row.face).any(misfit => misfit.is_on(line))
+      and lines(run, index, given).size > 1 {
+    fail Mistake.queried_run(first_mark, marks.mark(row.face, start + run.count - 1))
+  }
+
+  :panel(row.panel else 0, given)
+}
 
 // The steps of a run come from its two ends, so a wrong end makes them wrong too.
 pub fn moves_an_end(run: Run, index: Int, given: [Run]) -> Bool {

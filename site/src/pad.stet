@@ -3,7 +3,6 @@ import extra/undo { History }
 import ./correction
 import ./entry { Entry, Row }
 import ./job { Face, Job }
-import ./marks
 import ./mistake { Mistake }
 import ./sheet { Kept, Sheet }
 import ./shorthand
@@ -37,51 +36,30 @@ fn Pad.typed_entry(self) -> Entry {
   entry.read(@text, @sheet.job, step: @sheet.job.step(@current_face()))
 }
 
-// Says what Enter would do.
+// Says what the entry asks for, as the pad stands, or why Enter would refuse it.
 pub fn Pad.reading(self) -> Entry {
   claim if succeeds { @typed_entry() succeeds }
   claim if @typed_entry() returns asked {
     match (asked, @correcting) {
       (:last_job, _) if @sheet.kept is none => fails
-      (:runs(_), some(Row { line: none, .. })) => fails
-      (:runs(_), _) if shorthand.has_count(@text) => succeeds and result == asked
-      (:runs(given), some(Row { face, line: some(line), panel: some(index) })) => {
-        is_queried = any misfit in @sheet.job.misfits(face) { misfit.is_on(line) }
-        is_broken_up = correction.lines(@sheet.job.faces[face].runs[line], index, given).size > 1
-        if is_queried and is_broken_up {
-          fails
+      (:runs(given), some(row)) => {
+        has_count = shorthand.has_count(@text)
+        if correction.read(@sheet.job, row, given, has_count) returns meant {
+          succeeds and result == meant
         } else {
-          succeeds and result == :panel(index, given)
+          fails
         }
-      }
-      (:runs(given), some(Row { face, line: some(line), .. })) => {
-        is_alone = @sheet.job.faces[face].runs[line].count == 1
-        if is_alone { succeeds and result == :panel(0, given) } else { fails }
       }
       else => succeeds and result == asked
     }
   }
 
-  found = @typed_entry()
-  if found is :last_job and @sheet.kept is none { fail Mistake.nothing_kept }
-  :runs(given) = found else return found
-  row = @correcting else return found
-  line = row.line else fail Mistake.not_a_heading
-  if shorthand.has_count(@text) { return found }
-
-  face = @sheet.job.faces[row.face]
-  (run, start) = (face.runs[line], face.start_of(line))
-  first_mark = marks.mark(row.face, start)
-  if row.panel is none and run.count > 1 { fail Mistake.no_panel_named(run.count, first_mark) }
-
-  // Single panels aren't checked against the pitch, so the wrong steps would stay unnoticed.
-  if row.panel is some(index)
-      and @sheet.job.misfits(row.face).any(misfit => misfit.is_on(line))
-      and correction.lines(run, index, given).size > 1 {
-    fail Mistake.queried_run(first_mark, marks.mark(row.face, start + run.count - 1))
+  asked = @typed_entry()
+  match (asked, @correcting) {
+    (:last_job, _) if @sheet.kept is none => fail Mistake.nothing_kept
+    (:runs(given), some(row)) => correction.read(@sheet.job, row, given, shorthand.has_count(@text))
+    else => asked
   }
-
-  :panel(row.panel else 0, given)
 }
 
 pub fn Pad.enter(edit self) {
