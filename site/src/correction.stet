@@ -42,9 +42,16 @@ pub fn read(job: Job, row: Row, given: List<Run>, has_count: Bool) -> Entry {
   :panel(row.panel else 0, given)
 }
 
-// The steps of a run come from its two ends, so a wrong end makes them wrong too.
-pub fn moves_an_end(run: Run, index: Int, given: [Run]) -> Bool {
-  given.size == 1 and run.first != run.last and (index == 0 or index == run.count - 1)
+// The steps of a run come from its two ends, so a wrong end makes them wrong too. Gives the run
+// with its new end, or none if that's not what the lengths are.
+pub fn with_end_moved(run: Run, index: Int, given: [Run]) -> Run? {
+  [end] = given else return none
+  if run.first == run.last { return none }
+
+  is_valley = run.is_valley or end.is_valley
+  if index == 0 { return Run { ..run, first: end.first, is_valley } }
+  if index == run.count - 1 { return Run { ..run, last: end.first, is_valley } }
+  none
 }
 
 // Each panel of some lines as it's sketched: its length, and whether it's in a valley.
@@ -71,17 +78,9 @@ pub fn lines(run: Run, index: Int, given: [Run]) -> List<Run> {
         + sketched([run])[index + 1..]
   }
 
+  if with_end_moved(run, index, given) is some(moved) { return [moved] }
+
   placed = given.map(it => Run { ..it, is_valley: it.is_valley or run.is_valley })
-  if moves_an_end(run, index, given) {
-    (first, last) = if index == 0 {
-      (given[0].first, run.last)
-    } else {
-      (run.first, given[0].first)
-    }
-
-    return [Run { first, last, count: run.count, is_valley: placed[0].is_valley }]
-  }
-
   prove sketched(placed)
     == sketched(given).map(((length, is_valley)) => (length, is_valley or run.is_valley))
 

@@ -9,6 +9,7 @@ import ./length { inches }
 import ./mistake { Mistake }
 import ./order { Order }
 import ./pad { Pad }
+import ./preview { Preview }
 import ./queries
 import ./sample
 import ./sheet { Sheet }
@@ -37,6 +38,7 @@ var is_box_open = false
 
 pub live job = @pad.sheet.job
 pub live order = Order(@job)
+pub live preview = Preview.of(@pad)
 
 // This stands between the pad and the count, so that typing doesn't count the queries again.
 live sheet = @pad.sheet

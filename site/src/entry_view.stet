@@ -5,7 +5,7 @@ import ./desk
 import ./entry { Row }
 import ./marks
 import ./pad { Pad }
-import ./readback
+import ./readback { Readback }
 
 pub view EntryLine() {
   <form class.refused={desk.mistake is not none} on.submit={desk.enter()}>
@@ -40,10 +40,11 @@ pub view EntryLine() {
     if desk.mistake is some(mistake) {
       <p id="readback" role="alert">{mistake.message()}</p>
     } else {
+      said = Readback.of(desk.preview)
       <p id="readback">
-        <span>{read_back(desk.pad)}</span>
-        for i, warning in warnings(desk.pad) key i { " " <b class="misfit">{warning}</b> }
-        for i, note in notes(desk.pad) key i { " " <b>{note}</b> }
+        <span>{said.meaning}</span>
+        for i, warning in said.warnings key i { " " <b class="misfit">{warning}</b> }
+        for i, note in said.notes key i { " " <b>{note}</b> }
       </p>
     }
     <dl>
@@ -67,17 +68,4 @@ fn prompt(pad: Pad) -> Text {
       text
     }
   }
-}
-
-// Until Enter is pressed, a mistake may just be an unfinished entry, so it's given as a quiet hint.
-fn read_back(pad: Pad) -> Text {
-  readback.describe(pad.reading(), pad.sheet, pad.correcting) catch mistake { mistake.message() }
-}
-
-fn notes(pad: Pad) -> List<Text> {
-  readback.notes(pad.reading(), pad.sheet, pad.correcting) catch _ { [] }
-}
-
-fn warnings(pad: Pad) -> List<Text> {
-  readback.warnings(pad.reading(), pad.sheet, pad.correcting) catch _ { [] }
 }

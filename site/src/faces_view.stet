@@ -4,12 +4,11 @@ import ./entry { Row }
 import ./job { Face, Panel }
 import ./length { feet_and_inches, inch }
 import ./marks
-import ./pad { Pad }
+import ./preview { Preview }
 import ./queries
 import ./query_view { QueryNote }
 import ./shape_view { Shape }
 import ./sketch_view { Pencil, Sketch }
-import ./splice
 
 pub view Faces() {
   task keep_current_face_in_sight {
@@ -42,7 +41,7 @@ view FaceCard(index: Int, face: Face, panels: List<Panel>) {
         has_overhang={desk.job.overhang > 0}
         queries={open_queries}
         chosen_line={if is_current { desk.pad.correcting?.line } else { none }}
-        pencil={if is_current { pencil_for(desk.pad) } else { Pencil {} }}
+        pencil={if is_current { pencil_for(desk.preview) } else { Pencil {} }}
         on.pick={desk.correct(Row.at_panel(desk.job, value))}
       />
     </div>
@@ -52,13 +51,13 @@ view FaceCard(index: Int, face: Face, panels: List<Panel>) {
 }
 
 // The panels that are typed but not yet entered are drawn in outline.
-fn pencil_for(pad: Pad) -> Pencil {
-  asked = pad.reading() catch _ { return Pencil {} }
-  change = splice.of(asked, pad.sheet, pad.correcting) else return Pencil {}
-  if change.added == 0 { return Pencil {} }
+fn pencil_for(preview: Preview) -> Pencil {
+  :accepted(change) = preview else return Pencil {}
+  splice = change.splice
+  if splice.added == 0 { return Pencil {} }
   Pencil {
-    draft: pad.sheet.after(asked, pad.correcting).job.panels(change.face),
-    drafted: List.filled_by(change.added, i => change.start + i),
+    draft: change.after.job.panels(splice.face),
+    drafted: List.filled_by(splice.added, i => splice.start + i),
   }
 }
 

@@ -1,120 +1,133 @@
 // Says back what an entry will do, so that the foreman sees it before he presses Enter.
-import ./correction
-import ./entry { Entry, Row }
-import ./job { Job }
-import ./length { feet_and_inches, inches }
+import ./entry { Row }
+import ./length { Within, feet_and_inches, inches }
 import ./marks
 import ./order { Order }
+import ./preview { Change, Preview }
 import ./query_text
 import ./run { Run }
 import ./sheet { Sheet }
-import ./splice
 
-// `row` is the one that's being corrected, if any.
-pub fn describe(asked: Entry, sheet: Sheet, row: Row?) -> Text {
-  called = marks.letter(sheet.face)
-  match (asked, row) {
-    (:runs(_) | :panel(_, _), _) => runs_meant(asked, sheet, row).map(describe_run).join("; ")
-    (:blank, none) =>
-      "Type feet, a space and inches, then Enter. Leave out the overhang: the order adds it."
-    (:blank, some(Row { line: some(_), .. })) => "Enter strikes out this line."
-    (:blank, some(Row { face, .. })) =>
-      "Enter strikes out face {marks.letter(face)} and all its panels."
-    (:heading(_), some(Row { face, line: none, .. })) => "Enter renames face {marks.letter(face)}."
-    (:heading(_), _) => "Enter starts face {marks.letter(sheet.next_face())}."
-    (:overhang(overhang), _) => "Enter makes the overhang {inches(overhang)} on every panel."
-    (:within(some(distance)), _) =>
-      "Enter puts lengths up to {inches(distance)} apart on one line, cut at the longest."
-    (:within(none), _) => "Enter gives every length its own line."
-    (:pitch(some(pitch)), _) => "Enter makes face {called}'s pitch {pitch.label()}."
-    (:pitch(none), _) => "Enter leaves face {called} with no pitch."
-    (:width(some(width)), _) => "Enter makes face {called}'s width {feet_and_inches(width)}."
-    (:width(none), _) => "Enter leaves face {called} with no width."
-    (:turn_to(face), _) => "Enter turns to face {marks.letter(face)}."
-    (:correct(_), _) => "Enter opens that panel's line for correction."
-    (:ok(face, query), _) => "Enter accepts {query_text.subject(sheet.job, face, query)} as right."
-    (:new_job, _) => "Enter clears the whole pad for a new job."
-    (:last_job, _) => "Enter swaps this job with the one that was kept."
+// `warnings` are the queries that Enter would leave on the lines that it writes, and `notes` are
+// whatever else he should know first.
+pub data Readback { meaning: Text, warnings: List<Text> = [], notes: List<Text> = [] }
+
+pub fn Readback.of(preview: Preview) -> Readback {
+  match preview {
+    // Until Enter is pressed, a mistake may just be an unfinished entry, so it's only a quiet hint.
+    :refused(mistake) => says(mistake.message())
+    :accepted(change) => of_change(change)
   }
 }
 
-// Gives whatever else he should know before he presses it.
-pub fn notes(asked: Entry, sheet: Sheet, row: Row?) -> List<Text> {
-  var found = List<Text>()
-  if changes(asked, sheet, row) is some(note) { found.push(note) }
-  if runs_meant(asked, sheet, row).any(run => run.first != run.last) {
-    found.push("At a hip or valley, measure on the long side.")
-  }
+fn says(meaning: Str) -> Readback { Readback { meaning } }
 
-  if asked is :within(_) {
-    found.push(line_counts(sheet.job, sheet.after(asked, row).job))
+fn of_change(change: Change) -> Readback {
+  called = marks.letter(change.before.face)
+  match change.asked {
+    :blank => of_blank(change)
+    :runs(_) | :panel(_, _) => of_lengths(change)
+    :heading(_) => of_heading(change)
+    :overhang(overhang) => says("Enter makes the overhang {inches(overhang)} on every panel.")
+    :within(distance) => of_within(distance, change)
+    :pitch(some(pitch)) => says("Enter makes face {called}'s pitch {pitch.label()}.")
+    :pitch(none) => says("Enter leaves face {called} with no pitch.")
+    :width(some(width)) => says("Enter makes face {called}'s width {feet_and_inches(width)}.")
+    :width(none) => says("Enter leaves face {called} with no width.")
+    :turn_to(face) => says("Enter turns to face {marks.letter(face)}.")
+    :correct(_) => says("Enter opens that panel's line for correction.")
+    :ok(face, query) =>
+      says("Enter accepts {query_text.subject(change.before.job, face, query)} as right.")
+    :new_job => of_new_job(change.before)
+    :last_job => says("Enter swaps this job with the one that was kept.")
   }
-
-  if asked is :new_job
-      and sheet.job.has_panels()
-      and sheet.kept is some(kept)
-      and kept.job.has_panels() {
-    named = if kept.job.name.is_empty() { "" } else { ", “{kept.job.name}”," }
-    found.push("The kept job{named} will be dropped, and this one kept instead.")
-  }
-
-  found
 }
 
-fn line_counts(job: Job, next: Job) -> Text {
-  (before, after) = (Order(job).groups.size, Order(next).groups.size)
+fn of_blank(change: Change) -> Readback {
+  meaning: Text = match change.row {
+    none => "Type feet, a space and inches, then Enter. Leave out the overhang: the order adds it."
+    some(Row { line: some(_), .. }) => "Enter strikes out this line."
+    some(Row { face, .. }) => "Enter strikes out face {marks.letter(face)} and all its panels."
+  }
+
+  Readback { meaning, notes: panels_replaced(change) }
+}
+
+fn of_lengths(change: Change) -> Readback {
+  runs = change.splice.runs
+  meaning = runs.map(describe_run).join("; ")
+  notes = panels_replaced(change)
+  if runs.all(run => run.first == run.last) { return Readback { meaning, notes } }
+
+  // Only a stepped run lies along a hip or a valley, or is checked against the pitch.
+  Readback {
+    meaning,
+    warnings: queried_runs(change),
+    notes: notes + ["At a hip or valley, measure on the long side."],
+  }
+}
+
+fn of_heading(change: Change) -> Readback {
+  if change.row is some(Row { face, line: none, .. }) {
+    return says("Enter renames face {marks.letter(face)}.")
+  }
+
+  says("Enter starts face {marks.letter(change.after.face)}.")
+}
+
+fn of_within(distance: Within?, change: Change) -> Readback {
+  meaning: Text = match distance {
+    some(it) => "Enter puts lengths up to {inches(it)} apart on one line, cut at the longest."
+    none => "Enter gives every length its own line."
+  }
+
+  (before, after) = (Order(change.before.job).groups.size, Order(change.after.job).groups.size)
   lines = before.with_noun("line", "lines")
-  if after == before { return "The order has {lines}, and will still have {after}." }
-  "The order's {lines} will become {after}."
-}
-
-// Gives the queries that Enter would leave on the lines that it writes.
-pub fn warnings(asked: Entry, sheet: Sheet, row: Row?) -> List<Text> {
-  written = runs_meant(asked, sheet, row)
-  if written.all(run => run.first == run.last) { return [] }
-
-  face = row?.face else sheet.face
-  start = row?.line else sheet.job.faces[face].runs.size
-  end = start + written.size
-  job = sheet.after(asked, row).job
-  raised = job.misfits(face).filter(misfit => misfit is :steps(line, _, _) and start <= line < end)
-  raised.map(misfit => query_text.finding(job, face, :misfit(misfit)))
-}
-
-// A length for one end of a stepped run stands for the whole run.
-fn runs_meant(asked: Entry, sheet: Sheet, row: Row?) -> List<Run> {
-  match (asked, row) {
-    (:runs(runs), _) => runs
-    (:panel(index, given), some(Row { face, line: some(line), .. })) => {
-      run = sheet.job.faces[face].runs[line]
-      if correction.moves_an_end(run, index, given) {
-        correction.lines(run, index, given)
-      } else {
-        given
-      }
-    }
-    else => []
+  note = if after == before {
+    "The order has {lines}, and will still have {after}."
+  } else {
+    "The order's {lines} will become {after}."
   }
+
+  Readback { meaning, notes: [note] }
 }
 
-// Says what a correction will do to the panels that are there already, if anything.
-fn changes(asked: Entry, sheet: Sheet, row: Row?) -> Text? {
-  change = try splice.of(asked, sheet, row)
-  if change.removed == 0 or sheet.after(asked, row) == sheet { return none }
+fn of_new_job(sheet: Sheet) -> Readback {
+  var said = says("Enter clears the whole pad for a new job.")
+  if sheet.job.has_panels() and sheet.kept is some(kept) and kept.job.has_panels() {
+    named = if kept.job.name.is_empty() { "" } else { ", “{kept.job.name}”," }
+    said.notes.push("The kept job{named} will be dropped, and this one kept instead.")
+  }
 
-  fate = if change.added == 0 { "go" } else { "change" }
-  named = "{marks.span(change.face, change.start, change.removed)} will {fate}."
-  gain = change.added - change.removed
-  if gain == 0 { return named }
+  said
+}
+
+// Gives a note of what a correction will do to the panels that are there already, if anything.
+fn panels_replaced(change: Change) -> List<Text> {
+  splice = change.splice
+  if splice.removed == 0 or change.after == change.before { return [] }
+
+  fate = if splice.added == 0 { "go" } else { "change" }
+  named = "{marks.span(splice.face, splice.start, splice.removed)} will {fate}."
+  gain = splice.added - splice.removed
+  if gain == 0 { return [named] }
 
   verb = if gain > 0 { "gains" } else { "loses" }
   counted = "{named} The face {verb} {gain.abs().with_noun("panel", "panels")}"
-  next = change.start + change.removed
-  later = sheet.job.faces[change.face].panel_count() - next
-  if later == 0 { return "{counted}." }
+  next = splice.start + splice.removed
+  later = change.before.job.faces[splice.face].panel_count() - next
+  if later == 0 { return ["{counted}."] }
 
-  renamed = marks.span(change.face, next + gain, later)
-  "{counted}, so {marks.span(change.face, next, later)} will be {renamed}."
+  renamed = marks.span(splice.face, next + gain, later)
+  ["{counted}, so {marks.span(splice.face, next, later)} will be {renamed}."]
+}
+
+fn queried_runs(change: Change) -> List<Text> {
+  (job, splice) = (change.after.job, change.splice)
+  end = splice.line + splice.runs.size
+  job.misfits(splice.face)
+    .filter(misfit => misfit is :steps(line, _, _) and splice.line <= line < end)
+    .map(misfit => query_text.finding(job, splice.face, :misfit(misfit)))
 }
 
 fn describe_run(run: Run) -> Text {

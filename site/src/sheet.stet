@@ -190,7 +190,7 @@ fn Sheet.replace_line(edit self, face: Int, line: Int, runs: [Run]) {
 }
 
 // A face that has neither a name nor a line yet is used, in place of adding another.
-pub fn Sheet.next_face(self) -> Int {
+fn Sheet.next_face(self) -> Int {
   last = @job.faces[@job.faces.size - 1]
   if last.name.is_empty() and last.runs.is_empty() { @job.faces.size - 1 } else { @job.faces.size }
 }
