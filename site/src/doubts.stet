@@ -1,11 +1,14 @@
 // Finds the bad teeth. A roof's outline is made of straight lines that meet, so the step from one
 // panel to the next lies between the steps on either side of it, even at a corner. Where it
-// doesn't, someone should call the number again.
+// doesn't, someone should call the number again. This search knows nothing of "ok"s, which are
+// lineup.stet's job.
+//
+// Seam n is between the panels n and n + 1, and `steps[n]` is how much longer the second one is.
 import json { Json }
 import ./length { inch }
 
 // Roofs are out of square, and tapes sag.
-const tolerance = 2 * inch
+pub const tolerance = 2 * inch
 
 // A break in the outline, which begins at the panel `place`. A tooth is one panel that's out of
 // line, and a jump is between two panels, either of which may be wrong.
@@ -26,92 +29,15 @@ fn Doubt.last_place(self) -> Int {
   }
 }
 
-spec fn Doubt.is_true_of(self, lengths: [Int]) -> Bool {
+pub spec fn Doubt.is_true_of(self, lengths: [Int]) -> Bool {
   match self {
     :tooth(at, measured) => lengths.get(at) == measured
     :jump(at, left, right) => lengths.get(at) == left and lengths.get(at + 1) == right
   }
 }
 
-// Gives the same doubt, with the lengths that these have at its places.
-fn Doubt.about(self, lengths: [Int]) -> Doubt {
-  match self {
-    :tooth(at, _) => :tooth(at, lengths[at])
-    :jump(at, _, _) => :jump(at, lengths[at], lengths[at + 1])
-  }
-}
-
-// Gives the doubts that are still open. `lengths` are those of one face, in laying order. Once a
-// tooth is confirmed, the other panels are judged as though it stood in line, or it would take the
-// blame for them.
-pub fn unsettled(lengths: [Int], confirmed: [Doubt]) -> List<Doubt> {
-  claim if confirmed.is_empty() { result == find(lengths) }
-
-  // A query never quotes a length that nobody called, or comes back after its own "ok".
-  claim every doubt in result { doubt.is_true_of(lengths) and not confirmed.has(doubt) }
-
-  teeth = confirmed.filter_map(doubt => doubt.tooth_in(lengths))
-  find(lined_up(lengths, teeth))
-    .map(doubt => doubt.about(lengths))
-    .filter(doubt => not confirmed.has(doubt))
-}
-
-// Gives a tooth's place, if the panel that's there still has its length.
-fn Doubt.tooth_in(self, lengths: [Int]) -> Int? {
-  :tooth(place, measured) = self else return none
-  if lengths.get(place) == measured { place } else { none }
-}
-
-// A straight piece of the outline, which goes on from one panel by `step` for each that follows.
-data Line { place: Int, length: Int, step: Int }
-
-fn Line.length_at(self, place: Int) -> Int { @length + (place - @place) * @step }
-
-// Gives the lengths with each of `teeth` put on one of the lines that join the other panels.
-fn lined_up(lengths: [Int], teeth: [Int]) -> List<Int> {
-  others = List.filled_by(lengths.size, place => place).filter(place => not teeth.has(place))
-  if teeth.is_empty() or others.size < 2 { return lengths }
-
-  lines = List.filled_by(others.size - 1, i => {
-    (from, to) = (others[i], others[i + 1])
-    Line { place: from, length: lengths[from], step: (lengths[to] - lengths[from]) / (to - from) }
-  })
-
-  var outline: List<Int> = copy lengths
-  for place in teeth { outline[place] = in_line(lines, place, lengths[place]) }
-  outline
-}
-
-fn in_line(lines: [Line], place: Int, measured: Int) -> Int {
-  across = lines.partition_point(line => line.place < place) - 1
-  if is_jump(lines.map(line => line.step), across) {
-    (left, right) = (lines[across - 1].length_at(place), lines[across + 1].length_at(place))
-    return if (right - measured).abs() < (left - measured).abs() { right } else { left }
-  }
-
-  // A misheard panel tilts one of the nearest three lines up and one down, so the middle one is
-  // sound. Of two, the flatter is likelier to be.
-  start = max(0, min(across - 1, lines.size - 3))
-  nearest = lines[start..min(start + 3, lines.size)]
-  sound = if nearest.size == 3 {
-    nearest.sorted_by(line => line.step)[1]
-  } else {
-    nearest.sorted_by(line => line.step.abs())[0]
-  }
-
-  sound.length_at(place)
-}
-
-// Whether the outline breaks here and nowhere beside it, so that the lines on both sides are sound.
-fn is_jump(steps: [Int], seam: Int) -> Bool {
-  if not (0 < seam < steps.size - 1 and is_break(steps, seam)) { return false }
-  around = steps[max(0, seam - 2)..min(seam + 3, steps.size)]
-  [steps[seam - 1], steps[seam + 1]].all(side => {
-    around.count(step => (step - side).abs() <= tolerance) > 1
-  })
-}
-
-fn find(lengths: [Int]) -> List<Doubt> {
+// `lengths` are those of one face, in laying order.
+pub fn find(lengths: [Int]) -> List<Doubt> {
   claim every doubt in result { doubt.is_true_of(lengths) }
 
   // Any two panels make a straight line.
@@ -121,6 +47,8 @@ fn find(lengths: [Int]) -> List<Doubt> {
   var found = List<Doubt>()
   for seam in 0..steps.size {
     if not is_break(steps, seam) { continue }
+
+    // A tooth breaks the seams on both its sides, and one query covers them.
     if found.last() is some(latest) and seam <= latest.last_place() { continue }
     found.push(match suspects(steps, seam) {
       [place] => :tooth(place, lengths[place])
@@ -132,7 +60,8 @@ fn find(lengths: [Int]) -> List<Doubt> {
   found
 }
 
-fn is_break(steps: [Int], seam: Int) -> Bool {
+// Whether a seam's step is clearly outside those on either side of it.
+pub fn is_break(steps: [Int], seam: Int) -> Bool {
   nearby = nearby_steps(steps, seam)
   nearby.all(other => steps[seam] > other + tolerance)
     or nearby.all(other => steps[seam] < other - tolerance)
@@ -154,25 +83,42 @@ fn suspects(steps: [Int], seam: Int) -> List<Int> {
     return if seam == 0 { [0] } else { [seam, seam + 1] }
   }
 
-  // Near a corner, a bad tooth can make its neighbor look like one too.
-  start = max(0, seam - 1)
-  around = steps[start..min(seam + 5, steps.size)]
-  likely = [seam, seam + 1, seam + 2].filter(place => explains(around, place - start, seam - start))
-  if likely.size == 1 or (likely.size == 2 and likely.has(seam + 1)) { likely } else { [seam + 1] }
+  // Two seams in a row are broken, which is usually the fault of the panel between them. But near a
+  // corner a bad tooth can make its neighbor look like one too, so all three panels are tried.
+  middle = seam + 1
+  match [middle - 1, middle, middle + 1].filter(place => mending_clears(steps, place, seam)) {
+    [only] => [only]
+    [left, right] if right == left + 1 => [left, right]
+    // The trial can't tell if it picks none, all three, or the outer two, which no one query could
+    // name. So the usual suspect stands.
+    else => [middle]
+  }
 }
 
-// Whether putting one panel in line with its neighbors would mend the breaks that begin at `seam`.
-fn explains(steps: [Int], place: Int, seam: Int) -> Bool {
-  var mended: List<Int> = copy steps
-  if place == 0 or place == steps.size {
-    mended[max(0, place - 1)] = 0
-  } else {
-    mended[place - 1..=place].fill((steps[place - 1] + steps[place]) / 2)
-  }
+// Whether mending one panel would clear the breaks at `seam` and the next, and leave none just
+// after them. `place` is one of the three panels at those two seams.
+fn mending_clears(steps: [Int], place: Int, seam: Int) -> Bool {
+  // The last of the three has seam + 2 on its far side. Changing that step can break the seam after
+  // it too, so that's the last one to be judged.
+  last_judged = min(seam + 3, steps.size - 1)
 
-  for near in seam..min(seam + 4, steps.size) {
-    if is_break(mended, near) { return false }
+  // A seam is judged by the one on each side, so no more of a long face has to be copied.
+  (first, last) = (max(0, seam - 1), min(last_judged + 1, steps.size - 1))
+  var mended: List<Int> = copy steps[first..=last]
+  mend(edit mended, place - first)
+
+  for judged in seam..=last_judged {
+    if is_break(mended, judged - first) { return false }
   }
 
   true
+}
+
+// Puts a panel midway between its neighbors, or level with its only one.
+fn mend(edit steps: List<Int>, place: Int) {
+  if place == 0 or place == steps.size {
+    steps[max(0, place - 1)] = 0
+  } else {
+    steps[place - 1..=place].fill((steps[place - 1] + steps[place]) / 2)
+  }
 }

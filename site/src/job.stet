@@ -3,6 +3,7 @@
 import json { Json }
 import ./doubts { Doubt }
 import ./length { FaceWidth, Length, Overhang, Within, inch }
+import ./lineup
 import ./misfits { Misfit }
 import ./pitch { Pitch, Step }
 import ./run { Rounding, Run, is_right_cut, is_right_measure }
@@ -106,7 +107,7 @@ pub fn Job.panels(self, face: Int) -> List<Panel> {
 
 // Gives the doubts about one face that nobody has settled.
 pub fn Job.doubts(self, face: Int) -> List<Doubt> {
-  doubts.unsettled(@panels(face).map(panel => Int(panel.measured)), @faces[face].confirmed)
+  lineup.unsettled(@panels(face).map(panel => Int(panel.measured)), @faces[face].confirmed)
 }
 
 pub fn Job.step(self, face: Int) -> Step? { Step { pitch: try @faces[face].pitch, cover: @cover } }
