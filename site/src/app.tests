@@ -1,9 +1,33 @@
 import random
 import test_tabs { css, open_tab }
-import ./helpers { call, open_with, order_on, plan_on, show_order, sketch_on }
+import ./helpers {
+  call, open_with, order_on, plan_on, show_order, sketch_on, sketch_queries, type_keys,
+}
 import ./length { feet_and_inches }
 
 with test_tabs
+
+test "the small roof in README.md runs as shown, from new to the copied message" {
+  tab = open_tab("/")
+  type_keys(tab, "new\n#Front\n4 to 10 x4\n10 x3\n#Porch\n6 6 x2\n9 6\n6 6 x2\n")
+  expect sketch_queries(tab) == [`B3 sticks out at 9' 6".`]
+  type_keys(tab, "B3\n6 6\n")
+  expect sketch_queries(tab) == []
+  tab.press("ctrl+shift+enter")
+  expect tab.copied() == """
+    Roof panel order
+    16" cover
+    Cut as listed. Lengths already include the 1 1/2" eave overhang, and are rounded up to 1/2".
+
+    4 @ 10' 1 1/2" (A4-A7)
+    1 @ 8' 1 1/2" (A3)
+    5 @ 6' 7 1/2" (B1-B5)
+    1 @ 6' 1 1/2" (A2)
+    1 @ 4' 1 1/2" (A1)
+
+    12 panels, 92' 0" in all
+    """
+}
 
 fn in_inches(sixteenths: Int) -> Text { "{sixteenths / 16} {sixteenths % 16}/16\"" }
 
